@@ -1,0 +1,28 @@
+// A place in the cross-section of the glacier, in millimeters. x runs downhill from the head of the
+// valley, and y runs down. Whole numbers keep the rules exact.
+pub data Point { x: Int, y: Int }
+
+pub const meter = 1000
+
+// Nothing is further off than this, which leaves room to multiply without overflow.
+pub const farthest = 1_000_000 * meter
+
+pub type Millimeters = Int where -farthest <= it <= farthest
+
+pub fn Point.squared_distance(self, other: Point) -> Int {
+  (@x - other.x) * (@x - other.x) + (@y - other.y) * (@y - other.y)
+}
+
+pub fn Point.is_within(self, reach: Int, other: Point) -> Bool {
+  @squared_distance(other) <= reach * reach
+}
+
+pub fn to_meters(millimeters: Int) -> F64 { F64(millimeters) / F64(meter) }
+
+pub fn to_millimeters(meters: F64) -> Millimeters {
+  (meters * F64(meter)).round().to_int_clamped(-farthest, farthest)
+}
+
+expect Point { x: 0, y: 0 }.is_within(5, Point { x: -3, y: 4 })
+expect not Point { x: 0, y: 0 }.is_within(4, Point { x: -3, y: 4 })
+expect to_millimeters(to_meters(-12_345)) == -12_345
