@@ -1,6 +1,6 @@
 // A place in the cross-section of the glacier, in millimeters. x runs downhill from the head of the
 // valley, and y runs down. Whole numbers keep the rules exact.
-pub data Point { x: Int, y: Int }
+pub data Point { x: Millimeters, y: Millimeters }
 
 pub const meter = 1000
 
@@ -13,7 +13,7 @@ pub fn Point.squared_distance(self, other: Point) -> Int {
   (@x - other.x) * (@x - other.x) + (@y - other.y) * (@y - other.y)
 }
 
-pub fn Point.is_within(self, reach: Int, other: Point) -> Bool {
+pub fn Point.is_within(self, reach: Millimeters, other: Point) -> Bool {
   @squared_distance(other) <= reach * reach
 }
 
