@@ -1,0 +1,89 @@
+// The explorer, who only ever moves from one station to the next along the tunnels.
+import ./tunnels { Tunnels }
+import ./vector { Vector }
+
+// These are in meters a second. A long way is taken at a run.
+const walking_speed = 5.5
+const running_speed = 19.0
+
+// Steering looks this many stations ahead, which is enough to see round a small bend.
+const foresight = 7
+
+pub type Explorer {
+  // This is the last station that was reached, and `covered` is how many meters beyond it.
+  pub readonly station: Int,
+  covered: F64 = 0.0,
+  pub readonly way: List<Int> = [],
+  pub readonly speed: F64 = 0.0,
+}
+
+pub fn Explorer.new(station: Int) -> Explorer { Explorer { station } }
+
+pub fn Explorer.is_walking(self) -> Bool { not @way.is_empty() }
+
+fn place(tunnels: Tunnels, station: Int) -> Vector { Vector.at(tunnels.stations[station].at) }
+
+pub fn Explorer.position(self, tunnels: Tunnels) -> Vector {
+  here = place(tunnels, @station)
+  next = @way.first() else return here
+  here + (place(tunnels, next) - here).direction() * @covered
+}
+
+// A step that has been started is always finished, so any new way begins where that step ends.
+fn Explorer.next_stop(self) -> Int {
+  if @covered > 0.0 { @way[0] } else { @station }
+}
+
+pub fn Explorer.head_for(edit self, tunnels: Tunnels, goal: Int) {
+  route = tunnels.route(@next_stop(), goal)
+  @way = route[if @covered > 0.0 { 0 } else { 1 }..]
+}
+
+pub fn Explorer.halt(edit self) {
+  @way.truncate(if @covered > 0.0 { 1 } else { 0 })
+}
+
+// Heads for whichever nearby station is furthest in this direction.
+pub fn Explorer.steer(edit self, tunnels: Tunnels, direction: Vector) {
+  start = @next_stop()
+  var nearby: List<Int> = [start], looked_from = 0
+  for _ in 0..foresight {
+    edge = nearby[looked_from..].flat_map(station => tunnels.neighbors(station))
+    looked_from = nearby.size
+    nearby.append(edge.filter(station => not nearby.has(station)))
+  }
+
+  var goal = start, best = 0.5
+  for station in nearby {
+    gain = (place(tunnels, station) - place(tunnels, start)).dot(direction.direction())
+    if gain > best { (goal, best) = (station, gain) }
+  }
+
+  @head_for(tunnels, goal)
+}
+
+// Walks for a while, and returns the stations that were reached. It stops short at the first one
+// for which `is_worth_stopping` is true.
+pub fn Explorer.walk(
+  edit self,
+  tunnels: Tunnels,
+  seconds: F64,
+  is_worth_stopping: fn(Int) -> Bool,
+) -> List<Int> {
+  wanted = min(running_speed, walking_speed + 0.3 * F64(@way.size))
+  @speed = min(wanted, max(@speed, walking_speed) + 9.0 * seconds)
+  @covered += @speed * seconds
+
+  var reached = List<Int>()
+  while @way.first() is some(next) {
+    step = (place(tunnels, next) - place(tunnels, @station)).length()
+    if @covered < step { return reached }
+    @covered -= step
+    @station = @way.remove(0)
+    reached.push(@station)
+    if is_worth_stopping(@station) { @way.clear() }
+  }
+
+  (@covered, @speed) = (0.0, 0.0)
+  reached
+}
