@@ -2,10 +2,10 @@ import test_tabs { css, open_tab }
 
 with test_tabs
 
-test "the glacier is blue ice, on dark rock" {
+test "the lamp lights the ice in front of the explorer, and the rest is deep blue" {
   tab = open_tab("/")
-  ice = tab.color_at(css("#glacier"), 640.0, 430.0)
-  rock = tab.color_at(css("#glacier"), 640.0, 750.0)
-  expect ice.b > 150 and ice.b > ice.r + 60
-  expect rock.b < 60
+  lit = tab.color_at(css("#glacier"), 760.0, 560.0)
+  dark = tab.color_at(css("#glacier"), 60.0, 760.0)
+  expect lit.g > dark.g + 50
+  expect dark.b > dark.r + 50
 }

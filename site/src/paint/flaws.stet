@@ -32,11 +32,11 @@ fn paint_bubbles(stage: Stage, strata: [Stratum]) {
   stage.pen.begin_path()
   for stratum in strata {
     for cell in whole(stage.camera.left() / 2.0) - 1..=whole(stage.camera.right() / 2.0) {
-      if jitter(cell, stratum.year, 3) > 0.2 { continue }
+      if jitter(cell, stratum.year, 3) > 0.26 { continue }
       for n in 0..6 {
         x = 2.0 * F64(cell) + 1.8 * jitter(cell, stratum.year, 10 + n)
         y = stage.section.level(x, stratum.at(0.15 + 0.7 * jitter(cell, stratum.year, 20 + n)))
-        add_circle(stage.pen, xy(x, y), 0.014 + 0.045 * jitter(cell, stratum.year, 30 + n).powi(3))
+        add_circle(stage.pen, xy(x, y), 0.018 + 0.055 * jitter(cell, stratum.year, 30 + n).powi(3))
       }
     }
   }
@@ -59,8 +59,8 @@ fn paint_crack(stage: Stage, column: Int, row: Int) {
   width = 0.5 + 1.3 * jitter(column, row, 8)
   for part in [1.0, 0.55, 0.25] {
     pane = [line[4] + xy(width * part, 0.2), line[2] + xy(0.7 * width * part, -0.1)]
-    fill_shape(stage.pen, line + pane, "rgb(225 250 255 / 0.06)")
+    fill_shape(stage.pen, copy line + pane, "rgb(225 250 255 / 0.08)")
   }
 
-  stroke_line(stage.pen, line, "rgb(240 253 255 / 0.3)", 0.025)
+  stroke_line(stage.pen, line, "rgb(240 253 255 / 0.45)", 0.03)
 }

@@ -9,9 +9,9 @@ import ./tools {
 
 // From fresh snow at the surface to old ice at the bed.
 const ice_colors: List<Color> = [
-  rgb(150.0, 214.0, 236.0),
-  rgb(84.0, 180.0, 222.0),
-  rgb(56.0, 156.0, 212.0),
+  rgb(92.0, 190.0, 226.0),
+  rgb(56.0, 172.0, 216.0),
+  rgb(44.0, 154.0, 210.0),
   rgb(44.0, 132.0, 202.0),
   rgb(42.0, 110.0, 190.0),
   rgb(44.0, 90.0, 172.0),
@@ -69,17 +69,23 @@ fn paint_bands(stage: Stage, strata: [Stratum]) {
   for i, stratum in strata {
     if i > 0 and stratum.year % years_in_band != years_in_band - 1 { continue }
     ice = blend(ice_colors, F64(stratum.top) / F64(bed_burial))
-    freshness = (-F64(stratum.top) / 900.0).exp()
-    color = ice.toward(snow_color, freshness * 0.8 + 0.2 * jitter(stratum.year / years_in_band))
+    freshness = (-F64(stratum.top) / 520.0).exp()
+    color = ice.toward(snow_color, freshness * 0.85 + 0.15 * jitter(stratum.year / years_in_band))
     fill_between(stage, stratum.top, stratum.top + 200 * years_in_band, color.css())
   }
 }
 
-// A year is a pale stripe of bubbly ice, with one dark line under it.
+// A year is a stripe that's frosty at the top and clear below, with one dark line under it.
 pub fn paint_years(stage: Stage, strata: [Stratum], strength: F64) {
   if strength == 0.0 { return }
   for stratum in strata {
-    frost = snow_color.css(alpha: strength * (0.05 + 0.2 * jitter(stratum.year, 1).powi(2)))
+    clearness = jitter(stratum.year, 1)
+    if clearness > 0.55 {
+      clear_ice = rgb(8.0, 110.0, 190.0).css(alpha: strength * 0.7 * (clearness - 0.5))
+      fill_between(stage, stratum.top, stratum.bottom, clear_ice)
+    }
+
+    frost = snow_color.css(alpha: strength * (0.07 + 0.17 * (1.0 - clearness).powi(2)))
     fill_between(stage, stratum.top, stratum.at(0.68), frost)
     fill_between(stage, stratum.top, stratum.at(0.3), frost)
   }
