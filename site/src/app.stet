@@ -1,52 +1,23 @@
-import browser
-import ./paint/camera { Camera }
-import ./paint/figure { Pose }
-import ./paint/hollows
-import ./paint/light
-import ./paint/picture
-import ./paint/section { Section }
-import ./paint/stage { Stage }
-import ./rules/glacier { Glacier }
-import ./rules/snow { present }
-import ./rules/vector { Vector }
-
-fn paint_glacier(canvas: HTMLCanvasElement) {
-  pen = canvas.get_context("2d") else return
-  light_canvas = document.create_element("canvas")
-  light_pen = light_canvas.get_context("2d") else return
-  whole = Glacier(1)
-  (width, height) = Window.size()
-  canvas.width = width
-  canvas.height = height
-  light_canvas.width = width / 6 + 1
-  light_canvas.height = height / 6 + 1
-  carved = hollows.carve(whole.tunnels)
-  size = Vector { x: F64(width), y: F64(height) }
-  camera = Camera { center: carved[34].at, scale: 36.0, size }
-  pose = Pose { feet: hollows.footing(carved, camera.center).at, aim: Vector { x: 0.96, y: 0.28 } }
-  picture.paint(
-    Stage {
-      pen,
-      pixel_ratio: 1.0,
-      camera,
-      glacier: whole,
-      section: Section(whole.ice),
-      year: F64(present),
-      seconds: 0.0,
-    },
-    light_pen,
-    carved,
-    pose,
-  )
-}
+import ./controls
+import ./rules/ash
+import ./rules/point { meter }
+import ./scene { Scene }
+import ./travel
+import ./world
 
 view Page() {
-  <main class="dark">
-    <canvas
-      id="glacier"
-      role="img"
-      aria-label="The glacier"
-      on.mount={paint_glacier(element)}
-    ></canvas>
+  <main class="dark" on.keydown={controls.press_key(event)} on.keyup={controls.release_key(event)}>
+    <Scene/>
+    <Whereabouts/>
   </main>
+}
+
+view Whereabouts() {
+  live station = travel.explorer.station
+  live here = world.glacier.tunnels.stations[@station].at
+
+  <div class="whereabouts">
+    <p class="depth">"{max(0, world.glacier.ice.depth_at(@here)) / meter} m down"</p>
+    <p class="age">{ash.describe_age(world.glacier.ash, world.glacier.ice.year_at(@here))}</p>
+  </div>
 }

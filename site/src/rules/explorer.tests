@@ -1,4 +1,3 @@
-import ./glacier { Glacier }
 import ./tunnels { forked_tunnels }
 
 test "a walk passes through each station on the way, and ends at its goal" {
@@ -32,11 +31,9 @@ test "steering takes the branch that leads that way, and goes nowhere through a 
 
 type Order = go(u16) | steer(i8, i8) | halt | walk(u8)
 
-const first_glacier = Glacier(1)
-
 test "no run of orders makes the explorer jump, or leave the tunnels" (orders: List<Order>) {
-  tunnels = first_glacier.tunnels
-  var explorer = Explorer(40)
+  tunnels = forked_tunnels()
+  var explorer = Explorer(0)
   for order in orders {
     before = explorer.position(tunnels)
     var last = explorer.station, allowed = 0.001

@@ -1,3 +1,4 @@
+import math { pi, tau }
 import ./point { Point, to_meters, to_millimeters }
 
 // A place or a direction in meters, for curves and pictures, where nothing has to be exact.
@@ -17,3 +18,11 @@ pub fn Vector.direction(self) -> Vector {
 }
 
 pub fn Vector.toward(self, other: Vector, part: F64) -> Vector { self + (other - self) * part }
+
+// The direction that's part of the way round to another, by the shorter way.
+pub fn Vector.turned_toward(self, other: Vector, part: F64) -> Vector {
+  angle = @angle() + ((other.angle() - @angle() + pi).floor_mod(tau) - pi) * part
+  Vector { x: angle.cos(), y: angle.sin() }
+}
+
+expect Vector { x: -1.0, y: 1.0 }.turned_toward(Vector { x: -1.0, y: -1.0 }, 0.5).x < -0.999

@@ -1,0 +1,82 @@
+// Turns held keys, taps, drags and pinches into orders for the explorer.
+import extra/gestures
+import ./lens
+import ./rules/vector { Vector }
+import ./travel
+
+// Keys are known by where they are, so W, A, S and D suit any layout.
+table direction_of(code: Str) -> Vector? {
+  "ArrowLeft" or "KeyA"  => Vector { x: -1.0 }
+  "ArrowRight" or "KeyD" => Vector { x: 1.0 }
+  "ArrowUp" or "KeyW"    => Vector { y: -1.0 }
+  "ArrowDown" or "KeyS"  => Vector { y: 1.0 }
+  else                   => none
+}
+
+var held_keys = Map<Text, Vector>()
+var pointers = gestures.Pointers.new()
+
+pub fn press_key(event: KeyEvent) {
+  if event.in_text_field or event.ctrl or event.meta or event.alt { return }
+  direction = direction_of(event.code) else return
+  event.prevent_default()
+  @held_keys[event.code] = direction
+  steer_by_keys()
+}
+
+pub fn release_key(event: KeyEvent) {
+  if @held_keys.swap_remove(event.code) is not none { steer_by_keys() }
+}
+
+fn steer_by_keys() {
+  var total = Vector {}
+  for _, direction in @held_keys { total = total + direction }
+  if @held_keys.is_empty() { travel.let_go() } else { travel.steer(total) }
+}
+
+// A key that's let go while another window has the focus is never reported.
+pub fn release_all() {
+  @held_keys = Map()
+  travel.let_go()
+}
+
+task release_on_blur {
+  loop {
+    await Window.wait_for(["blur"])
+    release_all()
+  }
+}
+
+fn place_under(event: PointerEvent) -> Vector? {
+  lens.camera?.to_world(Vector { x: event.x, y: event.y })
+}
+
+pub fn press_pointer(event: PointerEvent) { @pointers.press(event) }
+
+pub fn move_pointer(event: PointerEvent) {
+  place = place_under(event) else return
+  travel.look_at(place)
+  motion = @pointers.move(event) else return
+  if motion.pointer_count == 1 {
+    travel.steer(place - travel.position)
+  } else {
+    travel.let_go()
+    lens.zoom_by(motion.scale)
+  }
+}
+
+pub fn lift_pointer(event: PointerEvent) {
+  is_tap = @pointers.lift(event)
+  travel.let_go()
+  if is_tap and place_under(event) is some(place) { travel.walk_to(place) }
+}
+
+pub fn cancel_pointer(event: PointerEvent) {
+  @pointers.cancel(event)
+  travel.let_go()
+}
+
+pub fn turn_wheel(event: PointerEvent) {
+  event.prevent_default()
+  lens.zoom_by(gestures.wheel(event, always_zooms: true).scale)
+}

@@ -1,0 +1,65 @@
+// The canvas, and the loop that moves everything on and paints it at each frame.
+import browser
+import ./controls
+import ./lens
+import ./paint/light
+import ./paint/picture
+import ./paint/stage { Stage }
+import ./paint/tools { whole }
+import ./rules/snow { present }
+import ./rules/vector { Vector }
+import ./travel
+import ./world
+
+// A hidden tab gets no frames, so a longer gap than this counts as this.
+const longest_frame = 0.5
+
+pub view Scene() {
+  <canvas
+    id="glacier"
+    role="img"
+    aria-label="A slice through the glacier"
+    on.mount={await animate(element)}
+    on.pointerdown={controls.press_pointer(event)}
+    on.pointermove={controls.move_pointer(event)}
+    on.pointerup={controls.lift_pointer(event)}
+    on.pointercancel={controls.cancel_pointer(event)}
+    on.wheel={controls.turn_wheel(event)}
+  ></canvas>
+}
+
+fn animate(canvas: HTMLCanvasElement) {
+  pen = canvas.get_context("2d") else return
+  light_pen = document.create_element("canvas").get_context("2d") else return
+  var last_frame = await Window.next_frame()
+  loop {
+    now = await Window.next_frame()
+    seconds = min((now - last_frame) / 1000.0, longest_frame)
+    last_frame = now
+    travel.advance(seconds)
+
+    (width, height) = Window.size()
+    size = Vector { x: F64(max(width, 1)), y: F64(max(height, 1)) }
+    pixel_ratio = min(window.device_pixel_ratio, 2.0)
+    fit(canvas, size * pixel_ratio)
+    fit(light_pen.canvas, size / light.coarseness)
+    stage = Stage {
+      pen,
+      pixel_ratio,
+      camera: lens.follow(size, seconds),
+      glacier: world.glacier,
+      section: world.section,
+      year: F64(present),
+      seconds: now / 1000.0,
+    }
+
+    picture.paint(stage, light_pen, world.caves, travel.pose)
+  }
+}
+
+// Setting a canvas's size wipes it, even if the size is the same.
+fn fit(canvas: HTMLCanvasElement, size: Vector) {
+  (width, height) = (whole(size.x.ceil()), whole(size.y.ceil()))
+  if canvas.width != width { canvas.width = width }
+  if canvas.height != height { canvas.height = height }
+}

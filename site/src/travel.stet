@@ -1,0 +1,68 @@
+// Where the explorer is, where they've been told to go, and where their lamp points.
+import ./paint/figure { Pose }
+import ./paint/hollows
+import ./rules/explorer { Explorer }
+import ./rules/vector { Vector }
+import ./world
+
+// This is a little way in from the entrance, where the sky can still be seen.
+const first_station = 9
+
+pub var explorer = Explorer(first_station)
+pub live position = @explorer.position(world.glacier.tunnels)
+
+// The way that a held key or a dragging finger is pulling.
+var pull: Vector? = none
+
+// The lamp turns to this direction, and otherwise faces the way that the explorer last walked.
+var gaze = Vector { x: 1.0, y: 0.3 }
+
+pub var pose = Pose { feet: Vector {}, aim: Vector { x: 1.0 } }
+
+pub fn walk_to(place: Vector) {
+  tunnels = world.glacier.tunnels
+  @pull = none
+  @explorer.head_for(tunnels, tunnels.nearest(place.point()))
+}
+
+pub fn steer(direction: Vector) { @pull = direction }
+
+pub fn let_go() {
+  if @pull is not none { halt() }
+}
+
+pub fn halt() {
+  @pull = none
+  @explorer.halt()
+}
+
+pub fn look_at(place: Vector) { @gaze = place - @pose.lamp() }
+
+// A place a little further along the way, for the view to lead toward.
+pub fn ahead() -> Vector {
+  if @explorer.way.size < 2 { return @position }
+  Vector.at(world.glacier.tunnels.stations[@explorer.way[min(@explorer.way.size - 1, 3)]].at)
+}
+
+pub fn advance(seconds: F64) {
+  if @pull is some(direction) { @explorer.steer(world.glacier.tunnels, direction) }
+  if @explorer.is_walking() {
+    if @explorer.way.size >= 2 { @gaze = ahead() - @position }
+    _ = @explorer.walk(world.glacier.tunnels, seconds, _ => false)
+  }
+
+  move_limbs(seconds)
+}
+
+fn move_limbs(seconds: F64) {
+  footing = hollows.footing(world.caves, @position)
+  ease = 1.0 - (-10.0 * seconds).exp()
+  gait = if @explorer.is_walking() { 1.0 } else { 0.0 }
+  @pose = Pose {
+    feet: footing.at,
+    aim: @pose.aim.turned_toward(@gaze, ease),
+    stride: @pose.stride + seconds * (7.0 + 0.6 * @explorer.speed) * @pose.gait,
+    gait: @pose.gait + (gait - @pose.gait) * ease,
+    is_on_rope: footing.is_on_rope,
+  }
+}
