@@ -5,6 +5,7 @@ import ./lens
 import ./paint/light
 import ./paint/picture
 import ./paint/stage { Stage }
+import ./paint/tiles { Tiles }
 import ./paint/tools { whole }
 import ./rules/snow { present }
 import ./rules/vector { Vector }
@@ -31,6 +32,7 @@ pub view Scene() {
 fn animate(canvas: HTMLCanvasElement) {
   pen = canvas.get_context("2d") else return
   light_pen = document.create_element("canvas").get_context("2d") else return
+  var cache = Tiles()
   var last_frame = await Window.next_frame()
   loop {
     now = await Window.next_frame()
@@ -53,7 +55,7 @@ fn animate(canvas: HTMLCanvasElement) {
       seconds: now / 1000.0,
     }
 
-    picture.paint(stage, light_pen, world.caves, travel.pose)
+    picture.paint(stage, edit cache, light_pen, world.caves, travel.pose)
   }
 }
 

@@ -21,7 +21,10 @@ pub fn Camera.shows(self, at: Vector, margin: F64) -> Bool {
 // the scale, so that a place that's in both views stays on the screen all the way.
 pub fn Camera.toward(self, target: Camera, part: F64) -> Camera {
   span = 1.0 / @scale + (1.0 / target.scale - 1.0 / @scale) * part
-  Camera { center: @center.toward(target.center, part), scale: 1.0 / span, size: target.size }
+
+  // A zoom comes to a clean end, since the picture is only sharp while the scale holds still.
+  scale = if (span * target.scale - 1.0).abs() < 0.004 { target.scale } else { 1.0 / span }
+  Camera { center: @center.toward(target.center, part), scale, size: target.size }
 }
 
 const example = Camera {

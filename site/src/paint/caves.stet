@@ -91,7 +91,6 @@ fn paint_icicles(stage: Stage, hollows: [Hollow]) {
   fill_with(stage.pen, "rgb(208 246 255 / 0.8)")
 }
 
-// Water runs along the floors, and falls in drops wherever there's none.
 fn paint_stream(stage: Stage, hollows: [Hollow]) {
   pen = stage.pen
   pen.begin_path()
@@ -101,7 +100,12 @@ fn paint_stream(stage: Stage, hollows: [Hollow]) {
 
   stroke_with(pen, "rgb(90 214 250 / 0.4)", 0.56)
   stroke_with(pen, "rgb(150 238 255 / 0.4)", 0.26)
+}
 
+// Ripples run along the floors, and drops fall wherever there's none.
+pub fn paint_running_water(stage: Stage, hollows: [Hollow]) {
+  if stage.presence() < 1.0 or stage.closeness() < 1.0 { return }
+  pen = stage.pen
   pen.begin_path()
   for hollow in hollows {
     part = (stage.seconds * 1.3 + jitter(hollow.station, 7)).floor_mod(1.0)
@@ -111,7 +115,7 @@ fn paint_stream(stage: Stage, hollows: [Hollow]) {
       ripple = hollow.footing.at - xy(0.0, 0.22) + downhill * (part - 0.5)
       add_line(pen, [ripple, ripple + downhill * length])
     } else {
-      drop = hollow.at + xy(2.4 * jitter(hollow.station, 8) - 1.2, 4.0 * part * part - 1.5)
+      drop = hollow.at + xy(2.0 * jitter(hollow.station, 8) - 1.0, 2.6 * part * part - 1.2)
       add_line(pen, [drop, drop + xy(0.0, length)])
     }
   }

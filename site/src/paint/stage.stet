@@ -18,6 +18,12 @@ pub data Stage {
   seconds: F64,
 }
 
+pub fn Stage.begin(self) {
+  @use_meters()
+  @pen.line_cap = :round
+  @pen.line_join = :round
+}
+
 // After this, the pen works in meters.
 pub fn Stage.use_meters(self) {
   origin = @camera.to_screen(Vector {}) * @pixel_ratio

@@ -66,11 +66,14 @@ fn fill_between(stage: Stage, top: Int, bottom: Int, color: Str) {
 
 // Each band runs on under the next, so that no seam shows between them.
 fn paint_bands(stage: Stage, strata: [Stratum]) {
+  to_come = stage.snow_to_come()
   for i, stratum in strata {
-    if i > 0 and stratum.year % years_in_band != years_in_band - 1 { continue }
-    ice = blend(ice_colors, F64(stratum.top) / F64(bed_burial))
-    freshness = (-F64(stratum.top) / 520.0).exp()
-    color = ice.toward(snow_color, freshness * 0.85 + 0.15 * jitter(stratum.year / years_in_band))
+    band = stratum.year / years_in_band
+    if i > 0 and strata[i - 1].year / years_in_band == band { continue }
+    newest = min((band + 1) * years_in_band - 1, present)
+    burial = F64(max(0, stage.glacier.ice.snow.layer(newest, present).top - to_come))
+    ice = blend(ice_colors, burial / F64(bed_burial))
+    color = ice.toward(snow_color, 0.85 * (-burial / 520.0).exp() + 0.15 * jitter(band))
     fill_between(stage, stratum.top, stratum.top + 200 * years_in_band, color.css())
   }
 }
