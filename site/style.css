@@ -1,11 +1,81 @@
 @import "stet/look";
 
-@palette { color: #f2b84b; gray: cool }
+@palette { color: #f4c46a; gray: cool }
 
-body { margin: 0; background: #07142b }
+:root {
+  --font-heading: "Iowan Old Style", "Palatino Linotype", Palatino, Georgia, "Liberation Serif", serif;
+  --font-size: 15px;
+  --radius: 10px;
+  --night: #07142b;
+  --frost: #eaf6ff;
+  --haze: #a9c3e0;
+  --lamp: #f4c46a;
+  --edge: rgb(170 215 255 / 0.2);
+}
 
-main { position: fixed; inset: 0; overflow: hidden }
+body { margin: 0; background: var(--night) }
 
-#glacier { position: absolute; inset: 0; width: 100%; height: 100% }
-#glacier { touch-action: none; cursor: crosshair }
-.whereabouts { position: absolute; top: 1rem; left: 1.25rem; pointer-events: none }
+main.dark {
+  --background: var(--night);
+  --foreground: var(--frost);
+  --card: #0b1c3a;
+  --popover: #0b1c3a;
+  --muted: #14294d;
+  --muted-foreground: var(--haze);
+  --border: var(--edge);
+  --primary: var(--lamp);
+  --primary-foreground: #241800;
+  position: fixed;
+  inset: 0;
+  overflow: hidden;
+  color: var(--frost);
+}
+
+h1, h2, h3 { font-family: var(--font-heading); font-weight: 500; letter-spacing: 0 }
+h1, h2, h3, p { margin: 0 }
+small { color: var(--haze) }
+
+#glacier {
+  position: absolute;
+  inset: 0;
+  width: 100%;
+  height: 100%;
+  touch-action: none;
+  cursor: crosshair;
+}
+
+.panel {
+  padding: 1rem 1.25rem;
+  border: 1px solid var(--edge);
+  border-radius: 16px;
+  background: rgb(7 20 43 / 0.88);
+  box-shadow: 0 12px 40px rgb(0 6 24 / 0.45);
+  pointer-events: auto;
+  animation: rise 0.35s ease-out;
+}
+
+@keyframes rise { from { opacity: 0; translate: 0 0.75rem } }
+
+.portrait { flex: none; width: 3rem; height: 3rem }
+
+/* While exploring */
+
+.whereabouts {
+  position: absolute;
+  top: 1rem;
+  left: 1rem;
+  padding: 0.5rem 1rem 0.6rem;
+  pointer-events: none;
+}
+.depth { font: 1.5rem/1.2 var(--font-heading) }
+.age { color: var(--haze); font-size: 0.9rem }
+
+.prompt {
+  position: absolute;
+  inset: auto 1rem 1.25rem;
+  display: flex;
+  justify-content: center;
+  pointer-events: none;
+}
+.sighting { display: flex; align-items: center; gap: 1rem; padding-block: 0.75rem }
+.sighting h2 { font-size: 1.35rem; line-height: 1.1 }

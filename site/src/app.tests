@@ -61,3 +61,36 @@ test "a drag that's interrupted stops the explorer" {
   wait(3s)
   expect 6 < stopped_at == depth(tab)
 }
+
+test "the explorer stops at the first find, and is still there after a reload" {
+  tab = open_page()
+  expect not tab.is_visible("Enamel mug")
+  tab.key_down("right")
+  wait(8s)
+  tab.key_repeat("right")
+  wait(2s)
+  expect tab.is_visible("Enamel mug")
+  tab.key_up("right")
+  found_at = depth(tab)
+  tab.reload()
+  expect tab.is_visible("Enamel mug") and depth(tab) == found_at
+}
+
+test "a saved place that isn't in the tunnels gives way to the entrance" {
+  tab = open_page()
+  tab.store(:local, "journal", `{"glacier":1,"entries":[],"station":99999,"walked":[-4,99999]}`)
+  tab.reload()
+  expect tab.is_visible("Ice from after 2010")
+}
+
+test "finds are still made when nothing can be saved" {
+  tab = open_page()
+  tab.set_storage_full(true)
+  tab.key_down("right")
+  wait(8s)
+  expect tab.is_visible("Enamel mug")
+  tab.key_up("right")
+  tab.key_down("right")
+  wait(5s)
+  expect not tab.is_visible("Enamel mug")
+}

@@ -20,6 +20,9 @@ pub fn press_key(event: KeyEvent) {
   if event.in_text_field or event.ctrl or event.meta or event.alt { return }
   direction = direction_of(event.code) else return
   event.prevent_default()
+
+  // A key that's held past a new find has to be pressed again.
+  if event.repeat { return }
   @held_keys[event.code] = direction
   steer_by_keys()
 }

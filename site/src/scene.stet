@@ -2,6 +2,7 @@
 import browser
 import ./controls
 import ./lens
+import ./overlay
 import ./paint/light
 import ./paint/picture
 import ./paint/stage { Stage }
@@ -56,6 +57,7 @@ fn animate(canvas: HTMLCanvasElement) {
     }
 
     picture.paint(stage, edit cache, light_pen, world.caves, travel.pose)
+    overlay.paint(stage)
   }
 }
 

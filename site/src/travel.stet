@@ -1,6 +1,8 @@
 // Where the explorer is, where they've been told to go, and where their lamp points.
 import ./paint/figure { Pose }
 import ./paint/hollows
+import ./progress
+import ./rules/expeditions { Relic }
 import ./rules/explorer { Explorer }
 import ./rules/vector { Vector }
 import ./world
@@ -8,8 +10,10 @@ import ./world
 // This is a little way in from the entrance, where the sky can still be seen.
 const first_station = 9
 
-pub var explorer = Explorer(first_station)
+pub var explorer = Explorer(saved_station())
 pub live position = @explorer.position(world.glacier.tunnels)
+pub live station = @explorer.station
+pub live in_sight = world.glacier.seen_from(@station)
 
 // The way that a held key or a dragging finger is pulling.
 var pull: Vector? = none
@@ -18,6 +22,11 @@ var pull: Vector? = none
 var gaze = Vector { x: 1.0, y: 0.3 }
 
 pub var pose = Pose { feet: Vector {}, aim: Vector { x: 1.0 } }
+
+fn saved_station() -> Int {
+  saved = progress.journal.station else return first_station
+  if world.glacier.tunnels.has(saved) { saved } else { first_station }
+}
 
 pub fn walk_to(place: Vector) {
   tunnels = world.glacier.tunnels
@@ -46,12 +55,25 @@ pub fn ahead() -> Vector {
 
 pub fn advance(seconds: F64) {
   if @pull is some(direction) { @explorer.steer(world.glacier.tunnels, direction) }
-  if @explorer.is_walking() {
-    if @explorer.way.size >= 2 { @gaze = ahead() - @position }
-    _ = @explorer.walk(world.glacier.tunnels, seconds, _ => false)
-  }
-
+  if @explorer.is_walking() { walk(seconds) }
   move_limbs(seconds)
+}
+
+// The explorer stops for anything new, and turns the lamp on it.
+fn walk(seconds: F64) {
+  if @explorer.way.size >= 2 { @gaze = ahead() - @position }
+  for reached in @explorer.walk(world.glacier.tunnels, seconds, at => new_find(at) is not none) {
+    if new_find(reached) is some(relic) {
+      @pull = none
+      look_at(Vector.at(world.glacier.find(relic).at))
+    }
+
+    progress.reach(reached, world.glacier.seen_from(reached))
+  }
+}
+
+fn new_find(from: Int) -> Relic? {
+  world.glacier.seen_from(from).first_where(relic => not progress.journal.has_found(relic))
 }
 
 fn move_limbs(seconds: F64) {

@@ -1,4 +1,5 @@
 // The people who crossed the glacier, and what they lost there. All of them are invented.
+import json { Json }
 import ./snow { Year }
 
 // Each glacier moves an expedition a few years from `about`, so the stories name no dates.
@@ -51,6 +52,8 @@ pub table Relic | expedition: Expedition | summer: u8 | title: Str {
   chapel_key    | :bell                  | 2          | "chapel key"
 }
 
+pub Relic is Json
+
 pub table Relic.note(self) -> Str {
   :mug        => "Ines set it down on the first morning, to help unload the drill. It snowed."
   :cassette   => "The only tape in the hut. Tomas always swore that it was an accident."
@@ -73,6 +76,8 @@ pub table Relic.note(self) -> Str {
   :handbell   => "They came back, and rang it at the ice until the priest's arm gave out."
   :chapel_key => "At last they left this on the snow, so that the glacier needn't break the door."
 }
+
+pub fn Relic.heading(self) -> Text { @title[..1].upper_ascii() + @title[1..] }
 
 pub fn Expedition.relics(self) -> List<Relic> {
   Relic.all.filter(relic => relic.expedition == self)

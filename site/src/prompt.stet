@@ -1,0 +1,17 @@
+// The card at the foot of the screen while exploring.
+import ./portrait { Portrait }
+import ./travel
+
+pub view Prompt() {
+  <div class="prompt" role="status">
+    if travel.in_sight.first() is some(relic) {
+      <div class="panel sighting" key={relic}>
+        <Portrait relic={relic}/>
+        <div>
+          <small>"Frozen in the wall"</small>
+          <h2>{relic.heading()}</h2>
+        </div>
+      </div>
+    }
+  </div>
+}
