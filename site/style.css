@@ -22,6 +22,9 @@ main.dark {
   --popover: #0b1c3a;
   --muted: #14294d;
   --muted-foreground: var(--haze);
+  --secondary: #1b3662;
+  --accent: #244678;
+  --input: rgb(170 215 255 / 0.45);
   --border: var(--edge);
   --primary: var(--lamp);
   --primary-foreground: #241800;
@@ -79,3 +82,36 @@ small { color: var(--haze) }
 }
 .sighting { display: flex; align-items: center; gap: 1rem; padding-block: 0.75rem }
 .sighting h2 { font-size: 1.35rem; line-height: 1.1 }
+
+/* The panel for dating and rewinding. lens.stet leaves room for it. */
+
+.side {
+  position: absolute;
+  inset: auto 0.5rem 0.5rem;
+  display: grid;
+  gap: 0.7rem;
+  max-height: calc(46% - 0.5rem);
+  padding: 0.8rem 1rem 1rem;
+  overflow: auto;
+  line-height: 1.45;
+}
+.side header { display: flex; align-items: center; gap: 0.9rem }
+.side header .end { align-self: start; margin-inline-start: auto }
+.side h2 { font-size: 1.5rem; line-height: 1.1 }
+.side strong { color: var(--lamp) }
+
+@media (min-width: 700px) {
+  .side {
+    inset: 0 20px 0 auto;
+    gap: 1.1rem;
+    width: 370px;
+    height: fit-content;
+    max-height: calc(100% - 1rem);
+    margin-block: auto;
+    padding: 1.4rem;
+  }
+  .side .portrait { width: 4.25rem; height: 4.25rem }
+}
+
+.counter { display: flex; align-items: center; gap: 0.5rem }
+.counter p { margin-inline-start: 0.4rem; color: var(--haze) }

@@ -1,4 +1,6 @@
 import ./controls
+import ./dating { DatingPanel }
+import ./mode
 import ./prompt { Prompt }
 import ./rules/ash
 import ./rules/point { meter }
@@ -9,8 +11,13 @@ import ./world
 view Page() {
   <main class="dark" on.keydown={controls.press_key(event)} on.keyup={controls.release_key(event)}>
     <Scene/>
-    <Whereabouts/>
-    <Prompt/>
+    match mode.current {
+      :exploring => {
+        <Whereabouts/>
+        <Prompt/>
+      }
+      :dating(relic) => <DatingPanel find={world.glacier.find(relic)}/>
+    }
   </main>
 }
 

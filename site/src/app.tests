@@ -1,23 +1,7 @@
-import test_tabs { BrowserTab, css, open_blank_tab, wait }
+import test_tabs { css, wait }
+import ./helpers { canvas, click_at, depth, open_page }
 
 with test_tabs
-
-const canvas = "#glacier"
-
-// Frames are slow to paint without a GPU, so these tests ask for few of them.
-fn open_page() -> BrowserTab {
-  tab = open_blank_tab()
-  tab.resize(900, 600)
-  tab.set_frame_rate(2)
-  tab.visit("/")
-  wait(1s)
-  tab
-}
-
-fn depth(tab: BrowserTab) -> Int {
-  (meters, _) = tab.texts(css(".depth"))[0].cut(' ')
-  meters.to_int() else panic("the depth is a number")
-}
 
 test "the lamp lights the ice that it's pointed at, and the rest is deep blue" {
   tab = open_page()
@@ -43,9 +27,7 @@ test "a held key walks the explorer down into older ice, until it's let go" {
 
 test "a click walks to the nearest tunnel" {
   tab = open_page()
-  tab.point_at(css(canvas), 180.0, 110.0)
-  tab.pointer_down()
-  tab.pointer_up()
+  click_at(tab, 180.0, 110.0)
   wait(3s)
   expect depth(tab) == 0
 }

@@ -1,8 +1,11 @@
 // Turns held keys, taps, drags and pinches into orders for the explorer.
 import extra/gestures
+import ./dating
 import ./lens
+import ./mode
 import ./rules/vector { Vector }
 import ./travel
+import ./world
 
 // Keys are known by where they are, so W, A, S and D suit any layout.
 table direction_of(code: Str) -> Vector? {
@@ -19,12 +22,17 @@ var pointers = gestures.Pointers.new()
 pub fn press_key(event: KeyEvent) {
   if event.in_text_field or event.ctrl or event.meta or event.alt { return }
   direction = direction_of(event.code) else return
-  event.prevent_default()
+  match mode.current {
+    // A key that's held past a new find has to be pressed again.
+    :exploring if not event.repeat => {
+      @held_keys[event.code] = direction
+      steer_by_keys()
+    }
+    :exploring => {}
+    :dating(_) => dating.count(-direction.y.to_int_clamped())
+  }
 
-  // A key that's held past a new find has to be pressed again.
-  if event.repeat { return }
-  @held_keys[event.code] = direction
-  steer_by_keys()
+  event.prevent_default()
 }
 
 pub fn release_key(event: KeyEvent) {
@@ -34,7 +42,11 @@ pub fn release_key(event: KeyEvent) {
 fn steer_by_keys() {
   var total = Vector {}
   for _, direction in @held_keys { total = total + direction }
-  if @held_keys.is_empty() { travel.let_go() } else { travel.steer(total) }
+  if @held_keys.is_empty() or mode.current != :exploring {
+    travel.let_go()
+  } else {
+    travel.steer(total)
+  }
 }
 
 // A key that's let go while another window has the focus is never reported.
@@ -60,18 +72,32 @@ pub fn move_pointer(event: PointerEvent) {
   place = place_under(event) else return
   travel.look_at(place)
   motion = @pointers.move(event) else return
-  if motion.pointer_count == 1 {
-    travel.steer(place - travel.position)
-  } else {
-    travel.let_go()
-    lens.zoom_by(motion.scale)
+  match mode.current {
+    :exploring if motion.pointer_count == 1 => travel.steer(place - travel.position)
+    :exploring => {
+      travel.let_go()
+      lens.zoom_by(motion.scale)
+    }
+    :dating(_) => dating.chalk_at(place)
   }
 }
 
 pub fn lift_pointer(event: PointerEvent) {
   is_tap = @pointers.lift(event)
   travel.let_go()
-  if is_tap and place_under(event) is some(place) { travel.walk_to(place) }
+  if is_tap and place_under(event) is some(place) { tap(place) }
+}
+
+fn tap(place: Vector) {
+  match mode.current {
+    :exploring => {
+      touched = travel.in_sight.first_where(
+        relic => world.glacier.find(relic).at.is_within(1200, place.point())
+      )
+      if touched is some(relic) { dating.examine(relic) } else { travel.walk_to(place) }
+    }
+    :dating(_) => dating.chalk_at(place)
+  }
 }
 
 pub fn cancel_pointer(event: PointerEvent) {
@@ -81,5 +107,7 @@ pub fn cancel_pointer(event: PointerEvent) {
 
 pub fn turn_wheel(event: PointerEvent) {
   event.prevent_default()
-  lens.zoom_by(gestures.wheel(event, always_zooms: true).scale)
+  if mode.current == :exploring {
+    lens.zoom_by(gestures.wheel(event, always_zooms: true).scale)
+  }
 }

@@ -1,18 +1,39 @@
 // Points the camera at whatever matters now.
+import ./dating
+import ./mode
 import ./paint/camera { Camera }
+import ./paint/tools { xy }
+import ./rules/finds { Find }
+import ./rules/snow { present }
 import ./rules/vector { Vector }
 import ./travel
+import ./world
+
+// These match `.side` in style.css, which is at the right of a wide window and the foot of any
+// other.
+const wide_window = 700.0
+const panel_width = 400.0
+const panel_share_of_height = 0.46
 
 pub var camera: Camera? = none
+
+// This is 1 for the full dark of the deep ice. The eyes adjust when there are layers to count.
+pub var darkness = 1.0
 
 // How far the person has zoomed in or out while exploring.
 var zoom = 1.0
 
-pub fn zoom_by(factor: F64) { @zoom = (@zoom * factor).clamp(0.3, 2.2) }
+pub fn zoom_by(factor: F64) { @zoom = (@zoom * factor).clamp(0.45, 2.2) }
 
 pub fn follow(size: Vector, seconds: F64) -> Camera {
-  wanted = on_explorer(size)
-  moved = @camera?.toward(wanted, 1.0 - (-3.5 * seconds).exp()) else wanted
+  ease = 1.0 - (-3.5 * seconds).exp()
+  @darkness += ease * ((if mode.current is :dating(_) { 0.5 } else { 1.0 }) - @darkness)
+  wanted = match mode.current {
+    :exploring => on_explorer(size)
+    :dating(relic) => on_layers(size, world.glacier.find(relic))
+  }
+
+  moved = @camera?.toward(wanted, ease) else wanted
   @camera = moved
   moved
 }
@@ -21,4 +42,29 @@ pub fn follow(size: Vector, seconds: F64) -> Camera {
 fn on_explorer(size: Vector) -> Camera {
   scale = 12.0 + (size.x * size.y).sqrt() / 40.0
   Camera { center: travel.ahead(), scale: scale * @zoom, size }
+}
+
+// This takes in the find, and the ash that it's counted from.
+fn on_layers(size: Vector, find: Find) -> Camera {
+  tally = dating.tally else return on_explorer(size)
+  burial = world.glacier.ice.snow.layer(tally.band.year, present).top
+  (at, start) = (Vector.at(find.at), xy(tally.along, world.section.level(tally.along, burial)))
+  beside_panel(
+    size,
+    xy(at.x, (at.y + start.y) / 2.0),
+    xy(10.0, max(9.0, (at.y - start.y).abs() + 4.0)),
+  )
+}
+
+// Fits `extent` meters round a place into the part of the window that the panel leaves free.
+fn beside_panel(size: Vector, middle: Vector, extent: Vector) -> Camera {
+  covered = if size.x >= wide_window {
+    xy(panel_width, 0.0)
+  } else {
+    xy(0.0, size.y * panel_share_of_height)
+  }
+
+  free = size - covered
+  scale = min(free.x / extent.x, free.y / extent.y)
+  Camera { center: middle + covered / (2.0 * scale), scale, size }
 }

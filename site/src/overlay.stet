@@ -1,10 +1,25 @@
 // Paints what the explorer knows over the picture, where the dark doesn't dim it.
+import ./dating
+import ./mode
+import ./paint/marks
 import ./paint/relics
 import ./paint/stage { Stage }
+import ./paint/tools { ramp }
 import ./progress
+import ./rules/finds { Find }
 import ./rules/vector { Vector }
+import ./travel
 
 pub fn paint(stage: Stage) {
+  match mode.current {
+    :exploring => label_lit_ash(stage)
+    :dating(relic) => paint_chalk(stage, stage.glacier.find(relic))
+  }
+
+  paint_finds(stage)
+}
+
+fn paint_finds(stage: Stage) {
   for find in stage.glacier.finds {
     at = Vector.at(find.at)
     if not stage.camera.shows(at, 3.0) { continue }
@@ -14,4 +29,28 @@ pub fn paint(stage: Stage) {
       relics.paint_shadow(stage, find.relic, at)
     }
   }
+}
+
+fn label_lit_ash(stage: Stage) {
+  x = travel.position.x - min(7.0, 0.27 * stage.pixels(stage.camera.size.x))
+  for band in stage.glacier.ash {
+    distance = (marks.layer_middle(stage, band.year, x).y - travel.position.y).abs()
+    opacity = stage.closeness() * (1.0 - ramp(distance, 7.0, 9.5))
+    if opacity > 0.0 { marks.paint_ash_label(stage, band, x, opacity) }
+  }
+}
+
+fn paint_chalk(stage: Stage, find: Find) {
+  tally = dating.tally else return
+  marks.paint_dotted_layer(stage, find)
+
+  // The label goes on the other side of the find, where it hides none of the chalk.
+  across = 2.0 * Vector.at(find.at).x - tally.along
+  marks.paint_label(
+    stage,
+    "{tally.band.year}",
+    marks.layer_middle(stage, tally.band.year, across),
+    "#f4c46a",
+  )
+  marks.paint_tally(stage, tally.band.year, tally.year, tally.along)
 }

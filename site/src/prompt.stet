@@ -1,4 +1,5 @@
 // The card at the foot of the screen while exploring.
+import ./dating
 import ./portrait { Portrait }
 import ./travel
 
@@ -11,6 +12,7 @@ pub view Prompt() {
           <small>"Frozen in the wall"</small>
           <h2>{relic.heading()}</h2>
         </div>
+        <button class="primary" on.click={dating.examine(relic)}>"Examine"</button>
       </div>
     }
   </div>

@@ -56,7 +56,7 @@ fn animate(canvas: HTMLCanvasElement) {
       seconds: now / 1000.0,
     }
 
-    picture.paint(stage, edit cache, light_pen, world.caves, travel.pose)
+    picture.paint(stage, edit cache, light_pen, world.caves, travel.pose, lens.darkness)
     overlay.paint(stage)
   }
 }

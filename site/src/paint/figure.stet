@@ -20,7 +20,9 @@ fn Pose.facing(self) -> F64 {
 
 const head = xy(0.06, -1.62)
 
-pub fn Pose.lamp(self) -> Vector { @feet + xy(head.x * @facing(), head.y - 0.05) + @aim * 0.19 }
+pub fn Pose.lamp(self) -> Vector {
+  @feet + xy((head.x + 0.13) * @facing(), head.y - 0.08) + @aim * 0.05
+}
 
 pub fn paint_explorer(stage: Stage, pose: Pose) {
   pen = stage.pen

@@ -51,8 +51,8 @@ fn paint_daylight(stage: Stage) {
   fading = stage.pen.create_linear_gradient(from.x, from.y, to.x, to.y)
   fading.add_color_stop(0, "#fff")
   fading.add_color_stop(0.08, "#a9b6de")
-  fading.add_color_stop(0.3, "#3d5f9c")
-  fading.add_color_stop(1, "#1d3872")
+  fading.add_color_stop(0.3, "#4068a4")
+  fading.add_color_stop(1, "#234684")
   flood(stage, fading)
 }
 

@@ -12,7 +12,14 @@ import ./tiles { Tiles }
 import ./tools { Pen }
 import ./valley
 
-pub fn paint(stage: Stage, edit cache: Tiles, light_pen: Pen, hollows: [Hollow], pose: Pose) {
+pub fn paint(
+  stage: Stage,
+  edit cache: Tiles,
+  light_pen: Pen,
+  hollows: [Hollow],
+  pose: Pose,
+  darkness: F64,
+) {
   stage.begin()
   valley.paint_sky(stage)
   if stage.year == F64(present) {
@@ -23,7 +30,7 @@ pub fn paint(stage: Stage, edit cache: Tiles, light_pen: Pen, hollows: [Hollow],
 
   caves.paint_running_water(stage, in_view(stage, hollows))
   figure.paint_explorer(stage, pose)
-  light.paint_light(stage, light_pen, pose, 1.0)
+  light.paint_light(stage, light_pen, pose, darkness)
 }
 
 fn in_view(stage: Stage, hollows: [Hollow]) -> List<Hollow> {

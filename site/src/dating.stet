@@ -1,0 +1,88 @@
+// Dating a find, by chalking off the layers between it and the nearest band of ash.
+import icons { Icon }
+import ./mode
+import ./portrait { Portrait }
+import ./rules/ash { AshBand }
+import ./rules/expeditions { Relic }
+import ./rules/finds { Find }
+import ./rules/point { meter }
+import ./rules/snow { present }
+import ./rules/vector { Vector }
+import ./travel
+import ./world
+
+const most_chalk_marks = 30
+
+// The chalk is at `along` meters, and has got from the band as far as the layer of `year`.
+pub data Tally { band: AshBand, along: F64, year: Int }
+
+pub var tally: Tally? = none
+
+pub fn examine(relic: Relic) {
+  find = world.glacier.find(relic)
+  at = Vector.at(find.at)
+  band = ash.nearest(world.glacier.ash, find.origin.year)
+
+  // The marks go to one side, away from the explorer, so a layer has to be followed round its bend.
+  along = if travel.position.x > at.x { at.x - 3.0 } else { at.x + 3.0 }
+  @tally = Tally { band, along, year: band.year }
+  travel.look_at(at)
+  mode.enter(:dating(relic))
+}
+
+fn chalk_to(year: Int) {
+  if edit @tally is some(tally) {
+    limit = min(present, tally.band.year + most_chalk_marks)
+    tally.year = year.clamp(tally.band.year - most_chalk_marks, limit)
+  }
+}
+
+pub fn chalk_at(place: Vector) { chalk_to(world.glacier.ice.year_at(place.point())) }
+
+pub fn count(layers_up: Int) {
+  if @tally is some(tally) { chalk_to(tally.year + layers_up) }
+}
+
+fn describe(counted: Tally) -> Text {
+  layers = (counted.year - counted.band.year).abs().with_noun("layer", "layers")
+  if counted.year > counted.band.year { return "{layers} above the ash" }
+  if counted.year < counted.band.year { return "{layers} below the ash" }
+  "The chalk is on the ash"
+}
+
+pub view DatingPanel(find: Find) {
+  <section class="panel side" aria-label="Dating a find">
+    <header>
+      <Portrait relic={find.relic}/>
+      <div>
+        <small>"Frozen {world.glacier.ice.depth_at(find.at) / meter} m down"</small>
+        <h2>{find.relic.heading()}</h2>
+      </div>
+      <button class="ghost icon end" aria-label="Step back" on.click={mode.enter(:exploring)}>
+        <Icon name={icons.x}/>
+      </button>
+    </header>
+    if @tally is some(counted) {
+      <p>
+        "The nearest ash fell in " <strong>"{counted.band.year}"</strong>
+        ", from {counted.band.volcano.title}. Each stripe is one year, and higher ones are later. "
+        "Count your way to the dotted one."
+      </p>
+      <div class="counter">
+        <button class="icon" aria-label="Count one layer up" on.click={count(1)}>
+          <Icon name={icons.chevron_up}/>
+        </button>
+        <button class="icon" aria-label="Count one layer down" on.click={count(-1)}>
+          <Icon name={icons.chevron_down}/>
+        </button>
+        <p role="status">
+          <span class="count">{describe(counted)}</span>
+          // Someone who can't see the wall needs to be told when they've counted far enough.
+          if counted.year == find.origin.year {
+            <span class="sr-only">", in the same layer as the {find.relic.title}"</span>
+          }
+        </p>
+      </div>
+    }
+  </section>
+}

@@ -1,0 +1,40 @@
+// What the page tests share. In the first glacier, the mug was lost in 1993, four layers above the
+// ash of 1989, and the teapot in 1868, eight layers below the ash of 1876.
+import json
+import test_tabs { BrowserTab, css, open_blank_tab, wait }
+import ./rules/expeditions { Relic }
+import ./rules/glacier { Glacier }
+import ./rules/journal { Entry, Journal }
+
+pub const canvas = "#glacier"
+
+// Frames are slow to paint without a GPU, so these tests ask for few of them.
+pub fn open_page(journal: Journal = Journal {}) -> BrowserTab {
+  tab = open_blank_tab()
+  tab.resize(900, 600)
+  tab.set_frame_rate(2)
+  tab.store(:local, "journal", json.encode(journal))
+  tab.visit("/")
+  wait(1s)
+  tab
+}
+
+// The journal of someone who has just found a relic, after making these other entries.
+pub fn beside(relic: Relic, earlier: List<Entry> = []) -> Journal {
+  first = Glacier(1)
+  Journal {
+    entries: earlier + [Entry { relic }],
+    station: first.tunnels.nearest(first.find(relic).at),
+  }
+}
+
+pub fn depth(tab: BrowserTab) -> Int {
+  (meters, _) = tab.texts(css(".depth"))[0].cut(' ')
+  meters.to_int() else panic("the depth is a number")
+}
+
+pub fn click_at(tab: BrowserTab, x: F64, y: F64) {
+  tab.point_at(css(canvas), x, y)
+  tab.pointer_down()
+  tab.pointer_up()
+}

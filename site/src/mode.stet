@@ -1,0 +1,12 @@
+// What the person is doing, which decides where the camera looks and which panel is shown.
+import ./rules/expeditions { Relic }
+import ./travel
+
+pub type Mode = exploring | dating(Relic)
+
+pub var current = Mode.exploring
+
+pub fn enter(next: Mode) {
+  travel.halt()
+  @current = next
+}

@@ -1,0 +1,74 @@
+// Paints the marks that the explorer makes on the ice: labels, and the chalk for counting layers.
+import browser
+import ../rules/ash { AshBand }
+import ../rules/finds { Find }
+import ../rules/snow { Year, present }
+import ../rules/vector { Vector }
+import ./stage { Stage }
+import ./tools { fill_with, stroke_line, xy }
+
+const chalk = "#fffdf4"
+
+// The words are centered on a place, and are the same size at any zoom.
+pub fn paint_label(stage: Stage, words: Str, at: Vector, color: Str, opacity: F64 = 1.0) {
+  (pen, middle) = (stage.pen, stage.camera.to_screen(at))
+  pen.save()
+  stage.use_pixels()
+  pen.global_alpha = opacity
+  set_font(stage, 13.0)
+  width = pen.measure_text(words).width + 20.0
+  pen.begin_path()
+  pen.round_rect(middle.x - width / 2.0, middle.y - 11.0, width, 22.0, 11.0)
+  fill_with(pen, "rgb(7 20 43 / 0.82)")
+  pen.fill_style = color
+  pen.fill_text(words, middle.x, middle.y + 0.5)
+  pen.restore()
+}
+
+fn set_font(stage: Stage, size: F64) {
+  stage.pen.font = "600 {size}px system-ui, sans-serif"
+  stage.pen.text_align = :center
+  stage.pen.text_baseline = :middle
+}
+
+// The middle of a year's layer, as it lies today.
+pub fn layer_middle(stage: Stage, year: Year, x: F64) -> Vector {
+  layer = stage.glacier.ice.snow.layer(year, present)
+  xy(x, stage.section.level(x, (layer.top + layer.bottom) / 2))
+}
+
+pub fn paint_ash_label(stage: Stage, band: AshBand, x: F64, opacity: F64) {
+  at = layer_middle(stage, band.year, x)
+  paint_label(stage, "{band.volcano.title} ash, {band.year}", at, "#f3dfc0", opacity: opacity)
+}
+
+// A find is drawn larger than its layer, so dots to each side show which one it's in.
+pub fn paint_dotted_layer(stage: Stage, find: Find) {
+  x = Vector.at(find.at).x
+  stage.pen.save()
+  stage.pen.set_line_dash([0.0, stage.pixels(8.0)])
+  dots = stage.section.stretch(x - 1.9, x + 1.9, find.parcel.burial)
+  stroke_line(stage.pen, dots, "#07142b", stage.pixels(6.0))
+  stroke_line(stage.pen, dots, "#ffd57e", stage.pixels(3.5))
+  stage.pen.restore()
+}
+
+// Each layer after the ash, as far as the year `last`, gets a stroke and a number.
+pub fn paint_tally(stage: Stage, ash_year: Year, last: Year, x: F64) {
+  count = (last - ash_year).abs()
+  for number in 1..=count {
+    year = if last > ash_year { ash_year + number } else { ash_year - number }
+    reach = if number == count { 0.9 } else if number % 5 == 0 { 0.45 } else { 0.22 }
+    mark = List.filled_by(5, i => layer_middle(stage, year, x + reach * (F64(i) / 2.0 - 1.0)))
+    stroke_line(stage.pen, mark, "rgb(7 20 43 / 0.6)", stage.pixels(5.0))
+    stroke_line(stage.pen, mark, chalk, stage.pixels(2.5))
+    if number == count or (number % 5 == 0 and count - number > 1) {
+      paint_label(
+        stage,
+        "{number}",
+        layer_middle(stage, year, x - reach - stage.pixels(19.0)),
+        chalk,
+      )
+    }
+  }
+}
