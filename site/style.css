@@ -115,3 +115,30 @@ small { color: var(--haze) }
 
 .counter { display: flex; align-items: center; gap: 0.5rem }
 .counter p { margin-inline-start: 0.4rem; color: var(--haze) }
+
+.guess { display: grid; grid-template-columns: 1fr auto; align-items: end; gap: 0.4rem 0.6rem }
+.guess p { grid-column: 1 / -1; font-size: 0.9rem }
+
+.side blockquote {
+  margin: 0;
+  padding: 0;
+  border: 0;
+  color: var(--frost);
+  font: italic 1.15rem/1.35 var(--font-heading);
+}
+.side footer { display: flex; align-items: center; gap: 0.9rem }
+.side footer input { flex: 1; min-width: 0 }
+
+.calendar {
+  position: absolute;
+  inset: 0.75rem 0 auto;
+  width: fit-content;
+  margin-inline: auto;
+  padding: 0.12em 0.4em;
+  border-radius: 16px;
+  background: rgb(7 20 43 / 0.6);
+  font: clamp(2.2rem, 8vmin, 4.5rem)/1 var(--font-heading);
+  font-variant-numeric: lining-nums tabular-nums;
+  pointer-events: none;
+}
+@media (min-width: 700px) { .calendar { inset: 1.75rem 400px auto 0 } }

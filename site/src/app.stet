@@ -2,6 +2,7 @@ import ./controls
 import ./dating { DatingPanel }
 import ./mode
 import ./prompt { Prompt }
+import ./rewind_panel { RewindPanel }
 import ./rules/ash
 import ./rules/point { meter }
 import ./scene { Scene }
@@ -17,6 +18,7 @@ view Page() {
         <Prompt/>
       }
       :dating(relic) => <DatingPanel find={world.glacier.find(relic)}/>
+      :rewinding(relic) => <RewindPanel find={world.glacier.find(relic)}/>
     }
   </main>
 }

@@ -30,6 +30,7 @@ pub fn press_key(event: KeyEvent) {
     }
     :exploring => {}
     :dating(_) => dating.count(-direction.y.to_int_clamped())
+    :rewinding(_) => return
   }
 
   event.prevent_default()
@@ -79,6 +80,7 @@ pub fn move_pointer(event: PointerEvent) {
       lens.zoom_by(motion.scale)
     }
     :dating(_) => dating.chalk_at(place)
+    :rewinding(_) => {}
   }
 }
 
@@ -97,6 +99,7 @@ fn tap(place: Vector) {
       if touched is some(relic) { dating.examine(relic) } else { travel.walk_to(place) }
     }
     :dating(_) => dating.chalk_at(place)
+    :rewinding(_) => {}
   }
 }
 

@@ -2,11 +2,14 @@
 import icons { Icon }
 import ./mode
 import ./portrait { Portrait }
+import ./progress
+import ./rewinding
 import ./rules/ash { AshBand }
 import ./rules/expeditions { Relic }
 import ./rules/finds { Find }
 import ./rules/point { meter }
-import ./rules/snow { present }
+import ./rules/snow { first_year, present }
+import ./rules/track
 import ./rules/vector { Vector }
 import ./travel
 import ./world
@@ -18,7 +21,9 @@ pub data Tally { band: AshBand, along: F64, year: Int }
 
 pub var tally: Tally? = none
 
+// Something that has been traced has no date left to guess, so it goes straight to its rewind.
 pub fn examine(relic: Relic) {
+  if progress.journal.has_traced(relic) { return rewinding.start(relic, none) }
   find = world.glacier.find(relic)
   at = Vector.at(find.at)
   band = ash.nearest(world.glacier.ash, find.origin.year)
@@ -84,5 +89,39 @@ pub view DatingPanel(find: Find) {
         </p>
       </div>
     }
+    <GuessForm relic={find.relic}/>
   </section>
+}
+
+view GuessForm(relic: Relic) {
+  var typed = ""
+  var is_refused = false
+
+  fn submit() {
+    guess = track.read_year(@typed)
+    @is_refused = guess is none and not @typed.is_blank()
+    if not @is_refused { rewinding.start(relic, guess) }
+  }
+
+  <form class="guess" on.submit={submit()}>
+    <label>
+      "The year it was lost"
+      <input
+        inputmode="numeric"
+        autocomplete="off"
+        aria-invalid={@is_refused}
+        value={edit @typed}
+        on.input={@is_refused = false}
+      />
+    </label>
+    <button class="primary">
+      <Icon name={icons.rewind}/>
+      if @typed.is_blank() { "Just rewind" } else { "Rewind to check" }
+    </button>
+    if @is_refused {
+      <p class="danger" role="alert">
+        "Give a year from {first_year} to {present}, or leave it blank."
+      </p>
+    }
+  </form>
 }

@@ -3,6 +3,7 @@ import ./dating
 import ./mode
 import ./paint/camera { Camera }
 import ./paint/tools { xy }
+import ./rewinding
 import ./rules/finds { Find }
 import ./rules/snow { present }
 import ./rules/vector { Vector }
@@ -31,6 +32,7 @@ pub fn follow(size: Vector, seconds: F64) -> Camera {
   wanted = match mode.current {
     :exploring => on_explorer(size)
     :dating(relic) => on_layers(size, world.glacier.find(relic))
+    :rewinding(_) => on_rewind(size)
   }
 
   moved = @camera?.toward(wanted, ease) else wanted
@@ -54,6 +56,18 @@ fn on_layers(size: Vector, find: Find) -> Camera {
     xy(at.x, (at.y + start.y) / 2.0),
     xy(10.0, max(9.0, (at.y - start.y).abs() + 4.0)),
   )
+}
+
+// The view keeps both the find and the sky in it, so it closes in as the find rises. When the years
+// go forward again, it stands back to show the whole glacier.
+fn on_rewind(size: Vector) -> Camera {
+  if rewinding.has_surfaced and not rewinding.is_at_surface {
+    return beside_panel(size, xy(335.0, 70.0), xy(610.0, 260.0))
+  }
+
+  at = rewinding.position()
+  depth = at.y - world.section.level(at.x, 0)
+  beside_panel(size, at - xy(0.0, 2.0 + 0.55 * depth), xy(21.0, 17.0 + 2.0 * depth))
 }
 
 // Fits `extent` meters round a place into the part of the window that the panel leaves free.

@@ -2,7 +2,7 @@
 import ./rules/expeditions { Relic }
 import ./travel
 
-pub type Mode = exploring | dating(Relic)
+pub type Mode = exploring | dating(Relic) | rewinding(Relic)
 
 pub var current = Mode.exploring
 

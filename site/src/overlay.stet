@@ -1,12 +1,16 @@
 // Paints what the explorer knows over the picture, where the dark doesn't dim it.
 import ./dating
 import ./mode
+import ./paint/camps
 import ./paint/marks
 import ./paint/relics
 import ./paint/stage { Stage }
-import ./paint/tools { ramp }
+import ./paint/tools { ramp, xy }
 import ./progress
+import ./rewinding
+import ./rules/expeditions { Relic }
 import ./rules/finds { Find }
+import ./rules/point { to_meters }
 import ./rules/vector { Vector }
 import ./travel
 
@@ -14,6 +18,7 @@ pub fn paint(stage: Stage) {
   match mode.current {
     :exploring => label_lit_ash(stage)
     :dating(relic) => paint_chalk(stage, stage.glacier.find(relic))
+    :rewinding(relic) => return paint_rewind(stage, relic)
   }
 
   paint_finds(stage)
@@ -53,4 +58,17 @@ fn paint_chalk(stage: Stage, find: Find) {
     "#f4c46a",
   )
   marks.paint_tally(stage, tally.band.year, tally.year, tally.along)
+}
+
+fn paint_rewind(stage: Stage, relic: Relic) {
+  nearness = 1.0 - ramp(rewinding.year - F64(rewinding.year_lost), 0.0, 1.0)
+  at = rewinding.position()
+  if nearness > 0.0 {
+    camps.paint_camp(stage, relic.expedition, to_meters(rewinding.parcels[0].along), nearness)
+  }
+
+  marks.paint_trail(stage, rewinding.trail())
+
+  // On the surface, it rests on the snow and isn't half sunk in it.
+  relics.paint_relic(stage, relic, at - xy(0.0, 0.35 * nearness), least_size: 36.0)
 }

@@ -12,3 +12,5 @@ pub live entries = @journal.entries
 pub fn reach(station: Int, in_sight: List<Relic>) {
   @saved.change(it => it.reach(station, in_sight))
 }
+
+pub fn trace(relic: Relic, guess: Int?) { @saved.change(it => it.trace(relic, guess)) }

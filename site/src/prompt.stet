@@ -1,6 +1,7 @@
 // The card at the foot of the screen while exploring.
 import ./dating
 import ./portrait { Portrait }
+import ./progress
 import ./travel
 
 pub view Prompt() {
@@ -12,7 +13,11 @@ pub view Prompt() {
           <small>"Frozen in the wall"</small>
           <h2>{relic.heading()}</h2>
         </div>
-        <button class="primary" on.click={dating.examine(relic)}>"Examine"</button>
+        if progress.journal.has_traced(relic) {
+          <button on.click={dating.examine(relic)}>"Rewind again"</button>
+        } else {
+          <button class="primary" on.click={dating.examine(relic)}>"Examine"</button>
+        }
       </div>
     }
   </div>

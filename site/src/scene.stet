@@ -2,12 +2,14 @@
 import browser
 import ./controls
 import ./lens
+import ./mode
 import ./overlay
 import ./paint/light
 import ./paint/picture
 import ./paint/stage { Stage }
 import ./paint/tiles { Tiles }
 import ./paint/tools { whole }
+import ./rewinding
 import ./rules/snow { present }
 import ./rules/vector { Vector }
 import ./travel
@@ -40,6 +42,8 @@ fn animate(canvas: HTMLCanvasElement) {
     seconds = min((now - last_frame) / 1000.0, longest_frame)
     last_frame = now
     travel.advance(seconds)
+    is_rewinding = mode.current is :rewinding(_)
+    if is_rewinding { rewinding.advance(seconds) }
 
     (width, height) = Window.size()
     size = Vector { x: F64(max(width, 1)), y: F64(max(height, 1)) }
@@ -52,7 +56,7 @@ fn animate(canvas: HTMLCanvasElement) {
       camera: lens.follow(size, seconds),
       glacier: world.glacier,
       section: world.section,
-      year: F64(present),
+      year: if is_rewinding { rewinding.year } else { F64(present) },
       seconds: now / 1000.0,
     }
 

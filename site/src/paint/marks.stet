@@ -5,7 +5,7 @@ import ../rules/finds { Find }
 import ../rules/snow { Year, present }
 import ../rules/vector { Vector }
 import ./stage { Stage }
-import ./tools { fill_with, stroke_line, xy }
+import ./tools { fill_circle, fill_with, stroke_line, xy }
 
 const chalk = "#fffdf4"
 
@@ -51,6 +51,12 @@ pub fn paint_dotted_layer(stage: Stage, find: Find) {
   stroke_line(stage.pen, dots, "#07142b", stage.pixels(6.0))
   stroke_line(stage.pen, dots, "#ffd57e", stage.pixels(3.5))
   stage.pen.restore()
+}
+
+pub fn paint_trail(stage: Stage, trail: [Vector]) {
+  stroke_line(stage.pen, trail, "rgb(7 20 43 / 0.35)", stage.pixels(5.0))
+  stroke_line(stage.pen, trail, "#ffd57e", stage.pixels(2.5))
+  if trail.last() is some(end) { fill_circle(stage.pen, end, stage.pixels(4.5), "#ffd57e") }
 }
 
 // Each layer after the ash, as far as the year `last`, gets a stroke and a number.

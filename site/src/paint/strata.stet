@@ -4,7 +4,7 @@ import ../rules/column { bed_burial }
 import ../rules/snow { Layer, Year, first_year, present }
 import ./stage { Stage }
 import ./tools {
-  Color, add_circle, add_line, blend, fill_with, jitter, rgb, stroke_line, whole, xy,
+  Color, add_circle, add_line, blend, fill_with, jitter, ramp, rgb, stroke_line, whole, xy,
 }
 
 // From fresh snow at the surface to old ice at the bed.
@@ -53,7 +53,7 @@ pub fn visible_strata(stage: Stage) -> List<Stratum> {
 
 pub fn paint_strata(stage: Stage, strata: [Stratum]) {
   paint_bands(stage, strata)
-  paint_years(stage, strata, stage.closeness())
+  paint_years(stage, strata, ramp(stage.camera.scale, 9.0, 20.0))
   paint_ash(stage, strata)
 }
 

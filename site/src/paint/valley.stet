@@ -39,7 +39,8 @@ pub fn paint_sky(stage: Stage) {
 
   paint_stars(stage, horizon)
   for range in 0..3 {
-    color = colors[1].toward(colors[2], 0.34 - 0.14 * F64(range)) * (1.0 - 0.17 * F64(range))
+    shade = colors[1].toward(colors[0], 0.55 * daylight(stage))
+    color = shade.toward(colors[2], 0.3 - 0.12 * F64(range)) * (1.0 - 0.15 * F64(range))
     paint_range(stage, range, horizon, color)
   }
 
@@ -69,7 +70,7 @@ fn paint_range(stage: Stage, range: Int, horizon: F64, color: Color) {
   }
 
   slope = pen.create_linear_gradient(0, horizon - height * 0.8, 0, horizon)
-  slope.add_color_stop(0, color.toward(rgb(255.0, 232.0, 228.0), 0.55 - 0.2 * F64(range)).css())
+  slope.add_color_stop(0, color.toward(rgb(255.0, 238.0, 234.0), 0.85 - 0.3 * F64(range)).css())
   slope.add_color_stop(0.6, color.css())
   pen.begin_path()
   add_line(pen, ridge + [xy(size.x + 8.0, size.y)])

@@ -1,0 +1,73 @@
+// Runs the years backward until a find is on the surface, and then forward again.
+import ./mode
+import ./paint/tools { whole, xy }
+import ./progress
+import ./rules/expeditions { Relic }
+import ./rules/flow { Parcel }
+import ./rules/point { to_meters }
+import ./rules/snow { present }
+import ./rules/track
+import ./rules/vector { Vector }
+import ./world
+
+const today = F64(present)
+
+type Direction = backward | stopped | forward
+
+// Where the find was in each year, from the one in which it was lost.
+pub var parcels: List<Parcel> = []
+pub var year = today
+pub var has_surfaced = false
+
+var direction = Direction.stopped
+
+pub live whole_year = whole(@year.round())
+pub live year_lost = @parcels.first()?.year else present
+pub live is_at_surface = @year == F64(@year_lost)
+pub live is_back = @has_surfaced and @year == today
+
+pub fn start(relic: Relic, guess: Int?) {
+  progress.trace(relic, guess)
+  @parcels = track.trace_back(world.glacier.ice.snow, world.glacier.find(relic).parcel)
+  (@year, @has_surfaced, @direction) = (today, false, :backward)
+  mode.enter(:rewinding(relic))
+}
+
+pub fn go_to(chosen: Int) {
+  (@year, @direction) = (F64(chosen.clamp(@year_lost, present)), :stopped)
+  if @is_at_surface { @has_surfaced = true }
+}
+
+pub fn let_years_pass() { @direction = :forward }
+
+// The years go slowly at each end, and race through the middle.
+pub fn advance(seconds: F64) {
+  if @direction == :stopped { return }
+  from_an_end = min(@year - F64(@year_lost), today - @year)
+  years = min(60.0, 1.4 + 1.3 * from_an_end) * seconds
+  @year += if @direction == :forward { years } else { -years }
+  if @year <= F64(@year_lost) and @direction == :backward { go_to(@year_lost) }
+  if @year >= today and @direction == :forward { go_to(present) }
+}
+
+// Where something is between one midsummer and the next.
+pub fn between(before: Parcel, after: Parcel) -> Vector {
+  part = @year - F64(before.year)
+  x = to_meters(before.along) + to_meters(after.along - before.along) * part
+  xy(x, world.section.level(x, before.burial + whole(F64(after.burial - before.burial) * part)))
+}
+
+pub fn position() -> Vector {
+  i = whole(@year) - @year_lost
+  between(@parcels[i], @parcels[min(i + 1, @parcels.size - 1)])
+}
+
+// The part of the find's track that's still to come.
+pub fn trail() -> List<Vector> {
+  later = @parcels[whole(@year) - @year_lost + 1..].map(parcel => {
+    x = to_meters(parcel.along)
+    xy(x, world.section.level(x, parcel.burial))
+  })
+
+  [position()] + later
+}

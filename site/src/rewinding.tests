@@ -1,0 +1,62 @@
+import test_tabs { BrowserTab, becomes_true, css, role, wait }
+import ./helpers { beside, open_page }
+
+with test_tabs
+
+fn rewind_with(tab: BrowserTab, typed: Str) {
+  tab.click("Examine")
+  tab.type("The year it was lost", typed)
+  tab.press("enter")
+}
+
+fn shown_year(tab: BrowserTab) -> Int {
+  tab.texts(css(".calendar"))[0].to_int() else panic("the calendar shows a year")
+}
+
+// The mug was dropped 33 years ago, and has moved a little over 1.1 m a year since.
+test "a rewind runs back to the year of the loss, and tells how far the find has come" {
+  tab = open_page(journal: beside(:mug))
+  rewind_with(tab, "1993")
+  wait(2s)
+  expect 1993 < shown_year(tab) < 2026 and not tab.is_visible("Station Kestrel")
+  expect becomes_true(10s, () => tab.is_visible("Station Kestrel"))
+  expect shown_year(tab) == 1993
+  expect tab.texts(css(".facts"))
+    == ["Lost in 1993. You dated it exactly. The ice has carried it 37 m, and buried it 21 m deep."]
+
+  tab.click("Let the years pass")
+  expect becomes_true(10s, () => tab.is_visible("Back to the tunnels"))
+  expect shown_year(tab) == 2026
+  tab.click("Back to the tunnels")
+  expect tab.is_visible("Rewind again")
+}
+
+test "a wrong date stands, even after a reload in the middle of its rewind" {
+  tab = open_page(journal: beside(:teapot))
+  rewind_with(tab, "1884")
+  tab.reload()
+  tab.click("Rewind again")
+  tab.click("Skip to the surface")
+  expect tab.has_text(css(".facts"), "Lost in 1868. You said 1884, which is 16 years too late.")
+}
+
+test "a count that's typed in place of a year is refused, and a blank is allowed" {
+  tab = open_page(journal: beside(:mug))
+  rewind_with(tab, "4")
+  expect tab.texts(role(:alert)) == ["Give a year from 1350 to 2026, or leave it blank."]
+  tab.type("The year it was lost", " ")
+  tab.click("Just rewind")
+  tab.click("Skip to the surface")
+  expect tab.has_text(css(".facts"), "You didn't date it.")
+}
+
+test "the slider stops the years wherever it's put" {
+  tab = open_page(journal: beside(:teapot))
+  rewind_with(tab, "1868")
+  tab.click("Skip to the surface")
+  tab.click("Let the years pass")
+  wait(1s)
+  tab.type("Year", "1900")
+  wait(2s)
+  expect shown_year(tab) == 1900
+}

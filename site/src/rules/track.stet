@@ -1,0 +1,31 @@
+// The way that a find has come, which is worked out by rewinding it from where it lies.
+import ./flow { Origin, Parcel, came_from, rewind }
+import ./snow { Snow, Year }
+
+// Where it was in each year, from the surface to today.
+pub fn trace_back(snow: Snow, today: Parcel) -> List<Parcel> {
+  claim every origin: Origin {
+    if came_from(snow, today, origin) {
+      result.size == today.year - origin.year + 1
+        and result[0] == Parcel { year: origin.year, along: origin.along, burial: 0 }
+        and every i, parcel in result {
+          parcel.year == origin.year + i and came_from(snow, parcel, origin)
+        }
+    }
+  }
+
+  lost = rewind(snow, today).year
+  var track = List<Parcel>()
+  for year in lost..=today.year { track.push(rewind(snow, today, until: year)) }
+  track
+}
+
+// Reads a year that someone has typed. Spaces round it don't matter.
+pub fn read_year(typed: Str) -> Year? { Year.of(try typed.trim().to_int()) }
+
+pub fn verdict(guess: Int?, truth: Year) -> Text {
+  year = guess else return "You didn't date it."
+  if year == truth { return "You dated it exactly." }
+  error = (year - truth).abs().with_noun("year", "years")
+  "You said {year}, which is {error} too {if year < truth { "early" } else { "late" }}."
+}
