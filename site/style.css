@@ -142,3 +142,4 @@ small { color: var(--haze) }
   pointer-events: none;
 }
 @media (min-width: 700px) { .calendar { inset: 1.75rem 400px auto 0 } }
+.companions { display: grid; gap: 0.6rem }

@@ -1,7 +1,9 @@
 // Paints what the explorer knows over the picture, where the dark doesn't dim it.
+import ./clues { Clue }
 import ./dating
 import ./mode
 import ./paint/camps
+import ./paint/glimmer
 import ./paint/marks
 import ./paint/relics
 import ./paint/stage { Stage }
@@ -16,7 +18,10 @@ import ./travel
 
 pub fn paint(stage: Stage) {
   match mode.current {
-    :exploring => label_lit_ash(stage)
+    :exploring => {
+      paint_clues(stage, clues.today)
+      label_lit_ash(stage)
+    }
     :dating(relic) => paint_chalk(stage, stage.glacier.find(relic))
     :rewinding(relic) => return paint_rewind(stage, relic)
   }
@@ -33,6 +38,12 @@ fn paint_finds(stage: Stage) {
     } else {
       relics.paint_shadow(stage, find.relic, at)
     }
+  }
+}
+
+fn paint_clues(stage: Stage, shown: [Clue]) {
+  for clue in shown {
+    glimmer.paint_glimmer(stage, clue.line, clue.expedition.color)
   }
 }
 
@@ -67,8 +78,21 @@ fn paint_rewind(stage: Stage, relic: Relic) {
     camps.paint_camp(stage, relic.expedition, to_meters(rewinding.parcels[0].along), nearness)
   }
 
+  if rewinding.has_surfaced { paint_companions(stage, relic) }
   marks.paint_trail(stage, rewinding.trail())
 
   // On the surface, it rests on the snow and isn't half sunk in it.
   relics.paint_relic(stage, relic, at - xy(0.0, 0.35 * nearness), least_size: 36.0)
+}
+
+// The ice carries the rest of the expedition's things too, each from its own summer.
+fn paint_companions(stage: Stage, relic: Relic) {
+  paint_clues(stage, clues.in_year(stage.year).filter(clue => clue.expedition == relic.expedition))
+  for companion in relic.expedition.relics() {
+    origin = stage.glacier.find(companion).origin
+    if companion == relic or not progress.journal.has_found(companion) { continue }
+    if F64(origin.year) > stage.year { continue }
+    (x, burial) = clues.drift(origin, stage.year)
+    relics.paint_relic(stage, companion, xy(x, stage.section.level(x, burial)))
+  }
 }

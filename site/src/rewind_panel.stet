@@ -1,10 +1,13 @@
 // What's said while a find is rewound, and its story once it has reached the surface.
 import icons { Icon }
+import ./clues
 import ./mode
 import ./portrait { Portrait }
 import ./progress
 import ./rewinding
+import ./rules/expeditions { Expedition }
 import ./rules/finds { Find }
+import ./rules/hints { Precision }
 import ./rules/point { meter }
 import ./rules/snow { present }
 import ./rules/track
@@ -28,7 +31,12 @@ pub view RewindPanel(find: Find) {
       </button>
     </header>
     if rewinding.has_surfaced {
-      <Story find={find}/>
+      if rewinding.is_at_surface {
+        <Story find={find}/>
+      } else {
+        <Companions expedition={find.relic.expedition}/>
+      }
+      <Timeline/>
     } else {
       <p class="muted">"The snow lifts off, a year at a time, and the ice runs back uphill."</p>
       <button autofocus on.click={rewinding.go_to(rewinding.year_lost)}>
@@ -49,6 +57,38 @@ view Story(find: Find) {
     "{track.verdict(@guess, rewinding.year_lost)} The ice has carried it {@carried} m, "
     "and buried it {world.glacier.ice.depth_at(find.at) / meter} m deep."
   </p>
+}
+
+view Companions(expedition: Expedition) {
+  live missing = clues.earned.count(hint => hint.relic.expedition == expedition)
+  live precision = hints.precision_for(world.glacier, progress.entries, expedition)
+
+  <div class="companions" role="status">
+    if progress.journal.has_finished(expedition) {
+      <p>"You've traced all that they lost."</p>
+      <blockquote>{expedition.ending()}</blockquote>
+    } else if @missing == 0 {
+      <p>"You've found all that they lost. Rewind the rest to learn how their story ends."</p>
+    } else {
+      <p>
+        "The ice took " <strong>{@missing.with_noun("more thing", "more things")}</strong>
+        " from their trail. Look for a glimmer in the walls, wherever a "
+        <span style.color={expedition.color}>"colored stretch"</span>
+        " comes to rest."
+      </p>
+      <p class="muted">
+        if @precision == :close {
+          "An exact date has narrowed the search to {Precision.close.length / meter} m."
+        } else {
+          "Date one of their things exactly, and the search narrows from "
+          "{Precision.rough.length / meter} m to {Precision.close.length / meter} m."
+        }
+      </p>
+    }
+  </div>
+}
+
+view Timeline() {
   <footer>
     <input
       type="range"

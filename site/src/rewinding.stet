@@ -50,16 +50,10 @@ pub fn advance(seconds: F64) {
   if @year >= today and @direction == :forward { go_to(present) }
 }
 
-// Where something is between one midsummer and the next.
-pub fn between(before: Parcel, after: Parcel) -> Vector {
-  part = @year - F64(before.year)
-  x = to_meters(before.along) + to_meters(after.along - before.along) * part
-  xy(x, world.section.level(x, before.burial + whole(F64(after.burial - before.burial) * part)))
-}
-
 pub fn position() -> Vector {
   i = whole(@year) - @year_lost
-  between(@parcels[i], @parcels[min(i + 1, @parcels.size - 1)])
+  (x, burial) = @parcels[i].toward(@parcels[min(i + 1, @parcels.size - 1)], @year - @year.floor())
+  xy(x, world.section.level(x, burial))
 }
 
 // The part of the find's track that's still to come.

@@ -1,5 +1,7 @@
 import test_tabs { BrowserTab, becomes_true, css, role, wait }
 import ./helpers { beside, open_page }
+import ./rules/expeditions { Relic }
+import ./rules/journal { Entry }
 
 with test_tabs
 
@@ -59,4 +61,28 @@ test "the slider stops the years wherever it's put" {
   tab.type("Year", "1900")
   wait(2s)
   expect shown_year(tab) == 1900
+}
+
+fn hint_after(tab: BrowserTab, typed: Str) -> Text {
+  rewind_with(tab, typed)
+  tab.click("Skip to the surface")
+  tab.type("Year", "2026")
+  tab.texts(css(".companions"))[0]
+}
+
+test "an exact date narrows the search for the companions that are still missing" {
+  hint = hint_after(open_page(journal: beside(:mug, earlier: [Entry { relic: :knight }])), "1993")
+  expect hint.starts_with("The ice took 2 more things from their trail.")
+  expect hint.ends_with("An exact date has narrowed the search to 24 m.")
+}
+
+test "a date that's a year out leaves the search wide" {
+  hint = hint_after(open_page(journal: beside(:mug)), "1994")
+  expect hint.starts_with("The ice took 3 more things") and hint.ends_with("from 80 m to 24 m.")
+}
+
+test "tracing an expedition's last thing tells how its story ends" {
+  earlier = [Relic.cassette, :goggles, :knight].map(relic => Entry { relic, is_traced: true })
+  hint = hint_after(open_page(journal: beside(:mug, earlier: earlier)), "")
+  expect hint.ends_with("The game went on by post for thirty years.")
 }

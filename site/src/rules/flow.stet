@@ -1,5 +1,6 @@
 // How the ice moves. Each year buries everything under that year's snow and carries it downhill,
 // and each such step can be undone exactly, since it's all in whole numbers.
+import ./point { to_meters }
 import ./snow { Snow, Year, first_year }
 
 // These are in millimeters a year. The bed holds the ice back, so deep ice is slower.
@@ -11,6 +12,12 @@ pub data Origin { year: Year, along: Int }
 
 // Where something is in a certain year, and how much snow lies over it. It doesn't know its origin.
 pub data Parcel { year: Year, along: Int, burial: Int }
+
+// The meters along and the burial, part of the way from one year's parcel to the next's.
+pub fn Parcel.toward(self, next: Parcel, part: F64) -> (F64, Int) {
+  along = to_meters(@along) + to_meters(next.along - @along) * part
+  (along, @burial + (F64(next.burial - @burial) * part).to_int_clamped())
+}
 
 fn speed(burial: Int) -> Int {
   max(slowest_speed, surface_speed - burial * burial / 1_200_000)

@@ -1,6 +1,6 @@
 // All that the explorer has done in one glacier. This is what's saved.
 import json { Json }
-import ./expeditions { Relic }
+import ./expeditions { Expedition, Relic }
 import ./glacier { GlacierNumber }
 
 // `guess` is the year that the explorer gave before the first rewind, if they gave one.
@@ -23,6 +23,10 @@ pub fn Journal.entry(self, relic: Relic) -> Entry? {
 
 pub fn Journal.has_found(self, relic: Relic) -> Bool { @entry(relic) is not none }
 pub fn Journal.has_traced(self, relic: Relic) -> Bool { @entry(relic)?.is_traced else false }
+
+pub fn Journal.has_finished(self, expedition: Expedition) -> Bool {
+  expedition.relics().all(relic => @has_traced(relic))
+}
 
 pub fn Journal.reach(edit self, station: Int, in_sight: [Relic]) {
   @station = station
