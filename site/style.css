@@ -76,12 +76,20 @@ small { color: var(--haze) }
 .prompt {
   position: absolute;
   inset: auto 1rem 1.25rem;
-  display: flex;
-  justify-content: center;
+  display: grid;
+  justify-items: center;
+  gap: 0.5rem;
   pointer-events: none;
 }
+.advice { max-width: 27rem; padding-block: 0.6rem; text-align: center; pointer-events: none }
 .sighting { display: flex; align-items: center; gap: 1rem; padding-block: 0.75rem }
 .sighting h2 { font-size: 1.35rem; line-height: 1.1 }
+
+.toolbar { position: absolute; top: 1rem; right: 1rem; display: flex; gap: 0.15rem; padding: 0.35rem }
+
+.chart { position: absolute; bottom: 1.25rem; left: 1rem; width: min(19rem, 24vw); padding: 0.5rem; cursor: zoom-out }
+.chart svg { display: block; width: 100%; height: auto }
+@media (max-width: 899px) { .chart { display: none } }
 
 /* The panel for dating and rewinding. lens.stet leaves room for it. */
 

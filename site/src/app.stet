@@ -1,33 +1,37 @@
+import widgets/tooltips
+import ./chart { Chart }
 import ./controls
 import ./dating { DatingPanel }
 import ./mode
-import ./prompt { Prompt }
+import ./prompt { Prompt, Whereabouts }
 import ./rewind_panel { RewindPanel }
-import ./rules/ash
-import ./rules/point { meter }
 import ./scene { Scene }
-import ./travel
+import ./toolbar { Toolbar }
 import ./world
 
 view Page() {
   <main class="dark" on.keydown={controls.press_key(event)} on.keyup={controls.release_key(event)}>
     <Scene/>
+    if mode.current is :exploring | :map { <Toolbar/> }
     match mode.current {
       :exploring => {
         <Whereabouts/>
+        <Chart/>
         <Prompt/>
       }
+      :map => <MapCaption/>
       :dating(relic) => <DatingPanel find={world.glacier.find(relic)}/>
       :rewinding(relic) => <RewindPanel find={world.glacier.find(relic)}/>
     }
+    <tooltips.Tooltips/>
   </main>
 }
 
-view Whereabouts() {
-  live here = world.glacier.tunnels.stations[travel.station].at
-
-  <div class="panel whereabouts">
-    <p class="depth">"{max(0, world.glacier.ice.depth_at(@here)) / meter} m down"</p>
-    <p class="age">{ash.describe_age(world.glacier.ash, world.glacier.ice.year_at(@here))}</p>
+view MapCaption() {
+  <div class="prompt">
+    <p class="panel advice">
+      "Pick any place to walk there. " <span class="narrow-only">"Drag to see more. "</span>
+      "White lines show where you've been, and each colored stretch hides something."
+    </p>
   </div>
 }

@@ -30,6 +30,7 @@ pub fn press_key(event: KeyEvent) {
     }
     :exploring => {}
     :dating(_) => dating.count(-direction.y.to_int_clamped())
+    :map => lens.pan_map(-40.0 * direction.x)
     :rewinding(_) => return
   }
 
@@ -79,6 +80,7 @@ pub fn move_pointer(event: PointerEvent) {
       travel.let_go()
       lens.zoom_by(motion.scale)
     }
+    :map => lens.pan_map(motion.dx)
     :dating(_) => dating.chalk_at(place)
     :rewinding(_) => {}
   }
@@ -97,6 +99,10 @@ fn tap(place: Vector) {
         relic => world.glacier.find(relic).at.is_within(1200, place.point())
       )
       if touched is some(relic) { dating.examine(relic) } else { travel.walk_to(place) }
+    }
+    :map => {
+      mode.enter(:exploring)
+      travel.walk_to(place)
     }
     :dating(_) => dating.chalk_at(place)
     :rewinding(_) => {}

@@ -26,11 +26,21 @@ var zoom = 1.0
 
 pub fn zoom_by(factor: F64) { @zoom = (@zoom * factor).clamp(0.45, 2.2) }
 
+// A narrow window shows only part of the map, which starts at the explorer and can be dragged.
+var map_x = 0.0
+
+pub fn pan_map(pixels: F64) {
+  size = @camera?.size else return
+  @map_x = on_map(size).center.x - pixels / on_map(size).scale
+}
+
 pub fn follow(size: Vector, seconds: F64) -> Camera {
   ease = 1.0 - (-3.5 * seconds).exp()
   @darkness += ease * ((if mode.current is :dating(_) { 0.5 } else { 1.0 }) - @darkness)
+  if mode.current != :map { @map_x = travel.position.x }
   wanted = match mode.current {
     :exploring => on_explorer(size)
+    :map => on_map(size)
     :dating(relic) => on_layers(size, world.glacier.find(relic))
     :rewinding(_) => on_rewind(size)
   }
@@ -44,6 +54,14 @@ pub fn follow(size: Vector, seconds: F64) -> Camera {
 fn on_explorer(size: Vector) -> Camera {
   scale = 12.0 + (size.x * size.y).sqrt() / 40.0
   Camera { center: travel.ahead(), scale: scale * @zoom, size }
+}
+
+fn on_map(size: Vector) -> Camera {
+  (left, right) = (0.0, 660.0)
+  scale = max(size.x / (right - left), min(1.3, size.y / 300.0))
+  slack = max(0.0, (right - left - size.x / scale) / 2.0)
+  middle = (left + right) / 2.0
+  Camera { center: xy(@map_x.clamp(middle - slack, middle + slack), 75.0), scale, size }
 }
 
 // This takes in the find, and the ash that it's counted from.
@@ -62,7 +80,7 @@ fn on_layers(size: Vector, find: Find) -> Camera {
 // go forward again, it stands back to show the whole glacier.
 fn on_rewind(size: Vector) -> Camera {
   if rewinding.has_surfaced and not rewinding.is_at_surface {
-    return beside_panel(size, xy(335.0, 70.0), xy(610.0, 260.0))
+    return beside_panel(size, xy(335.0, 60.0), xy(610.0, 260.0))
   }
 
   at = rewinding.position()

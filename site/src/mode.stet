@@ -2,11 +2,15 @@
 import ./rules/expeditions { Relic }
 import ./travel
 
-pub type Mode = exploring | dating(Relic) | rewinding(Relic)
+pub type Mode = exploring | map | dating(Relic) | rewinding(Relic)
 
 pub var current = Mode.exploring
 
 pub fn enter(next: Mode) {
   travel.halt()
   @current = next
+}
+
+pub fn toggle_map() {
+  enter(if @current == :map { :exploring } else { :map })
 }

@@ -22,11 +22,16 @@ pub fn paint(stage: Stage) {
       paint_clues(stage, clues.today)
       label_lit_ash(stage)
     }
+    :map => {
+      marks.paint_footsteps(stage, progress.journal.walked)
+      paint_clues(stage, clues.today)
+    }
     :dating(relic) => paint_chalk(stage, stage.glacier.find(relic))
     :rewinding(relic) => return paint_rewind(stage, relic)
   }
 
   paint_finds(stage)
+  marks.paint_beacon(stage, travel.position)
 }
 
 fn paint_finds(stage: Stage) {

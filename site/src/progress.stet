@@ -8,6 +8,7 @@ live saved = storage.slot("journal", Journal {})
 pub live journal = @saved.value
 pub live glacier_number = @journal.glacier
 pub live entries = @journal.entries
+pub live is_finished = Relic.all.all(relic => @journal.has_traced(relic))
 
 pub fn reach(station: Int, in_sight: List<Relic>) {
   @saved.change(it => it.reach(station, in_sight))

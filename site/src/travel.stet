@@ -1,9 +1,11 @@
 // Where the explorer is, where they've been told to go, and where their lamp points.
+import ./mode
 import ./paint/figure { Pose }
 import ./paint/hollows
 import ./progress
 import ./rules/expeditions { Relic }
 import ./rules/explorer { Explorer }
+import ./rules/guide
 import ./rules/vector { Vector }
 import ./world
 
@@ -14,6 +16,10 @@ pub var explorer = Explorer(saved_station())
 pub live position = @explorer.position(world.glacier.tunnels)
 pub live station = @explorer.station
 pub live in_sight = world.glacier.seen_from(@station)
+
+// If two things are in sight, one that's still to be traced comes first.
+pub live sighting =
+  @in_sight.first_where(relic => not progress.journal.has_traced(relic)) else @in_sight.first()
 
 // The way that a held key or a dragging finger is pulling.
 var pull: Vector? = none
@@ -32,6 +38,12 @@ pub fn walk_to(place: Vector) {
   tunnels = world.glacier.tunnels
   @pull = none
   @explorer.head_for(tunnels, tunnels.nearest(place.point()))
+}
+
+pub fn follow_water() {
+  goal = guide.next_goal(world.glacier, progress.journal, @station) else return
+  mode.enter(:exploring)
+  @explorer.head_for(world.glacier.tunnels, goal)
 }
 
 pub fn steer(direction: Vector) { @pull = direction }

@@ -5,7 +5,7 @@ import ../rules/finds { Find }
 import ../rules/snow { Year, present }
 import ../rules/vector { Vector }
 import ./stage { Stage }
-import ./tools { fill_circle, fill_with, stroke_line, xy }
+import ./tools { add_line, fill_circle, fill_with, ramp, rgb, stroke_line, stroke_with, xy }
 
 const chalk = "#fffdf4"
 
@@ -51,6 +51,36 @@ pub fn paint_dotted_layer(stage: Stage, find: Find) {
   stroke_line(stage.pen, dots, "#07142b", stage.pixels(6.0))
   stroke_line(stage.pen, dots, "#ffd57e", stage.pixels(3.5))
   stage.pen.restore()
+}
+
+// The tunnels that have been walked. A saved journal may name stations that this glacier lacks.
+pub fn paint_footsteps(stage: Stage, walked: [Int]) {
+  tunnels = stage.glacier.tunnels
+  stage.pen.begin_path()
+  for number in walked {
+    if not tunnels.has(number) { continue }
+    station = tunnels.stations[number]
+    add_line(stage.pen, [Vector.at(tunnels.stations[station.parent].at), Vector.at(station.at)])
+  }
+
+  stroke_with(
+    stage.pen,
+    rgb(255.0, 255.0, 255.0).css(alpha: 1.0 - stage.closeness()),
+    stage.pixels(2.2),
+  )
+}
+
+// From far off the explorer is too small to see, so a pulsing dot stands in.
+pub fn paint_beacon(stage: Stage, at: Vector) {
+  opacity = 1.0 - ramp(stage.camera.scale, 4.0, 9.0)
+  if opacity == 0.0 { return }
+  pulse = (stage.seconds / 1.6).floor_mod(1.0)
+  stage.pen.global_alpha = opacity * (1.0 - pulse) * 0.6
+  fill_circle(stage.pen, at, stage.pixels(7.0 + 18.0 * pulse), "#fff")
+  stage.pen.global_alpha = opacity
+  fill_circle(stage.pen, at, stage.pixels(7.5), "#fff")
+  fill_circle(stage.pen, at, stage.pixels(5.0), "#ee5a36")
+  stage.pen.global_alpha = 1
 }
 
 pub fn paint_trail(stage: Stage, trail: [Vector]) {

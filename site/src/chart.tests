@@ -1,0 +1,44 @@
+import test_tabs { becomes_true, css, wait }
+import ./helpers { beside, canvas, click_at, open_page }
+import ./rules/journal { Entry, Journal }
+
+with test_tabs
+
+const mug_traced = Journal {
+  entries: [Entry { relic: :mug, is_traced: true, guess: 1993 }],
+  station: 70,
+}
+
+// The map is 660 m across in 900 pixels, with its middle at a level of 75 m.
+fn on_map(x: F64, y: F64) -> (F64, F64) { (x * 900.0 / 660.0, 300.0 + (y - 75.0) * 900.0 / 660.0) }
+
+test "the map marks the cassette's place in its expedition's color, and a click walks there" {
+  tab = open_page(journal: mug_traced)
+  expect tab.count(css(".chart .clue")) == 3
+  tab.click("Open the map")
+  wait(4s)
+  (x, y) = on_map(307.5, 52.5)
+  mark = tab.color_at(css(canvas), x, y)
+  expect mark.r > 230 and 130 < mark.g < 180 and mark.b < 130
+
+  click_at(tab, x, y)
+  expect becomes_true(60s, () => tab.is_visible("Examine"))
+  expect tab.count(css(".chart .clue")) < 3
+}
+
+test "the map shows no hint before anything is traced" {
+  tab = open_page(journal: beside(:mug))
+  expect tab.count(css(".chart .clue")) == 0
+  tab.click("Map")
+  wait(4s)
+  (x, y) = on_map(307.5, 52.5)
+  expect tab.color_at(css(canvas), x, y).r < 200
+  tab.click("Map")
+  expect tab.is_visible("Examine")
+}
+
+test "following the water leads to a find" {
+  tab = open_page()
+  tab.click("Follow the water")
+  expect becomes_true(20s, () => tab.is_visible("Enamel mug"))
+}
