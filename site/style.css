@@ -127,7 +127,7 @@ small { color: var(--haze) }
 .guess { display: grid; grid-template-columns: 1fr auto; align-items: end; gap: 0.4rem 0.6rem }
 .guess p { grid-column: 1 / -1; font-size: 0.9rem }
 
-.side blockquote {
+blockquote {
   margin: 0;
   padding: 0;
   border: 0;
@@ -151,3 +151,20 @@ small { color: var(--haze) }
 }
 @media (min-width: 700px) { .calendar { inset: 1.75rem 400px auto 0 } }
 .companions { display: grid; gap: 0.6rem }
+
+/* The notebook */
+
+dialog.notebook { width: min(36rem, 100vw); max-width: none }
+dialog > header { display: flex; align-items: start; justify-content: space-between; gap: 1rem }
+dialog h2 { font-size: 1.7rem }
+.notebook section { display: grid; gap: 0.5rem; padding-block: 1.1rem }
+.notebook section + section { border-top: 1px solid var(--edge) }
+.notebook h3 { font-size: 1.3rem }
+.notebook ul { display: grid; gap: 0.7rem; margin: 0.3rem 0; padding: 0; list-style: none }
+.notebook li { display: flex; align-items: center; gap: 0.9rem; margin: 0 }
+.notebook li button { margin-inline-start: auto }
+.notebook li p { color: var(--haze); line-height: 1.35 }
+.notebook .portrait { padding: 0.3rem; width: 3.4rem; height: 3.4rem; border-radius: 12px; background: #2a62a6 }
+.notebook .missing { color: var(--haze) }
+.notebook .missing .portrait { background: #142c55 }
+.notebook .missing path { filter: brightness(0); opacity: 0.5 }

@@ -3,6 +3,7 @@ import ./chart { Chart }
 import ./controls
 import ./dating { DatingPanel }
 import ./mode
+import ./notebook { Notebook }
 import ./prompt { Prompt, Whereabouts }
 import ./rewind_panel { RewindPanel }
 import ./scene { Scene }
@@ -23,6 +24,7 @@ view Page() {
       :dating(relic) => <DatingPanel find={world.glacier.find(relic)}/>
       :rewinding(relic) => <RewindPanel find={world.glacier.find(relic)}/>
     }
+    if mode.sheet == :notebook { <Notebook on.close={mode.close_sheet()}/> }
     <tooltips.Tooltips/>
   </main>
 }

@@ -8,6 +8,7 @@ import ./rewinding
 import ./rules/expeditions { Expedition }
 import ./rules/finds { Find }
 import ./rules/hints { Precision }
+import ./rules/ledger
 import ./rules/point { meter }
 import ./rules/snow { present }
 import ./rules/track
@@ -47,15 +48,14 @@ pub view RewindPanel(find: Find) {
 }
 
 view Story(find: Find) {
-  live guess = progress.journal.entry(find.relic)?.guess
-  live carried = (find.at.x - rewinding.parcels[0].along) / meter
+  live line = ledger.line_for(world.glacier, find, progress.journal.entry(find.relic)?.guess)
 
   <p class="muted">{find.relic.expedition.story()}</p>
   <blockquote>{find.relic.note()}</blockquote>
   <p class="facts" role="status">
-    <strong>"Lost in {rewinding.year_lost}. "</strong>
-    "{track.verdict(@guess, rewinding.year_lost)} The ice has carried it {@carried} m, "
-    "and buried it {world.glacier.ice.depth_at(find.at) / meter} m deep."
+    <strong>"Lost in {@line.lost}. "</strong>
+    "{track.verdict(@line.guess, @line.lost)} The ice has carried it {@line.carried} m, "
+    "and buried it {@line.depth} m deep."
   </p>
 }
 

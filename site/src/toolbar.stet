@@ -1,6 +1,7 @@
 import icons { Icon }
 import ./mode
 import ./progress
+import ./rules/expeditions { Relic }
 import ./travel
 
 pub view Toolbar() {
@@ -22,6 +23,10 @@ pub view Toolbar() {
       on.click={mode.toggle_map()}
     >
       <Icon name={icons.map}/>
+    </button>
+    <button class="ghost" aria-label="Notebook" data-tip="Notebook" on.click={mode.open(:notebook)}>
+      <Icon name={icons.book_open}/>
+      "{progress.entries.count(entry => entry.is_traced)}/{Relic.all.size}"
     </button>
   </nav>
 }

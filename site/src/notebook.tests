@@ -1,0 +1,61 @@
+import test_tabs { becomes_true, css }
+import ./helpers { open_page }
+import ./rules/journal { Entry, Journal }
+
+with test_tabs
+
+const some_way_in = Journal {
+  entries: [
+    Entry { relic: :teapot, is_traced: true, guess: 1870 },
+    Entry { relic: :mug, is_traced: true, guess: 1993 },
+    Entry { relic: :cassette },
+    Entry { relic: :knight, is_traced: true },
+  ],
+  station: 460,  // This is on the branch that leads to the cassette.
+}
+
+test "an empty notebook gives nothing away" {
+  tab = open_page()
+  tab.click("Notebook")
+  expect tab.texts(css(".score")) == ["0 of 20 traced, and 0 dated exactly"]
+  expect tab.texts(css(".notebook h3")) == List.filled(5, "An unknown party")
+  tab.click("Ledger")
+  expect tab.is_visible("Rewind a find, and it's entered here.")
+}
+
+test "the notebook names the expeditions that are known, and dates only what's been traced" {
+  tab = open_page(journal: some_way_in)
+  tab.click("Notebook")
+  expect tab.texts(css(".score")) == ["3 of 20 traced, and 1 dated exactly"]
+  expect tab.texts(css(".chapter h3")) == [
+    "Station Kestrel",
+    "An unknown party",
+    "Miss Harrow's Ascent",
+    "An unknown party",
+    "An unknown party",
+  ]
+  expect tab.texts(css(".chapter b"))[..4]
+    == ["Enamel mug, 1993", "Cassette tape", "Snow goggles", "Chess knight, 1995"]
+  expect tab.texts(css(".missing p"))[..2] == ["Found, but not yet rewound.", "Still in the ice."]
+  expect tab.count(css(".chapter blockquote")) == 0
+}
+
+test "the ledger has each traced find's figures, and can be sorted by year" {
+  tab = open_page(journal: some_way_in)
+  tab.click("Notebook")
+  tab.click("Ledger")
+  tab.click("Lost")
+  expect tab.texts(css("tbody tr")) == [
+    "Teapot 1868 1870 171 m 62 m",
+    "Enamel mug 1993 1993 37 m 21 m",
+    "Chess knight 1995 – 35 m 17 m",
+  ]
+}
+
+test "the notebook leads back to a find that was passed by" {
+  tab = open_page(journal: some_way_in)
+  tab.click("Notebook")
+  tab.click("Walk to the cassette tape")
+  expect becomes_true(60s, () => tab.is_visible("Examine"))
+  expect tab.texts(css(".sighting h2")) == ["Cassette tape"]
+}
