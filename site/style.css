@@ -168,3 +168,27 @@ dialog h2 { font-size: 1.7rem }
 .notebook .missing { color: var(--haze) }
 .notebook .missing .portrait { background: #142c55 }
 .notebook .missing path { filter: brightness(0); opacity: 0.5 }
+.notebook > footer { display: flex; align-items: center; justify-content: space-between; margin-top: 1rem }
+
+/* The overlook */
+
+.overlook {
+  position: absolute;
+  inset: 0;
+  display: grid;
+  align-content: space-between;
+  justify-items: center;
+  padding: 7vh 1.25rem 5vh;
+  background: linear-gradient(transparent 62%, rgb(9 13 28 / 0.85) 80%);
+  text-align: center;
+}
+.overlook h1 {
+  font-size: clamp(2rem, min(11vw, 10vh), 5rem);
+  line-height: 1.05;
+  text-shadow: 0 2px 30px rgb(8 16 46 / 0.6);
+  text-wrap: balance;
+}
+.invitation { display: grid; gap: 1.1rem; max-width: 40rem }
+.invitation p { font: clamp(1rem, 2.6vh, 1.25rem)/1.45 var(--font-heading); text-wrap: balance }
+.invitation .row { justify-content: center }
+.invitation button { min-height: 2.75rem; padding-inline: 1.25rem; font-size: 1rem }

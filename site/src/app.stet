@@ -1,9 +1,11 @@
+import widgets/dialog
 import widgets/tooltips
 import ./chart { Chart }
 import ./controls
 import ./dating { DatingPanel }
 import ./mode
 import ./notebook { Notebook }
+import ./overlook { Overlook }
 import ./prompt { Prompt, Whereabouts }
 import ./rewind_panel { RewindPanel }
 import ./scene { Scene }
@@ -12,9 +14,10 @@ import ./world
 
 view Page() {
   <main class="dark" on.keydown={controls.press_key(event)} on.keyup={controls.release_key(event)}>
-    <Scene/>
+    <Scene key={world.number}/>
     if mode.current is :exploring | :map { <Toolbar/> }
     match mode.current {
+      :overlook => <Overlook/>
       :exploring => {
         <Whereabouts/>
         <Chart/>
@@ -25,6 +28,7 @@ view Page() {
       :rewinding(relic) => <RewindPanel find={world.glacier.find(relic)}/>
     }
     if mode.sheet == :notebook { <Notebook on.close={mode.close_sheet()}/> }
+    <dialog.ConfirmDialog/>
     <tooltips.Tooltips/>
   </main>
 }

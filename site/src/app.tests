@@ -1,5 +1,5 @@
 import test_tabs { css, wait }
-import ./helpers { canvas, click_at, depth, open_page }
+import ./helpers { canvas, click_at, depth, open_page, reload }
 
 with test_tabs
 
@@ -54,14 +54,14 @@ test "the explorer stops at the first find, and is still there after a reload" {
   expect tab.is_visible("Enamel mug")
   tab.key_up("right")
   found_at = depth(tab)
-  tab.reload()
+  reload(tab)
   expect tab.is_visible("Enamel mug") and depth(tab) == found_at
 }
 
 test "a saved place that isn't in the tunnels gives way to the entrance" {
   tab = open_page()
   tab.store(:local, "journal", `{"glacier":1,"entries":[],"station":99999,"walked":[-4,99999]}`)
-  tab.reload()
+  reload(tab)
   expect tab.is_visible("Ice from after 2010")
 }
 

@@ -31,7 +31,7 @@ pub fn press_key(event: KeyEvent) {
     :exploring => {}
     :dating(_) => dating.count(-direction.y.to_int_clamped())
     :map => lens.pan_map(-40.0 * direction.x)
-    :rewinding(_) => return
+    :overlook | :rewinding(_) => return
   }
 
   event.prevent_default()
@@ -52,7 +52,7 @@ fn steer_by_keys() {
 }
 
 // A key that's let go while another window has the focus is never reported.
-pub fn release_all() {
+fn release_all() {
   @held_keys = Map()
   travel.let_go()
 }
@@ -62,6 +62,12 @@ task release_on_blur {
     await Window.wait_for(["blur"])
     release_all()
   }
+}
+
+task release_under_sheet {
+  restart on mode.sheet
+
+  release_all()
 }
 
 fn place_under(event: PointerEvent) -> Vector? {
@@ -82,7 +88,7 @@ pub fn move_pointer(event: PointerEvent) {
     }
     :map => lens.pan_map(motion.dx)
     :dating(_) => dating.chalk_at(place)
-    :rewinding(_) => {}
+    :overlook | :rewinding(_) => {}
   }
 }
 
@@ -105,7 +111,7 @@ fn tap(place: Vector) {
       travel.walk_to(place)
     }
     :dating(_) => dating.chalk_at(place)
-    :rewinding(_) => {}
+    :overlook | :rewinding(_) => {}
   }
 }
 

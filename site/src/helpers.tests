@@ -9,14 +9,29 @@ import ./rules/journal { Entry, Journal }
 pub const canvas = "#glacier"
 
 // Frames are slow to paint without a GPU, so these tests ask for few of them.
-pub fn open_page(journal: Journal = Journal {}) -> BrowserTab {
+pub fn open_overlook(journal: Journal = Journal {}) -> BrowserTab {
   tab = open_blank_tab()
   tab.resize(900, 600)
   tab.set_frame_rate(2)
   tab.store(:local, "journal", json.encode(journal))
   tab.visit("/")
-  wait(1s)
   tab
+}
+
+pub fn open_page(journal: Journal = Journal {}) -> BrowserTab {
+  tab = open_overlook(journal: journal)
+  go_in(tab)
+  tab
+}
+
+pub fn go_in(tab: BrowserTab) {
+  tab.click(css(".invitation .primary"))
+  wait(3s)
+}
+
+pub fn reload(tab: BrowserTab) {
+  tab.reload()
+  go_in(tab)
 }
 
 // The journal of someone who has just found a relic, after making these other entries.

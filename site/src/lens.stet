@@ -40,6 +40,7 @@ pub fn follow(size: Vector, seconds: F64) -> Camera {
   if mode.current != :map { @map_x = travel.position.x }
   wanted = match mode.current {
     :exploring => on_explorer(size)
+    :overlook => on_overlook(size)
     :map => on_map(size)
     :dating(relic) => on_layers(size, world.glacier.find(relic))
     :rewinding(_) => on_rewind(size)
@@ -54,6 +55,12 @@ pub fn follow(size: Vector, seconds: F64) -> Camera {
 fn on_explorer(size: Vector) -> Camera {
   scale = 12.0 + (size.x * size.y).sqrt() / 40.0
   Camera { center: travel.ahead(), scale: scale * @zoom, size }
+}
+
+// This leaves the sky for the title, and the rock for the words under it.
+fn on_overlook(size: Vector) -> Camera {
+  scale = min(max(size.x / 740.0, 0.9), size.y / 430.0)
+  Camera { center: xy(min(320.0, 60.0 + size.x / 2.0 / scale), 82.0), scale, size }
 }
 
 fn on_map(size: Vector) -> Camera {

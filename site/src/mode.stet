@@ -1,21 +1,19 @@
 // What the person is doing, which decides where the camera looks and which panel is shown.
-import ./controls
+import ./progress
 import ./rules/expeditions { Relic }
 import ./travel
+import ./world
 
-pub type Mode = exploring | map | dating(Relic) | rewinding(Relic)
+pub type Mode = overlook | exploring | map | dating(Relic) | rewinding(Relic)
 
-pub var current = Mode.exploring
+pub var current = Mode.overlook
 
 // These open over whatever is going on.
 pub type Sheet = notebook
 
 pub var sheet: Sheet? = none
 
-pub fn open(wanted: Sheet) {
-  controls.release_all()
-  @sheet = wanted
-}
+pub fn open(wanted: Sheet) { @sheet = wanted }
 
 pub fn close_sheet() { @sheet = none }
 
@@ -26,4 +24,20 @@ pub fn enter(next: Mode) {
 
 pub fn toggle_map() {
   enter(if @current == :map { :exploring } else { :map })
+}
+
+pub fn follow_water() {
+  enter(:exploring)
+  travel.follow_water()
+}
+
+// This tab or another may move the journal on to a new glacier.
+task follow_journal {
+  restart on progress.journal.glacier
+
+  if progress.journal.glacier == world.number { return }
+  world.change_to(progress.journal.glacier)
+  travel.return_to_saved_place()
+  close_sheet()
+  enter(:overlook)
 }

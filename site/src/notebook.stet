@@ -4,9 +4,11 @@ import extra/data_table
 import widgets/dialog
 import widgets/tabs
 import ./mode
+import ./overlook { MoveOn }
 import ./portrait { Portrait }
 import ./progress
 import ./rules/expeditions { Expedition, Relic }
+import ./rules/glacier { glacier_count }
 import ./rules/ledger
 import ./rules/vector { Vector }
 import ./travel
@@ -50,6 +52,10 @@ pub view Notebook(on.close) {
         :ledger => <Ledger lines={@lines}/>
       }
     </tabs.Panel>
+    <footer>
+      <small>"Glacier {world.number} of {glacier_count}"</small>
+      <MoveOn/>
+    </footer>
   </dialog.Sheet>
 }
 

@@ -13,11 +13,14 @@ import ./rewinding
 import ./rules/expeditions { Relic }
 import ./rules/finds { Find }
 import ./rules/point { to_meters }
+import ./rules/track
 import ./rules/vector { Vector }
 import ./travel
+import ./world
 
 pub fn paint(stage: Stage) {
   match mode.current {
+    :overlook => if progress.is_finished { paint_tracks(stage) }
     :exploring => {
       paint_clues(stage, clues.today)
       label_lit_ash(stage)
@@ -43,6 +46,17 @@ fn paint_finds(stage: Stage) {
     } else {
       relics.paint_shadow(stage, find.relic, at)
     }
+  }
+}
+
+// The way that each find has come, as the reward for tracing them all.
+live tracks = world.glacier.finds.map(
+  find => rewinding.places(track.trace_back(world.glacier.ice.snow, find.parcel))
+)
+
+fn paint_tracks(stage: Stage) {
+  for i, line in @tracks {
+    marks.paint_trail(stage, line, color: Relic.all[i].expedition.color)
   }
 }
 

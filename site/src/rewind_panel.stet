@@ -89,6 +89,19 @@ view Companions(expedition: Expedition) {
 }
 
 view Timeline() {
+  live next_step = if not rewinding.is_back {
+    "Let the years pass"
+  } else if progress.is_finished {
+    "See all that you've traced"
+  } else {
+    "Back to the tunnels"
+  }
+
+  fn go_on() {
+    if not rewinding.is_back { return rewinding.let_years_pass() }
+    mode.enter(if progress.is_finished { :overlook } else { :exploring })
+  }
+
   <footer>
     <input
       type="range"
@@ -98,12 +111,6 @@ view Timeline() {
       value={rewinding.whole_year}
       on.input={rewinding.go_to(value)}
     />
-    <button
-      class="primary"
-      autofocus
-      on.click={if rewinding.is_back { mode.enter(:exploring) } else { rewinding.let_years_pass() }}
-    >
-      if rewinding.is_back { "Back to the tunnels" } else { "Let the years pass" }
-    </button>
+    <button class="primary" autofocus on.click={go_on()}>{@next_step}</button>
   </footer>
 }

@@ -27,7 +27,7 @@ pub live is_at_surface = @year == F64(@year_lost)
 pub live is_back = @has_surfaced and @year == today
 
 pub fn start(relic: Relic, guess: Int?) {
-  progress.trace(relic, guess)
+  progress.trace(world.number, relic, guess)
   @parcels = track.trace_back(world.glacier.ice.snow, world.glacier.find(relic).parcel)
   (@year, @has_surfaced, @direction) = (today, false, :backward)
   mode.enter(:rewinding(relic))
@@ -58,10 +58,12 @@ pub fn position() -> Vector {
 
 // The part of the find's track that's still to come.
 pub fn trail() -> List<Vector> {
-  later = @parcels[whole(@year) - @year_lost + 1..].map(parcel => {
+  [position()] + places(@parcels[whole(@year) - @year_lost + 1..])
+}
+
+pub fn places(along_track: [Parcel]) -> List<Vector> {
+  along_track.map(parcel => {
     x = to_meters(parcel.along)
     xy(x, world.section.level(x, parcel.burial))
   })
-
-  [position()] + later
 }

@@ -1,5 +1,5 @@
 import test_tabs { BrowserTab, becomes_true, css, role, wait }
-import ./helpers { beside, open_page }
+import ./helpers { beside, open_page, reload }
 import ./rules/expeditions { Relic }
 import ./rules/journal { Entry }
 
@@ -36,7 +36,7 @@ test "a rewind runs back to the year of the loss, and tells how far the find has
 test "a wrong date stands, even after a reload in the middle of its rewind" {
   tab = open_page(journal: beside(:teapot))
   rewind_with(tab, "1884")
-  tab.reload()
+  reload(tab)
   tab.click("Rewind again")
   tab.click("Skip to the surface")
   expect tab.has_text(css(".facts"), "Lost in 1868. You said 1884, which is 16 years too late.")

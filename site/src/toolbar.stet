@@ -2,7 +2,6 @@ import icons { Icon }
 import ./mode
 import ./progress
 import ./rules/expeditions { Relic }
-import ./travel
 
 pub view Toolbar() {
   <nav class="panel toolbar" aria-label="Tools">
@@ -11,7 +10,7 @@ pub view Toolbar() {
       aria-label="Follow the water"
       data-tip="Follow the water to the next find"
       disabled={progress.is_finished}
-      on.click={travel.follow_water()}
+      on.click={mode.follow_water()}
     >
       <Icon name={icons.footprints}/>
     </button>

@@ -1,5 +1,4 @@
 // Where the explorer is, where they've been told to go, and where their lamp points.
-import ./mode
 import ./paint/figure { Pose }
 import ./paint/hollows
 import ./progress
@@ -34,6 +33,8 @@ fn saved_station() -> Int {
   if world.glacier.tunnels.has(saved) { saved } else { first_station }
 }
 
+pub fn return_to_saved_place() { @explorer = Explorer(saved_station()) }
+
 pub fn walk_to(place: Vector) {
   tunnels = world.glacier.tunnels
   @pull = none
@@ -42,7 +43,6 @@ pub fn walk_to(place: Vector) {
 
 pub fn follow_water() {
   goal = guide.next_goal(world.glacier, progress.journal, @station) else return
-  mode.enter(:exploring)
   @explorer.head_for(world.glacier.tunnels, goal)
 }
 
@@ -80,7 +80,7 @@ fn walk(seconds: F64) {
       look_at(Vector.at(world.glacier.find(relic).at))
     }
 
-    progress.reach(reached, world.glacier.seen_from(reached))
+    progress.reach(world.number, reached, world.glacier.seen_from(reached))
   }
 }
 

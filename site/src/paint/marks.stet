@@ -83,10 +83,10 @@ pub fn paint_beacon(stage: Stage, at: Vector) {
   stage.pen.global_alpha = 1
 }
 
-pub fn paint_trail(stage: Stage, trail: [Vector]) {
+pub fn paint_trail(stage: Stage, trail: [Vector], color: Str = "#ffd57e") {
   stroke_line(stage.pen, trail, "rgb(7 20 43 / 0.35)", stage.pixels(5.0))
-  stroke_line(stage.pen, trail, "#ffd57e", stage.pixels(2.5))
-  if trail.last() is some(end) { fill_circle(stage.pen, end, stage.pixels(4.5), "#ffd57e") }
+  stroke_line(stage.pen, trail, color, stage.pixels(2.5))
+  if trail.last() is some(end) { fill_circle(stage.pen, end, stage.pixels(4.5), color) }
 }
 
 // Each layer after the ash, as far as the year `last`, gets a stroke and a number.

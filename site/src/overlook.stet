@@ -1,0 +1,61 @@
+// The view of the whole glacier with which a visit begins, and with which the search ends.
+import icons { Icon }
+import widgets/dialog
+import ./mode
+import ./progress
+import ./rules/expeditions { Expedition, Relic }
+import ./rules/ledger
+import ./world
+
+pub view Overlook() {
+  <div class="overlook">
+    <h1>"What the Glacier Kept"</h1>
+    <div class="invitation">
+      if progress.is_finished { <Ending/> } else { <Beginning/> }
+    </div>
+  </div>
+}
+
+view Beginning() {
+  <p>
+    "Five expeditions crossed this ice in three centuries, and lost {Relic.all.size} things on it. "
+    "The snow buried them, and the glacier has been carrying them downhill ever since."
+  </p>
+  <div class="row">
+    <button class="primary" autofocus on.click={mode.enter(:exploring)}>
+      <Icon name={icons.flashlight}/>
+      if progress.entries.is_empty() { "Light the lamp" } else { "Carry on" }
+    </button>
+  </div>
+}
+
+view Ending() {
+  live lines = ledger.lines(world.glacier, progress.entries)
+
+  <p>
+    "You've traced everything back to the summer that it was lost. "
+    <span class="score">"{ledger.summary(@lines)}."</span>
+  </p>
+  <div class="row">
+    <button class="primary" autofocus on.click={mode.open(:notebook)}>"Read the notebook"</button>
+    <button on.click={mode.enter(:exploring)}>"Back to the tunnels"</button>
+    <MoveOn/>
+  </div>
+}
+
+pub view MoveOn() {
+  <button on.click={await move_on()}>"Try another glacier"</button>
+}
+
+fn move_on() {
+  is_sure = progress.entries.is_empty()
+    or await dialog.confirm(
+      "Leave this glacier?",
+      detail: "The next has new folds, tunnels and dates, and your notebook will start empty.",
+      accept: "Leave",
+      decline: "Stay",
+      is_destructive: true,
+    )
+
+  if is_sure { progress.move_on() }
+}

@@ -1,0 +1,73 @@
+import json
+import test_tabs { becomes_true, css, open_tab, wait }
+import ./helpers { beside, open_overlook, open_page }
+import ./rules/expeditions { Relic }
+import ./rules/journal { Entry, Journal }
+
+with test_tabs
+
+test "a first visit offers the lamp, and a later one carries on" {
+  expect open_overlook().is_visible("Light the lamp")
+  tab = open_overlook(journal: beside(:mug))
+  tab.click("Carry on")
+  expect tab.is_visible("Examine")
+}
+
+test "tracing the last find ends at the overlook, with the score" {
+  earlier = Relic.all[1..].map(relic => Entry { relic, is_traced: true, guess: 1806 })
+  tab = open_page(journal: beside(:mug, earlier: earlier))
+  tab.click("Examine")
+  tab.type("The year it was lost", "1993")
+  tab.click("Rewind to check")
+  tab.click("Skip to the surface")
+  tab.type("Year", "2026")
+  tab.click("See all that you've traced")
+  wait(1s)
+
+  // The spectacles and the ink were lost in 1806.
+  expect tab.texts(css(".score")) == ["20 of 20 traced, and 3 dated exactly."]
+  tab.click("Back to the tunnels")
+  expect tab.is_disabled("Follow the water")
+}
+
+test "leaving for another glacier asks first, and then empties the notebook" {
+  tab = open_page(journal: beside(:chapel_key))
+  tab.click("Notebook")
+  tab.click("Try another glacier")
+  tab.click("Stay")
+  expect tab.is_visible("Still to rewind") and tab.is_visible("Glacier 1 of 100")
+  tab.click("Try another glacier")
+  tab.click("Leave")
+  wait(1s)
+  tab.click("Light the lamp")
+  tab.click("Notebook")
+  expect not tab.is_visible("Still to rewind") and tab.is_visible("Glacier 2 of 100")
+}
+
+test "the first glacier comes after the last" {
+  tab = open_page(journal: Journal { glacier: 100 })
+  tab.click("Notebook")
+  tab.click("Try another glacier")
+  tab.click("Light the lamp")
+  tab.click("Notebook")
+  expect tab.is_visible("Glacier 1 of 100")
+}
+
+test "a tab that's walking follows another tab to a new glacier, and takes nothing with it" {
+  tab = open_page(journal: Journal { ..beside(:mug), station: 890 })
+  tab.click("Follow the water")
+  tab.store(:local, "journal", json.encode(Journal { glacier: 21 }), is_heard: each(true, false))
+  expect becomes_true(5s, () => tab.is_visible("Light the lamp"))
+  wait(2s)
+  expect tab.stored(:local, "journal") == json.encode(Journal { glacier: 21 })
+}
+
+test "two tabs that explore at once keep each other's finds" {
+  first = open_page(journal: Journal { station: 160 })
+  second = open_page(journal: Journal { station: 30 })
+  first.click("Follow the water")
+  second.click("Follow the water")
+  expect becomes_true(20s, () => first.is_visible("Teapot") and second.is_visible("Enamel mug"))
+  first.click("Notebook")
+  expect first.texts(css(".notebook li b")).sorted() == ["Enamel mug", "Teapot"]
+}
