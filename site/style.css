@@ -192,3 +192,7 @@ dialog h2 { font-size: 1.7rem }
 .invitation p { font: clamp(1rem, 2.6vh, 1.25rem)/1.45 var(--font-heading); text-wrap: balance }
 .invitation .row { justify-content: center }
 .invitation button { min-height: 2.75rem; padding-inline: 1.25rem; font-size: 1rem }
+
+.help ol { display: grid; gap: 0.5rem; margin: 0 0 1rem; padding-inline-start: 1.25rem }
+.help b { color: var(--lamp) }
+@media (pointer: coarse) { .help .shortcuts { display: none } }

@@ -1,6 +1,7 @@
 import widgets/dialog
 import widgets/tooltips
 import ./chart { Chart }
+import ./commands { Help }
 import ./controls
 import ./dating { DatingPanel }
 import ./mode
@@ -13,7 +14,7 @@ import ./toolbar { Toolbar }
 import ./world
 
 view Page() {
-  <main class="dark" on.keydown={controls.press_key(event)} on.keyup={controls.release_key(event)}>
+  <main class="dark" on.keydown={commands.press_key(event)} on.keyup={controls.release_key(event)}>
     <Scene key={world.number}/>
     if mode.current is :exploring | :map { <Toolbar/> }
     match mode.current {
@@ -28,6 +29,7 @@ view Page() {
       :rewinding(relic) => <RewindPanel find={world.glacier.find(relic)}/>
     }
     if mode.sheet == :notebook { <Notebook on.close={mode.close_sheet()}/> }
+    if mode.sheet == :help { <Help on.close={mode.close_sheet()}/> }
     <dialog.ConfirmDialog/>
     <tooltips.Tooltips/>
   </main>

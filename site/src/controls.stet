@@ -20,7 +20,9 @@ var held_keys = Map<Text, Vector>()
 var pointers = gestures.Pointers.new()
 
 pub fn press_key(event: KeyEvent) {
-  if event.in_text_field or event.ctrl or event.meta or event.alt { return }
+  // The year's field has no use for the up and down arrows, so they still count layers.
+  is_typing = event.in_text_field and event.code is not "ArrowUp" | "ArrowDown"
+  if is_typing or event.ctrl or event.meta or event.alt { return }
   direction = direction_of(event.code) else return
   match mode.current {
     // A key that's held past a new find has to be pressed again.

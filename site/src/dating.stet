@@ -97,6 +97,9 @@ view GuessForm(relic: Relic) {
   var typed = ""
   var is_refused = false
 
+  // On a touch screen, focusing the field would bring up a keyboard over the layers.
+  var is_touch_screen = Window.matches_media("(pointer: coarse)")
+
   fn submit() {
     guess = track.read_year(@typed)
     @is_refused = guess is none and not @typed.is_blank()
@@ -109,6 +112,7 @@ view GuessForm(relic: Relic) {
       <input
         inputmode="numeric"
         autocomplete="off"
+        autofocus={not @is_touch_screen}
         aria-invalid={@is_refused}
         value={edit @typed}
         on.input={@is_refused = false}

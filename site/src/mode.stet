@@ -9,7 +9,7 @@ pub type Mode = overlook | exploring | map | dating(Relic) | rewinding(Relic)
 pub var current = Mode.overlook
 
 // These open over whatever is going on.
-pub type Sheet = notebook
+pub type Sheet = notebook | help
 
 pub var sheet: Sheet? = none
 

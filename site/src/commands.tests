@@ -1,0 +1,40 @@
+import test_tabs { css, wait }
+import ./helpers { beside, depth, open_page }
+
+with test_tabs
+
+test "a find can be examined, counted, dated and left with the keyboard alone" {
+  tab = open_page(journal: beside(:teapot))
+  tab.press("e")
+  expect tab.is_focused("The year it was lost") and tab.value("The year it was lost") == ""
+  for _ in 0..8 { tab.press("down") }
+  expect tab.has_text(css(".counter"), "8 layers below the ash")
+  expect tab.has_text(css(".counter"), "in the same layer as the teapot")
+  for key in ["1", "8", "6", "8", "enter", "enter"] { tab.press(key) }
+  expect tab.has_text(css(".facts"), "You dated it exactly.")
+  tab.press("escape")
+  expect tab.is_visible("Rewind again")
+}
+
+test "a letter in the year's field is only a letter, and leaving half way records nothing" {
+  tab = open_page(journal: beside(:mug))
+  tab.press("e")
+  for key in ["1", "m", "w", "n"] { tab.press(key) }
+  expect tab.value("The year it was lost") == "1mwn"
+  expect tab.texts(css(".count")) == ["The chalk is on the ash"]
+  tab.press("escape")
+  tab.click("Examine")
+  expect tab.value("The year it was lost") == ""
+}
+
+test "opening the help lets go of a held key" {
+  tab = open_page()
+  tab.key_down("right")
+  tab.press("?")
+  expect tab.is_visible("Reading the ice")
+  wait(2s)
+  tab.key_up("right")
+  tab.click("Close")
+  wait(2s)
+  expect depth(tab) == 6
+}
