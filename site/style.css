@@ -87,6 +87,12 @@ small { color: var(--haze) }
 
 .toolbar { position: absolute; top: 1rem; right: 1rem; display: flex; gap: 0.15rem; padding: 0.35rem }
 
+@media (max-width: 560px) {
+  .toolbar { flex-direction: column; align-items: center }
+  .toolbar .traced { display: none }
+  .toolbar button { padding-inline: 0; aspect-ratio: 1 }
+}
+
 .chart { position: absolute; bottom: 1.25rem; left: 1rem; width: min(19rem, 24vw); padding: 0.5rem; cursor: zoom-out }
 .chart svg { display: block; width: 100%; height: auto }
 @media (max-width: 899px) { .chart { display: none } }
@@ -97,6 +103,7 @@ small { color: var(--haze) }
   position: absolute;
   inset: auto 0.5rem 0.5rem;
   display: grid;
+  grid-template-columns: minmax(0, 1fr);
   gap: 0.7rem;
   max-height: calc(46% - 0.5rem);
   padding: 0.8rem 1rem 1rem;
@@ -125,6 +132,7 @@ small { color: var(--haze) }
 .counter p { margin-inline-start: 0.4rem; color: var(--haze) }
 
 .guess { display: grid; grid-template-columns: 1fr auto; align-items: end; gap: 0.4rem 0.6rem }
+.guess button { align-self: end }
 .guess p { grid-column: 1 / -1; font-size: 0.9rem }
 
 blockquote {

@@ -1,5 +1,5 @@
 import test_tabs { css, wait }
-import ./helpers { canvas, click_at, depth, open_page, reload }
+import ./helpers { beside, canvas, click_at, depth, open_page, reload }
 
 with test_tabs
 
@@ -75,4 +75,19 @@ test "finds are still made when nothing can be saved" {
   tab.key_down("right")
   wait(5s)
   expect not tab.is_visible("Enamel mug")
+}
+
+test "nothing overlaps or spills on a phone" {
+  tab = open_page(journal: beside(:handbell))
+  tab.resize(340, 640)
+  expect not tab.bounding_box(css(".toolbar")).overlaps(tab.bounding_box(css(".whereabouts")))
+  tab.click("Examine")
+  expect not tab.overflows_horizontally(css(".side"))
+  tab.click("Just rewind")
+  tab.click("Skip to the surface")
+  expect not tab.overflows_horizontally(css(".side"))
+  tab.click("Step back")
+  tab.click("Notebook")
+  tab.click("Ledger")
+  expect not tab.overflows_horizontally(css(".notebook"))
 }

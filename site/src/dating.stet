@@ -29,7 +29,7 @@ pub fn examine(relic: Relic) {
   band = ash.nearest(world.glacier.ash, find.origin.year)
 
   // The marks go to one side, away from the explorer, so a layer has to be followed round its bend.
-  along = if travel.position.x > at.x { at.x - 3.0 } else { at.x + 3.0 }
+  along = if travel.position.x > at.x { at.x - 2.6 } else { at.x + 2.6 }
   @tally = Tally { band, along, year: band.year }
   travel.look_at(at)
   mode.enter(:dating(relic))

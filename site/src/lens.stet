@@ -79,7 +79,7 @@ fn on_layers(size: Vector, find: Find) -> Camera {
   beside_panel(
     size,
     xy(at.x, (at.y + start.y) / 2.0),
-    xy(10.0, max(9.0, (at.y - start.y).abs() + 4.0)),
+    xy(8.4, max(8.0, (at.y - start.y).abs() + 4.0)),
   )
 }
 

@@ -147,7 +147,6 @@ view Ledger(lines: List<ledger.Line>) {
     table={@table}
     label="Traced finds"
     empty="Rewind a find, and it's entered here."
-    cards={false}
   >
     view cell(line, field) {
       match field {

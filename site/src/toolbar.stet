@@ -33,7 +33,7 @@ pub view Toolbar() {
       on.click={mode.open(:notebook)}
     >
       <Icon name={icons.book_open}/>
-      "{progress.entries.count(entry => entry.is_traced)}/{Relic.all.size}"
+      <span class="traced">"{progress.entries.count(entry => entry.is_traced)}/{Relic.all.size}"</span>
     </button>
     <button
       class="ghost icon"

@@ -47,7 +47,7 @@ pub fn paint_dotted_layer(stage: Stage, find: Find) {
   x = Vector.at(find.at).x
   stage.pen.save()
   stage.pen.set_line_dash([0.0, stage.pixels(8.0)])
-  dots = stage.section.stretch(x - 1.9, x + 1.9, find.parcel.burial)
+  dots = stage.section.stretch(x - 1.3, x + 1.3, find.parcel.burial)
   stroke_line(stage.pen, dots, "#07142b", stage.pixels(6.0))
   stroke_line(stage.pen, dots, "#ffd57e", stage.pixels(3.5))
   stage.pen.restore()
@@ -89,16 +89,16 @@ pub fn paint_trail(stage: Stage, trail: [Vector], color: Str = "#ffd57e") {
   if trail.last() is some(end) { fill_circle(stage.pen, end, stage.pixels(4.5), color) }
 }
 
-// Each layer after the ash, as far as the year `last`, gets a stroke and a number.
+// Each layer from the ash to the year `last` gets a stroke, and every fifth gets a number.
 pub fn paint_tally(stage: Stage, ash_year: Year, last: Year, x: F64) {
   count = (last - ash_year).abs()
-  for number in 1..=count {
+  for number in 0..=count {
     year = if last > ash_year { ash_year + number } else { ash_year - number }
-    reach = if number == count { 0.9 } else if number % 5 == 0 { 0.45 } else { 0.22 }
+    reach = if number == count { 0.7 } else if number % 5 == 0 { 0.42 } else { 0.22 }
     mark = List.filled_by(5, i => layer_middle(stage, year, x + reach * (F64(i) / 2.0 - 1.0)))
     stroke_line(stage.pen, mark, "rgb(7 20 43 / 0.6)", stage.pixels(5.0))
     stroke_line(stage.pen, mark, chalk, stage.pixels(2.5))
-    if number == count or (number % 5 == 0 and count - number > 1) {
+    if number == count or (number % 5 == 0 and number > 0 and count - number > 1) {
       paint_label(
         stage,
         "{number}",
