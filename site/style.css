@@ -187,7 +187,7 @@ dialog h2 { font-size: 1.7rem }
   align-content: space-between;
   justify-items: center;
   padding: 7vh 1.25rem 5vh;
-  background: linear-gradient(transparent 62%, rgb(9 13 28 / 0.85) 80%);
+  background: linear-gradient(transparent 70%, rgb(9 13 28 / 0.8) 84%);
   text-align: center;
 }
 .overlook h1 {

@@ -33,7 +33,9 @@ pub view Toolbar() {
       on.click={mode.open(:notebook)}
     >
       <Icon name={icons.book_open}/>
-      <span class="traced">"{progress.entries.count(entry => entry.is_traced)}/{Relic.all.size}"</span>
+      <span class="traced">
+        "{progress.entries.count(entry => entry.is_traced)}/{Relic.all.size}"
+      </span>
     </button>
     <button
       class="ghost icon"

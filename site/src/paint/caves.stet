@@ -114,7 +114,7 @@ pub fn paint_running_water(stage: Stage, hollows: [Hollow]) {
       downhill = hollow.step() * hollow.step().y.sign()
       ripple = hollow.footing.at - xy(0.0, 0.22) + downhill * (part - 0.5)
       add_line(pen, [ripple, ripple + downhill * length])
-    } else {
+    } else if hollow.at.y > stage.section.level(hollow.at.x, 0) + 1.5 {
       drop = hollow.at + xy(2.0 * jitter(hollow.station, 8) - 1.0, 2.6 * part * part - 1.2)
       add_line(pen, [drop, drop + xy(0.0, length)])
     }

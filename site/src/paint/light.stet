@@ -4,7 +4,7 @@ import browser
 import math { pi }
 import ./figure { Pose }
 import ./stage { Stage }
-import ./tools { fill_circle, glow, ramp, rgb, xy }
+import ./tools { fill_circle, glow, jitter, ramp, rgb, whole, xy }
 
 // The light's canvas has one pixel for this many of the page's.
 pub const coarseness = 6.0
@@ -20,17 +20,45 @@ pub fn paint_light(stage: Stage, light_pen: CanvasRenderingContext2D, pose: Pose
   small = Stage { ..stage, pen: light_pen, pixel_ratio: 1.0 / coarseness }
   small.use_meters()
   paint_beam(small, pose)
-  lay_over(stage, light_pen.canvas, :lighter, 0.27 * strength)
+
+  // The beam itself only shows in the dark, away from the bright snow at the top.
+  depth = pose.feet.y - stage.section.level(pose.feet.x, 0)
+  lay_over(stage, light_pen.canvas, :lighter, strength * (0.06 + 0.21 * ramp(depth, 4.0, 22.0)))
 
   light_pen.global_composite_operation = :lighter
   paint_daylight(small)
   glow(light_pen, pose.lamp(), 13.0, lamplight, 0.8)
   lay_over(stage, light_pen.canvas, :multiply, strength)
 
+  paint_sparkles(stage, pose, strength)
   stage.pen.global_alpha = strength
   glow(stage.pen, pose.lamp(), 0.6, lamplight, 0.9)
   fill_circle(stage.pen, pose.lamp(), 0.07, "#fff")
   stage.pen.global_alpha = 1
+}
+
+// Crystals in the ice flash as the beam passes over them.
+fn paint_sparkles(stage: Stage, pose: Pose, strength: F64) {
+  lamp = pose.lamp()
+  stage.pen.fill_style = "#fffbe8"
+  for column in whole(lamp.x) - 12..=whole(lamp.x) + 12 {
+    for row in whole(lamp.y) - 12..=whole(lamp.y) + 12 {
+      at = xy(F64(column) + jitter(column, row, 100), F64(row) + jitter(column, row, 101))
+      lit = ramp((at - lamp).direction().dot(pose.aim), 0.86, 0.97)
+        * (1.0 - ramp((at - lamp).length(), 4.0, 12.0))
+      flash = (
+        1.5 * stage.seconds
+          + 9.0 * pose.aim.angle()
+          + 0.8 * lamp.x
+          + 40.0 * jitter(column, row, 102)
+      ).sin()
+      if lit == 0.0 or flash < 0.6 { continue }
+      size = 0.4 * (flash - 0.6)
+      stage.pen.global_alpha = strength * lit
+      stage.pen.fill_rect(at.x - size / 2.0, at.y - 0.012, size, 0.024)
+      stage.pen.fill_rect(at.x - 0.012, at.y - size / 2.0, 0.024, size)
+    }
+  }
 }
 
 fn lay_over(stage: Stage, light: HTMLCanvasElement, mix: GlobalCompositeOperation, strength: F64) {

@@ -6,6 +6,7 @@ import ./figure { Pose }
 import ./flaws
 import ./hollows { Hollow }
 import ./light
+import ./outdoors
 import ./stage { Stage }
 import ./strata
 import ./tiles { Tiles }
@@ -41,6 +42,7 @@ fn in_view(stage: Stage, hollows: [Hollow]) -> List<Hollow> {
 fn paint_ground(stage: Stage, hollows: [Hollow]) {
   stage.begin()
   visible = strata.visible_strata(stage)
+  outdoors.paint_lake(stage)
   valley.paint_crust(stage)
   stage.pen.save()
   valley.clip_to_ice(stage)
@@ -48,5 +50,6 @@ fn paint_ground(stage: Stage, hollows: [Hollow]) {
   flaws.paint_flaws(stage, visible)
   caves.paint_caves(stage, in_view(stage, hollows), visible)
   stage.pen.restore()
+  outdoors.paint_mouths(stage, hollows)
   valley.paint_bedrock(stage)
 }

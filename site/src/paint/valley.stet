@@ -1,4 +1,4 @@
-// Paints what's round the ice: the sky, the mountains, the bedrock and the lake.
+// Paints what's round the ice: the sky, the mountains and the bedrock.
 import browser
 import ../rules/column { bed_burial }
 import ../rules/ice { front }
@@ -25,7 +25,7 @@ fn daylight(stage: Stage) -> F64 { 1.0 - ramp(stage.year, F64(present) - 30.0, F
 pub fn paint_sky(stage: Stage) {
   (pen, camera) = (stage.pen, stage.camera)
   ground = stage.section.level(min(camera.center.x + 0.25 * camera.size.x / camera.scale, cliff), 0)
-  if stage.section.level(camera.left(), 0) < camera.top() - 20.0 and camera.right() < cliff - 5.0 {
+  if stage.section.level(camera.right(), 0) < camera.top() - 5.0 and camera.right() < cliff - 5.0 {
     return
   }
 
@@ -83,7 +83,12 @@ pub fn clip_to_ice(stage: Stage) {
   var outline = stage.section.contour(stage.camera, 0).filter(point => point.x < cliff)
   top = stage.section.level(cliff, 0)
   for i in 0..=70 {
-    outline.push(xy(cliff - 1.5 + 3.0 * crag(F64(i) / 4.0, 7), top + 2.0 * F64(i)))
+    outline.push(
+      xy(
+        cliff + 7.0 * crag(F64(i) / 5.0, 7) * (1.0 - ramp(F64(i), 15.0, 30.0)) + 1.2 * jitter(i, 8),
+        top + 2.0 * F64(i),
+      )
+    )
   }
 
   outline.push(xy(outline[0].x, top + 140.0))
@@ -101,7 +106,6 @@ fn bedrock(stage: Stage, x: F64) -> F64 {
 
 pub fn paint_bedrock(stage: Stage) {
   (pen, camera) = (stage.pen, stage.camera)
-  paint_lake(stage)
   step = if camera.scale > 10.0 { 0.5 } else { 2.0 }
   var top = List<Vector>()
   for i in whole(camera.left() / step)..=whole(camera.right() / step) + 1 {
@@ -120,16 +124,6 @@ pub fn paint_bedrock(stage: Stage) {
       rgb(54.0, 60.0, 86.0).toward(rgb(13.0, 17.0, 34.0), F64(seam) / 4.0).css(),
     )
   }
-}
-
-fn paint_lake(stage: Stage) {
-  if stage.camera.right() < cliff - 2.0 { return }
-  level = stage.section.level(cliff, bed_burial) - 7.0
-  water = stage.pen.create_linear_gradient(0, level, 0, level + 20.0)
-  water.add_color_stop(0, "#63c5cf")
-  water.add_color_stop(1, "#123c62")
-  stage.pen.fill_style = water
-  stage.pen.fill_rect(cliff, level, stage.camera.right() - cliff + 2.0, 40.0)
 }
 
 // A crust of this year's snow softens the top edge.
