@@ -91,3 +91,10 @@ test "nothing overlaps or spills on a phone" {
   tab.click("Ledger")
   expect not tab.overflows_horizontally(css(".notebook"))
 }
+
+test "the sound stays off after a reload" {
+  tab = open_page()
+  tab.click("Turn the sound off")
+  reload(tab)
+  expect tab.is_visible("Turn the sound on")
+}

@@ -1,5 +1,6 @@
 // Dating a find, by chalking off the layers between it and the nearest band of ash.
 import icons { Icon }
+import ./chimes
 import ./mode
 import ./portrait { Portrait }
 import ./progress
@@ -35,11 +36,13 @@ pub fn examine(relic: Relic) {
   mode.enter(:dating(relic))
 }
 
-fn chalk_to(year: Int) {
-  if edit @tally is some(tally) {
-    limit = min(present, tally.band.year + most_chalk_marks)
-    tally.year = year.clamp(tally.band.year - most_chalk_marks, limit)
-  }
+fn chalk_to(wanted: Int) {
+  counted = @tally else return
+  ash_year = counted.band.year
+  year = wanted.clamp(ash_year - most_chalk_marks, min(present, ash_year + most_chalk_marks))
+  if year == counted.year { return }
+  @tally = Tally { ..counted, year }
+  chimes.chalked(year - ash_year)
 }
 
 pub fn chalk_at(place: Vector) { chalk_to(world.glacier.ice.year_at(place.point())) }

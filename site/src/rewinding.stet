@@ -1,4 +1,5 @@
 // Runs the years backward until a find is on the surface, and then forward again.
+import ./chimes
 import ./mode
 import ./paint/tools { whole, xy }
 import ./progress
@@ -35,7 +36,10 @@ pub fn start(relic: Relic, guess: Int?) {
 
 pub fn go_to(chosen: Int) {
   (@year, @direction) = (F64(chosen.clamp(@year_lost, present)), :stopped)
-  if @is_at_surface { @has_surfaced = true }
+  if @is_at_surface and not @has_surfaced {
+    @has_surfaced = true
+    chimes.surfaced()
+  }
 }
 
 pub fn let_years_pass() { @direction = :forward }

@@ -1,9 +1,12 @@
 import icons { Icon }
+import ./chimes
 import ./mode
 import ./progress
 import ./rules/expeditions { Relic }
 
 pub view Toolbar() {
+  live sound_label = if chimes.is_muted { "Turn the sound on" } else { "Turn the sound off" }
+
   <nav class="panel toolbar" aria-label="Tools">
     <button
       class="ghost icon"
@@ -36,6 +39,14 @@ pub view Toolbar() {
       <span class="traced">
         "{progress.entries.count(entry => entry.is_traced)}/{Relic.all.size}"
       </span>
+    </button>
+    <button
+      class="ghost icon"
+      aria-label={@sound_label}
+      data-tip={@sound_label}
+      on.click={chimes.toggle()}
+    >
+      <Icon name={if chimes.is_muted { icons.volume_x } else { icons.volume_2 }}/>
     </button>
     <button
       class="ghost icon"

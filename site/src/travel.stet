@@ -1,4 +1,5 @@
 // Where the explorer is, where they've been told to go, and where their lamp points.
+import ./chimes
 import ./paint/figure { Pose }
 import ./paint/hollows
 import ./progress
@@ -77,6 +78,7 @@ fn walk(seconds: F64) {
   for reached in @explorer.walk(world.glacier.tunnels, seconds, at => new_find(at) is not none) {
     if new_find(reached) is some(relic) {
       @pull = none
+      chimes.found()
       look_at(Vector.at(world.glacier.find(relic).at))
     }
 
