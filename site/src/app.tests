@@ -1,5 +1,6 @@
 import test_tabs { css, wait }
 import ./helpers { beside, canvas, click_at, depth, open_page, reload }
+import ./rules/journal { Journal }
 
 with test_tabs
 
@@ -97,4 +98,15 @@ test "the sound stays off after a reload" {
   tab.click("Turn the sound off")
   reload(tab)
   expect tab.is_visible("Turn the sound on")
+}
+
+test "a finger that goes on dragging doesn't carry the explorer past a find" {
+  tab = open_page(journal: Journal { station: 34 })
+  tab.finger_down(css(canvas), 600.0, 330.0)
+  for i in 0..4 {
+    tab.finger_move(css(canvas), 700.0 + 10.0 * F64(i), 350.0)
+    wait(1s)
+  }
+
+  expect tab.is_visible("Examine")
 }

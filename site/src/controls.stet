@@ -3,6 +3,7 @@ import extra/gestures
 import ./dating
 import ./lens
 import ./mode
+import ./progress
 import ./rules/vector { Vector }
 import ./travel
 import ./world
@@ -18,6 +19,9 @@ table direction_of(code: Str) -> Vector? {
 
 var held_keys = Map<Text, Vector>()
 var pointers = gestures.Pointers.new()
+
+// A drag ends at a new find, just as a held key does.
+var finds_at_press = 0
 
 pub fn press_key(event: KeyEvent) {
   // The year's field has no use for the up and down arrows, so they still count layers.
@@ -76,14 +80,19 @@ fn place_under(event: PointerEvent) -> Vector? {
   lens.camera?.to_world(Vector { x: event.x, y: event.y })
 }
 
-pub fn press_pointer(event: PointerEvent) { @pointers.press(event) }
+pub fn press_pointer(event: PointerEvent) {
+  @pointers.press(event)
+  @finds_at_press = progress.entries.size
+}
 
 pub fn move_pointer(event: PointerEvent) {
   place = place_under(event) else return
   travel.look_at(place)
   motion = @pointers.move(event) else return
   match mode.current {
-    :exploring if motion.pointer_count == 1 => travel.steer(place - travel.position)
+    :exploring if motion.pointer_count == 1 => {
+      if progress.entries.size == @finds_at_press { travel.steer(place - travel.position) }
+    }
     :exploring => {
       travel.let_go()
       lens.zoom_by(motion.scale)
