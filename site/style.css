@@ -204,3 +204,5 @@ dialog h2 { font-size: 1.7rem }
 .help ol { display: grid; gap: 0.5rem; margin: 0 0 1rem; padding-inline-start: 1.25rem }
 .help b { color: var(--lamp) }
 @media (pointer: coarse) { .help .shortcuts { display: none } }
+
+@media (prefers-reduced-motion: reduce) { .panel { animation: none } }

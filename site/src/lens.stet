@@ -34,11 +34,13 @@ pub fn pan_map(pixels: F64) {
   @map_x = on_map(size).center.x - pixels / on_map(size).scale
 }
 
-pub fn follow(size: Vector, seconds: F64) -> Camera {
-  ease = 1.0 - (-3.5 * seconds).exp()
+// For someone who has asked for less motion, the camera cuts and doesn't swoop.
+pub fn follow(size: Vector, seconds: F64, is_calm: Bool) -> Camera {
+  ease = if is_calm { 1.0 } else { 1.0 - (-3.5 * seconds).exp() }
   @darkness += ease * ((if mode.current is :dating(_) { 0.5 } else { 1.0 }) - @darkness)
   if mode.current != :map { @map_x = travel.position.x }
   wanted = match mode.current {
+    :exploring if is_calm => Camera { ..on_explorer(size), center: travel.position }
     :exploring => on_explorer(size)
     :overlook => on_overlook(size)
     :map => on_map(size)

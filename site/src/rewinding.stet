@@ -44,9 +44,14 @@ pub fn go_to(chosen: Int) {
 
 pub fn let_years_pass() { @direction = :forward }
 
-// The years go slowly at each end, and race through the middle.
-pub fn advance(seconds: F64) {
+// The years go slowly at each end, and race through the middle. Someone who has asked for less
+// motion goes straight to the end, and can use the slider to see the rest.
+pub fn advance(seconds: F64, is_calm: Bool) {
   if @direction == :stopped { return }
+  if is_calm {
+    return go_to(if @direction == :forward { present } else { @year_lost })
+  }
+
   from_an_end = min(@year - F64(@year_lost), today - @year)
   years = min(60.0, 1.4 + 1.3 * from_an_end) * seconds
   @year += if @direction == :forward { years } else { -years }

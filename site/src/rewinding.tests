@@ -86,3 +86,11 @@ test "tracing an expedition's last thing tells how its story ends" {
   hint = hint_after(open_page(journal: beside(:mug, earlier: earlier)), "")
   expect hint.ends_with("The game went on by post for thirty years.")
 }
+
+test "with less motion, a rewind goes straight to the surface" {
+  tab = open_page(journal: beside(:handbell))
+  tab.set_reduced_motion(true)
+  rewind_with(tab, "1740")
+  wait(1s)
+  expect shown_year(tab) == 1740
+}

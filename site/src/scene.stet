@@ -5,6 +5,7 @@ import ./lens
 import ./mode
 import ./overlay
 import ./paint/light
+import ./paint/pace { Pace }
 import ./paint/picture
 import ./paint/stage { Stage }
 import ./paint/tiles { Tiles }
@@ -35,34 +36,37 @@ pub view Scene() {
 fn animate(canvas: HTMLCanvasElement) {
   pen = canvas.get_context("2d") else return
   light_pen = document.create_element("canvas").get_context("2d") else return
-  var cache = Tiles()
+  var cache = Tiles(), pace = Pace {}
   var last_frame = await Window.next_frame()
   loop {
     now = await Window.next_frame()
     seconds = min((now - last_frame) / 1000.0, longest_frame)
     last_frame = now
+    pace.note_frame(seconds)
+    is_calm = Window.matches_media("(prefers-reduced-motion: reduce)")
     travel.advance(seconds)
-    is_rewinding = mode.current is :rewinding(_)
-    if is_rewinding { rewinding.advance(seconds) }
+    if mode.current is :rewinding(_) { rewinding.advance(seconds, is_calm) }
 
-    (width, height) = Window.size()
-    size = Vector { x: F64(max(width, 1)), y: F64(max(height, 1)) }
-    pixel_ratio = min(window.device_pixel_ratio, 2.0)
-    fit(canvas, size * pixel_ratio)
-    fit(light_pen.canvas, size / light.coarseness)
     stage = Stage {
       pen,
-      pixel_ratio,
-      camera: lens.follow(size, seconds),
+      pixel_ratio: min(window.device_pixel_ratio, pace.most_pixel_ratio()),
+      camera: lens.follow(window_size(), seconds, is_calm),
       glacier: world.glacier,
       section: world.section,
-      year: if is_rewinding { rewinding.year } else { F64(present) },
-      seconds: now / 1000.0,
+      year: if mode.current is :rewinding(_) { rewinding.year } else { F64(present) },
+      seconds: if is_calm { 0.0 } else { now / 1000.0 },
     }
 
+    fit(canvas, stage.camera.size * stage.pixel_ratio)
+    fit(light_pen.canvas, stage.camera.size / light.coarseness)
     picture.paint(stage, edit cache, light_pen, world.caves, travel.pose, lens.darkness)
     overlay.paint(stage)
   }
+}
+
+fn window_size() -> Vector {
+  (width, height) = Window.size()
+  Vector { x: F64(max(width, 1)), y: F64(max(height, 1)) }
 }
 
 // Setting a canvas's size wipes it, even if the size is the same.
