@@ -110,3 +110,11 @@ test "a finger that goes on dragging doesn't carry the explorer past a find" {
 
   expect tab.is_visible("Examine")
 }
+
+test "there's no ice beyond the cliff" {
+  tab = open_page(journal: Journal { station: 440 })
+  expect tab.color_at(css(canvas), 400.0, 120.0).b > 110
+  for x in 0..8 {
+    expect tab.color_at(css(canvas), 600.0 + 30.0 * F64(x), 120.0).b < 110
+  }
+}

@@ -2,6 +2,8 @@
 // the picture, which blurs it and leaves a deep blue wherever there's none.
 import browser
 import math { pi }
+import ../rules/ice { front }
+import ../rules/point { to_meters }
 import ./figure { Pose }
 import ./stage { Stage }
 import ./tools { fill_circle, glow, jitter, ramp, rgb, whole, xy }
@@ -70,7 +72,7 @@ fn lay_over(stage: Stage, light: HTMLCanvasElement, mix: GlobalCompositeOperatio
   stage.pen.restore()
 }
 
-// The evening light soaks a little way into the ice.
+// The evening light soaks a little way into the ice, from the surface and from the cliff.
 fn paint_daylight(stage: Stage) {
   camera = stage.camera
   ground = xy(camera.center.x, stage.section.level(camera.center.x, 0))
@@ -82,6 +84,13 @@ fn paint_daylight(stage: Stage) {
   fading.add_color_stop(0.3, "#4068a4")
   fading.add_color_stop(1, "#234684")
   flood(stage, fading)
+
+  cliff = to_meters(front)
+  if camera.right() < cliff - 14.0 { return }
+  outside = stage.pen.create_linear_gradient(cliff - 14.0, 0, cliff + 1.0, 0)
+  outside.add_color_stop(0, "#000")
+  outside.add_color_stop(1, "#d8c0b0")
+  flood(stage, outside)
 }
 
 // The beam has a soft edge, and fades with distance. It covers whatever was on the canvas.

@@ -80,7 +80,9 @@ fn paint_range(stage: Stage, range: Int, horizon: F64, color: Color) {
 
 // Keeps all later painting inside the ice, until the pen is restored.
 pub fn clip_to_ice(stage: Stage) {
-  var outline = stage.section.contour(stage.camera, 0).filter(point => point.x < cliff)
+  // The outline has to start inside the ice, even for a view that's wholly beyond the cliff.
+  start = min(stage.camera.left(), cliff - 2.0)
+  var outline = stage.section.stretch(start, stage.camera.right(), 0).filter(point => point.x < cliff)
   top = stage.section.level(cliff, 0)
   for i in 0..=70 {
     outline.push(
