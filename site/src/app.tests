@@ -118,3 +118,8 @@ test "there's no ice beyond the cliff" {
     expect tab.color_at(css(canvas), 600.0 + 30.0 * F64(x), 120.0).b < 110
   }
 }
+
+test "no run of random steps breaks the page" {
+  set_time_limit(120s)
+  open_page(journal: beside(:mug)).run_random_steps(40)
+}

@@ -1,5 +1,5 @@
 import test_tabs { css, wait }
-import ./helpers { beside, click_at, depth, open_page }
+import ./helpers { beside, canvas, click_at, depth, open_page }
 
 with test_tabs
 
@@ -26,4 +26,28 @@ test "keys don't walk the explorer away from a find that's being dated" {
   tab.key_up("left")
   tab.click("Step back")
   expect depth(tab) == before and tab.is_visible("Examine")
+}
+
+// The teapot's view has 59.5 pixels to a meter, with the teapot at 250 across. At the chalk, 95
+// across, the ash of 1876 lies from 230 to 245 down, 1873 from 283 to 305, and 1868 from 372
+// to 395.
+test "the ash, the find and the chalk are drawn in their own layers" {
+  tab = open_page(journal: beside(:teapot))
+  tab.set_reduced_motion(true)
+  tab.click("Examine")
+  wait(1s)
+  (ash, ice) = (tab.color_at(css(canvas), 160.0, 238.0), tab.color_at(css(canvas), 160.0, 294.0))
+  expect ash.r > ash.b and ice.b > ice.r + 50
+  teapot = tab.color_at(css(canvas), 250.0, 368.0)
+  expect (teapot.r, teapot.g, teapot.b) == (251, 241, 217)
+
+  click_at(tab, 95.0, 294.0)
+  wait(1s)
+  expect tab.texts(css(".count")) == ["3 layers below the ash"]
+  expect tab.color_at(css(canvas), 95.0, 294.0).r > 230
+    and tab.color_at(css(canvas), 95.0, 383.0).r < 180
+  click_at(tab, 95.0, 383.0)
+  wait(1s)
+  expect tab.texts(css(".count")) == ["8 layers below the ash"]
+  expect tab.color_at(css(canvas), 95.0, 383.0).r > 230
 }

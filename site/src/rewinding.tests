@@ -1,5 +1,5 @@
 import test_tabs { BrowserTab, becomes_true, css, role, wait }
-import ./helpers { beside, open_page, reload }
+import ./helpers { beside, canvas, open_page, reload }
 import ./rules/expeditions { Relic }
 import ./rules/journal { Entry }
 
@@ -93,4 +93,16 @@ test "with less motion, a rewind goes straight to the surface" {
   rewind_with(tab, "1740")
   wait(1s)
   expect shown_year(tab) == 1740
+}
+
+// The view has 23.8 pixels to a meter, and the starting point is at 250 across and 348 down.
+test "the find is drawn lying on the snow, under the sky" {
+  tab = open_page(journal: beside(:mitten))
+  tab.set_reduced_motion(true)
+  rewind_with(tab, "")
+  wait(1s)
+  mitten = tab.color_at(css(canvas), 252.0, 329.0)
+  expect mitten.r > 200 and mitten.g < 110
+  (sky, snow) = (tab.color_at(css(canvas), 250.0, 130.0), tab.color_at(css(canvas), 190.0, 352.0))
+  expect sky.b > sky.r + 40 and snow.r > 170 and snow.b > 220
 }

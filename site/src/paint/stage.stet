@@ -1,11 +1,11 @@
 // What every part of a picture is painted from.
 import browser
 import ../rules/glacier { Glacier }
-import ../rules/snow { Year, present }
+import ../rules/snow { present }
 import ../rules/vector { Vector }
 import ./camera { Camera }
 import ./section { Section }
-import ./tools { Pen, ramp, whole }
+import ./tools { Pen, ramp }
 
 // `year` runs smoothly between midsummers during a rewind. `seconds` drives whatever twinkles.
 pub data Stage {
@@ -41,11 +41,3 @@ pub fn Stage.presence(self) -> F64 { ramp(@year, F64(present) - 2.0, F64(present
 
 // This is 1 when the view is close enough for fine detail, and 0 when it's far off.
 pub fn Stage.closeness(self) -> F64 { ramp(@camera.scale, 5.0, 16.0) }
-
-// How much of today's snow has yet to fall in the year that's shown.
-pub fn Stage.snow_to_come(self) -> Int {
-  snow = @glacier.ice.snow
-  (before, after) = (whole(@year), min(whole(@year) + 1, present))
-  gained = F64(snow.by_midsummer(after) - snow.by_midsummer(before)) * (@year - F64(before))
-  snow.by_midsummer(present) - snow.by_midsummer(before) - whole(gained)
-}

@@ -1,7 +1,9 @@
 // Paints the yearly layers, and the ash among them.
 import browser
 import ../rules/column { bed_burial }
-import ../rules/snow { Layer, Year, first_year, present }
+import ../rules/snow { Snow, Year, first_year, present }
+import ./camera { Camera }
+import ./section { Section }
 import ./stage { Stage }
 import ./tools {
   Color, add_circle, add_line, blend, fill_with, jitter, ramp, rgb, stroke_line, whole, xy,
@@ -28,22 +30,17 @@ pub data Stratum { year: Year, top: Int, bottom: Int }
 pub fn Stratum.at(self, part: F64) -> Int { @top + whole(F64(@bottom - @top) * part) }
 
 // The layers that are on the screen, from the top down.
-pub fn visible_strata(stage: Stage) -> List<Stratum> {
-  camera = stage.camera
-  to_come = stage.snow_to_come()
+pub fn visible_strata(snow: Snow, section: Section, camera: Camera, time: F64) -> List<Stratum> {
+  to_come = snow.still_to_fall(time)
   probes = List.filled_by(13, i => camera.left() + (camera.right() - camera.left()) * F64(i) / 12.0)
 
   var strata = List<Stratum>()
   for year in reverse first_year..=present {
-    today = stage.glacier.ice.snow.layer(year, present)
+    today = snow.layer(year, present)
     (top, bottom) = (max(0, today.top - to_come), today.bottom - to_come)
-    if bottom <= 0 or probes.all(x => stage.section.level(x, bottom) < camera.top() - 3.0) {
-      continue
-    }
+    if bottom <= 0 or probes.all(x => section.level(x, bottom) < camera.top() - 3.0) { continue }
 
-    if top > bed_burial or probes.all(x => stage.section.level(x, top) > camera.bottom() + 3.0) {
-      break
-    }
+    if top > bed_burial or probes.all(x => section.level(x, top) > camera.bottom() + 3.0) { break }
 
     strata.push(Stratum { year, top, bottom })
   }
@@ -66,7 +63,7 @@ fn fill_between(stage: Stage, top: Int, bottom: Int, color: Str) {
 
 // Each band runs on under the next, so that no seam shows between them.
 fn paint_bands(stage: Stage, strata: [Stratum]) {
-  to_come = stage.snow_to_come()
+  to_come = stage.glacier.ice.snow.still_to_fall(stage.year)
   for i, stratum in strata {
     band = stratum.year / years_in_band
     if i > 0 and strata[i - 1].year / years_in_band == band { continue }

@@ -82,7 +82,8 @@ fn paint_range(stage: Stage, range: Int, horizon: F64, color: Color) {
 pub fn clip_to_ice(stage: Stage) {
   // The outline has to start inside the ice, even for a view that's wholly beyond the cliff.
   start = min(stage.camera.left(), cliff - 2.0)
-  var outline = stage.section.stretch(start, stage.camera.right(), 0).filter(point => point.x < cliff)
+  var outline =
+    stage.section.stretch(start, stage.camera.right(), 0).filter(point => point.x < cliff)
   top = stage.section.level(cliff, 0)
   for i in 0..=70 {
     outline.push(

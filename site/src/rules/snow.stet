@@ -46,3 +46,10 @@ pub fn Snow.layer(self, year: Year, now: Year) -> Layer {
   fallen = @by_midsummer(now)
   Layer { top: max(0, fallen - @after(year)), bottom: fallen - @before(year) }
 }
+
+// How much of today's snow had yet to fall at a time that may be between two midsummers.
+pub fn Snow.still_to_fall(self, time: F64) -> Int {
+  year = time.floor().to_int_clamped(first_year, present)
+  coming = @by_midsummer(min(year + 1, present)) - @by_midsummer(year)
+  @by_midsummer(present) - @by_midsummer(year) - (F64(coming) * (time - F64(year))).to_int_clamped()
+}

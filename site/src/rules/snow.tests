@@ -16,3 +16,5 @@ test "the layers lie one on another, with no gaps" (seed: u16, year: Year) {
   snow = Snow(edit rng)
   expect snow.layer(year, present).top == snow.layer(year + 1, present).bottom
 }
+
+expect [2026.0, 2025.0, 2015.25].map(time => steady_snow().still_to_fall(time)) == [0, 100, 1075]
