@@ -41,6 +41,10 @@ pub fn Glacier.find(self, relic: Relic) -> Find {
 
 // What the lamp shows to someone who stands at a station.
 pub fn Glacier.seen_from(self, station: Int) -> List<Relic> {
+  claim every find in @finds {
+    if @tunnels.stations[station].at.is_within(lamp_reach, find.at) { result.has(find.relic) }
+  }
+
   here = @tunnels.stations[station].at
   @finds.filter(find => here.is_within(lamp_reach, find.at)).map(find => find.relic)
 }
