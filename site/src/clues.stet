@@ -3,7 +3,7 @@ import ./paint/tools { whole }
 import ./progress
 import ./rules/expeditions { Expedition }
 import ./rules/flow { Origin, carry }
-import ./rules/hints { Hint }
+import ./rules/hints
 import ./rules/ice { front }
 import ./rules/point { to_meters }
 import ./rules/snow { present }

@@ -53,8 +53,8 @@ pub view Help(on.close) {
     <ol>
       <li>
         <b>"Walk. "</b>
-        "Click or tap a tunnel, drag, or hold the arrow keys or WASD. The lamp follows the pointer, "
-        "and the wheel or a pinch zooms."
+        "Click or tap a tunnel, drag, or hold the arrow keys or WASD. The lamp follows the "
+        "pointer, and the wheel or a pinch zooms."
       </li>
       <li>
         <b>"Count. "</b>

@@ -24,7 +24,7 @@ pub fn open_page(journal: Journal = Journal {}) -> BrowserTab {
   tab
 }
 
-pub fn go_in(tab: BrowserTab) {
+fn go_in(tab: BrowserTab) {
   tab.click(css(".invitation .primary"))
   wait(3s)
 }

@@ -3,7 +3,7 @@ import icons { Icon }
 import widgets/dialog
 import ./mode
 import ./progress
-import ./rules/expeditions { Expedition, Relic }
+import ./rules/expeditions { Relic }
 import ./rules/ledger
 import ./world
 

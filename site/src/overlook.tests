@@ -1,5 +1,5 @@
 import json
-import test_tabs { becomes_true, css, open_tab, wait }
+import test_tabs { becomes_true, css, wait }
 import ./helpers { beside, open_overlook, open_page }
 import ./rules/expeditions { Relic }
 import ./rules/journal { Entry, Journal }

@@ -4,7 +4,7 @@ import math { pi }
 import ./hollows { Hollow }
 import ./stage { Stage }
 import ./strata { Stratum }
-import ./tools { add_circle, add_line, fill_shape, fill_with, jitter, rgb, stroke_with, xy }
+import ./tools { add_circle, add_line, fill_with, jitter, rgb, stroke_with, xy }
 
 pub fn paint_caves(stage: Stage, hollows: [Hollow], visible: [Stratum]) {
   if stage.presence() == 0.0 or hollows.is_empty() { return }

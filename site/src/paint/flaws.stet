@@ -2,9 +2,7 @@
 import browser
 import ./stage { Stage }
 import ./strata { Stratum }
-import ./tools {
-  add_circle, fill_shape, fill_with, glow, jitter, ramp, rgb, stroke_line, whole, xy,
-}
+import ./tools { add_circle, fill_shape, fill_with, jitter, ramp, rgb, stroke_line, whole, xy }
 import ../rules/vector { Vector }
 
 const crack_spacing = 8.0

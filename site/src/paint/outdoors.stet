@@ -5,7 +5,7 @@ import ../rules/ice { front }
 import ../rules/point { to_meters }
 import ./hollows { Hollow }
 import ./stage { Stage }
-import ./tools { add_line, crag, fill_shape, jitter, rgb, stroke_line, whole, xy }
+import ./tools { crag, fill_shape, jitter, rgb, stroke_line, whole, xy }
 
 const cliff = to_meters(front)
 

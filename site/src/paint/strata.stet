@@ -5,9 +5,7 @@ import ../rules/snow { Snow, Year, first_year, present }
 import ./camera { Camera }
 import ./section { Section }
 import ./stage { Stage }
-import ./tools {
-  Color, add_circle, add_line, blend, fill_with, jitter, ramp, rgb, stroke_line, whole, xy,
-}
+import ./tools { Color, add_line, blend, fill_with, jitter, ramp, rgb, stroke_line, whole }
 
 // From fresh snow at the surface to old ice at the bed.
 const ice_colors: List<Color> = [

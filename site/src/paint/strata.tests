@@ -1,5 +1,6 @@
 import ../rules/glacier { Glacier }
 import ../rules/track
+import ./tools { xy }
 
 test "at every moment of a rewind, a find is drawn inside the stripe of its year" {
   glacier = Glacier(each(1, 37))

@@ -21,8 +21,6 @@ pub type Tiles {
 
 pub fn Tiles.new() -> Tiles { Tiles {} }
 
-pub fn Tiles.discard_all(edit self) { @discard(_ => true) }
-
 fn Tiles.discard(edit self, is_unwanted: fn(Tile) -> Bool) {
   @spare.append(@painted.filter(is_unwanted).map(tile => tile.pen))
   @painted.retain(tile => not is_unwanted(tile))
@@ -52,7 +50,7 @@ pub fn Tiles.cover(edit self, stage: Stage, paint: fn(Stage)) {
 fn Tiles.follow_zoom(edit self, density: F64) {
   has_settled = density == @last_density and density != @density
   if has_settled or not (0.7 < density / @density < 1.5) {
-    @discard_all()
+    @discard(_ => true)
     @density = density
   }
 

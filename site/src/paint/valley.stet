@@ -6,10 +6,7 @@ import ../rules/point { to_meters }
 import ../rules/snow { present }
 import ../rules/vector { Vector }
 import ./stage { Stage }
-import ./tools {
-  Color, add_circle, add_line, crag, fill_shape, fill_with, glow, jitter, ramp, rgb, stroke_line,
-  whole, xy,
-}
+import ./tools { Color, add_line, crag, fill_shape, jitter, ramp, rgb, stroke_line, whole, xy }
 
 const cliff = to_meters(front)
 

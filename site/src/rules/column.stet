@@ -5,8 +5,8 @@ import ./point { Millimeters, farthest }
 import ./snow { Snow, Year, first_year, present }
 
 // The ice is divided into zones, each of which holds the same amount of snow.
-pub const zone_count = 32
-pub const zone_snow = 1000
+const zone_count = 32
+const zone_snow = 1000
 pub const bed_burial = zone_count * zone_snow
 
 // `levels` has the y of the surface, and then of the bottom of each zone.

@@ -70,8 +70,8 @@ pub table Relic.note(self) -> Str {
   :compass    => "Dropped while he planted a row of stakes, perfectly straight."
   :spyglass   => "Through this he saw, the next summer, that his row of stakes had bent."
   :spectacles => "He blamed these, and measured it all again without them."
-  :ink        => "Frozen halfway through a letter that began, Sirs, the ground is moving."
-  :clog       => "A child's. She had been told to stay at home, and was carried the rest of the way."
+  :ink        => "It froze halfway through a letter that began, “Sirs, the ground is moving.”"
+  :clog       => "A child's. She was told to stay at home, and was carried the rest of the way."
   :lantern    => "They kept watch by it all night, and heard the ice groan under them."
   :handbell   => "They came back, and rang it at the ice until the priest's arm gave out."
   :chapel_key => "At last they left this on the snow, so that the glacier needn't break the door."

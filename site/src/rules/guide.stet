@@ -17,7 +17,7 @@ pub fn next_goal(glacier: Glacier, journal: Journal, from: Int) -> Int? {
 pub fn advice(journal: Journal, hint_count: Int) -> Text? {
   traced = journal.entries.count(entry => entry.is_traced)
   if journal.entries.is_empty() {
-    return "Click or tap a tunnel to walk there, or hold the arrow keys. Something lies further down."
+    return "Click or tap a tunnel to walk there, or hold the arrow keys. Try going deeper."
   }
 
   if traced == Relic.all.size { return none }
