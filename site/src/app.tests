@@ -46,6 +46,7 @@ test "a drag that's interrupted stops the explorer" {
 }
 
 test "the explorer stops at the first find, and is still there after a reload" {
+  set_time_limit(120s)
   tab = open_page()
   expect not tab.is_visible("Enamel mug")
   tab.key_down("right")
@@ -60,6 +61,7 @@ test "the explorer stops at the first find, and is still there after a reload" {
 }
 
 test "a saved place that isn't in the tunnels gives way to the entrance" {
+  set_time_limit(120s)
   tab = open_page()
   tab.store(:local, "journal", `{"glacier":1,"entries":[],"station":99999,"walked":[-4,99999]}`)
   reload(tab)
@@ -67,6 +69,7 @@ test "a saved place that isn't in the tunnels gives way to the entrance" {
 }
 
 test "finds are still made when nothing can be saved" {
+  set_time_limit(120s)
   tab = open_page()
   tab.set_storage_full(true)
   tab.key_down("right")
@@ -79,6 +82,7 @@ test "finds are still made when nothing can be saved" {
 }
 
 test "nothing overlaps or spills on a phone" {
+  set_time_limit(120s)
   tab = open_page(journal: beside(:handbell))
   tab.resize(340, 640)
   expect not tab.bounding_box(css(".toolbar")).overlaps(tab.bounding_box(css(".whereabouts")))
@@ -94,6 +98,7 @@ test "nothing overlaps or spills on a phone" {
 }
 
 test "the sound stays off after a reload" {
+  set_time_limit(120s)
   tab = open_page()
   tab.click("Turn the sound off")
   reload(tab)

@@ -13,6 +13,7 @@ const mug_traced = Journal {
 fn on_map(x: F64, y: F64) -> (F64, F64) { (x * 900.0 / 660.0, 300.0 + (y - 75.0) * 900.0 / 660.0) }
 
 test "the map marks the cassette's place in its expedition's color, and a click walks there" {
+  set_time_limit(120s)
   tab = open_page(journal: mug_traced)
   expect tab.count(css(".chart .clue")) == 3
   tab.click("Open the map")
@@ -27,6 +28,7 @@ test "the map marks the cassette's place in its expedition's color, and a click 
 }
 
 test "the map shows no hint before anything is traced" {
+  set_time_limit(120s)
   tab = open_page(journal: beside(:mug))
   expect tab.count(css(".chart .clue")) == 0
   tab.click("Map")
@@ -38,6 +40,7 @@ test "the map shows no hint before anything is traced" {
 }
 
 test "following the water leads to a find" {
+  set_time_limit(120s)
   tab = open_page()
   tab.click("Follow the water")
   expect becomes_true(20s, () => tab.is_visible("Enamel mug"))

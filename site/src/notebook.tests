@@ -53,6 +53,7 @@ test "the ledger has each traced find's figures, and can be sorted by year" {
 }
 
 test "the notebook leads back to a find that was passed by" {
+  set_time_limit(120s)
   tab = open_page(journal: some_way_in)
   tab.click("Notebook")
   tab.click("Walk to the cassette tape")

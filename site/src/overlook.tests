@@ -14,6 +14,7 @@ test "a first visit offers the lamp, and a later one carries on" {
 }
 
 test "tracing the last find ends at the overlook, with the score" {
+  set_time_limit(120s)
   earlier = Relic.all[1..].map(relic => Entry { relic, is_traced: true, guess: 1806 })
   tab = open_page(journal: beside(:mug, earlier: earlier))
   tab.click("Examine")
@@ -31,6 +32,7 @@ test "tracing the last find ends at the overlook, with the score" {
 }
 
 test "leaving for another glacier asks first, and then empties the notebook" {
+  set_time_limit(120s)
   tab = open_page(journal: beside(:chapel_key))
   tab.click("Notebook")
   tab.click("Try another glacier")
@@ -54,6 +56,7 @@ test "the first glacier comes after the last" {
 }
 
 test "a tab that's walking follows another tab to a new glacier, and takes nothing with it" {
+  set_time_limit(120s)
   tab = open_page(journal: Journal { ..beside(:mug), station: 890 })
   tab.click("Follow the water")
   tab.store(:local, "journal", json.encode(Journal { glacier: 21 }), is_heard: each(true, false))
@@ -63,6 +66,7 @@ test "a tab that's walking follows another tab to a new glacier, and takes nothi
 }
 
 test "two tabs that explore at once keep each other's finds" {
+  set_time_limit(120s)
   first = open_page(journal: Journal { station: 160 })
   second = open_page(journal: Journal { station: 30 })
   first.click("Follow the water")

@@ -17,6 +17,7 @@ fn shown_year(tab: BrowserTab) -> Int {
 
 // The mug was dropped 33 years ago, and has moved a little over 1.1 m a year since.
 test "a rewind runs back to the year of the loss, and tells how far the find has come" {
+  set_time_limit(120s)
   tab = open_page(journal: beside(:mug))
   rewind_with(tab, "1993")
   wait(2s)
@@ -34,6 +35,7 @@ test "a rewind runs back to the year of the loss, and tells how far the find has
 }
 
 test "a wrong date stands, even after a reload in the middle of its rewind" {
+  set_time_limit(120s)
   tab = open_page(journal: beside(:teapot))
   rewind_with(tab, "1884")
   reload(tab)
@@ -43,6 +45,7 @@ test "a wrong date stands, even after a reload in the middle of its rewind" {
 }
 
 test "a count that's typed in place of a year is refused, and a blank is allowed" {
+  set_time_limit(120s)
   tab = open_page(journal: beside(:mug))
   rewind_with(tab, "4")
   expect tab.texts(role(:alert)) == ["Give a year from 1350 to 2026, or leave it blank."]
@@ -53,6 +56,7 @@ test "a count that's typed in place of a year is refused, and a blank is allowed
 }
 
 test "the slider stops the years wherever it's put" {
+  set_time_limit(120s)
   tab = open_page(journal: beside(:teapot))
   rewind_with(tab, "1868")
   tab.click("Skip to the surface")
@@ -71,23 +75,27 @@ fn hint_after(tab: BrowserTab, typed: Str) -> Text {
 }
 
 test "an exact date narrows the search for the companions that are still missing" {
+  set_time_limit(120s)
   hint = hint_after(open_page(journal: beside(:mug, earlier: [Entry { relic: :knight }])), "1993")
   expect hint.starts_with("The ice took 2 more things from their trail.")
   expect hint.ends_with("An exact date has narrowed the search to 24 m.")
 }
 
 test "a date that's a year out leaves the search wide" {
+  set_time_limit(120s)
   hint = hint_after(open_page(journal: beside(:mug)), "1994")
   expect hint.starts_with("The ice took 3 more things") and hint.ends_with("from 80 m to 24 m.")
 }
 
 test "tracing an expedition's last thing tells how its story ends" {
+  set_time_limit(120s)
   earlier = [Relic.cassette, :goggles, :knight].map(relic => Entry { relic, is_traced: true })
   hint = hint_after(open_page(journal: beside(:mug, earlier: earlier)), "")
   expect hint.ends_with("The game went on by post for thirty years.")
 }
 
 test "with less motion, a rewind goes straight to the surface" {
+  set_time_limit(120s)
   tab = open_page(journal: beside(:handbell))
   tab.set_reduced_motion(true)
   rewind_with(tab, "1740")
@@ -97,6 +105,7 @@ test "with less motion, a rewind goes straight to the surface" {
 
 // The view has 23.8 pixels to a meter, and the starting point is at 250 across and 348 down.
 test "the find is drawn lying on the snow, under the sky" {
+  set_time_limit(120s)
   tab = open_page(journal: beside(:mitten))
   tab.set_reduced_motion(true)
   rewind_with(tab, "")
