@@ -128,3 +128,10 @@ test "no run of random steps breaks the page" {
   set_time_limit(120s)
   open_page(journal: beside(:mug)).run_random_steps(40)
 }
+
+// The ash of 1876 is 2.25 m below the explorer here, which is 68 pixels.
+test "a band of ash that's near the lamp has its label written on it" {
+  tab = open_page(journal: beside(:teapot))
+  row = List.filled_by(24, i => tab.color_at(css(canvas), 225.0 + F64(i), 368.0))
+  expect row.any(color => color.r > 180 and color.g > 170)
+}

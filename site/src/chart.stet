@@ -42,6 +42,7 @@ pub view Chart() {
       for entry in progress.entries {
         at = Vector.at(world.glacier.find(entry.relic).at)
         <circle
+          class="find"
           cx={at.x}
           cy={at.y}
           r="4.5"

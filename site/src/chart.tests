@@ -1,4 +1,4 @@
-import test_tabs { becomes_true, css, wait }
+import test_tabs { BrowserTab, becomes_true, css, wait }
 import ./helpers { beside, canvas, click_at, open_page }
 import ./rules/journal { Entry, Journal }
 
@@ -44,4 +44,13 @@ test "following the water leads to a find" {
   tab = open_page()
   tab.click("Follow the water")
   expect becomes_true(20s, () => tab.is_visible("Enamel mug"))
+}
+
+test "the chart shows where the explorer stands, and the find beside them" {
+  tab = open_page(journal: beside(:teapot))
+  expect whole_meters(tab, ".you") == [307, 91] and whole_meters(tab, ".find") == [307, 96]
+}
+
+fn whole_meters(tab: BrowserTab, mark: Str) -> List<Int?> {
+  ["cx", "cy"].map(name => tab.attribute(css(mark), name)?.to_float()?.round().to_int())
 }

@@ -31,7 +31,7 @@ test "a rewind runs back to the year of the loss, and tells how far the find has
   expect becomes_true(10s, () => tab.is_visible("Back to the tunnels"))
   expect shown_year(tab) == 2026
   tab.click("Back to the tunnels")
-  expect tab.is_visible("Rewind again")
+  expect tab.is_visible("Rewind again") and tab.is_visible("Lost in 1993")
 }
 
 test "a wrong date stands, even after a reload in the middle of its rewind" {
