@@ -50,6 +50,7 @@ pub fn carry(snow: Snow, origin: Origin, now: Year) -> Parcel {
 
   var parcel = Parcel { year: origin.year, along: origin.along, burial: 0 }
   while parcel.year < now {
+    // Each year adds one term to `distance`, and one year's snow to the burial.
     invariant parcel.year <= now and came_from(snow, parcel, origin)
 
     parcel.year += 1
@@ -71,6 +72,7 @@ pub fn rewind(snow: Snow, from: Parcel, until: Year = first_year) -> Parcel {
 
   var parcel = from
   while parcel.burial > 0 and parcel.year > until {
+    // Each step back takes off just what that year added, whatever the origin was.
     invariant every origin: Origin {
       if came_from(snow, from, origin) and until <= from.year {
         came_from(snow, parcel, origin) and until <= parcel.year

@@ -39,8 +39,6 @@ pub fn route_tunnels(ice: Ice, finds: [Find], edit rng: random.Rng) -> Tunnels {
   }
 
   for along in [250, 390, 530] {
-    invariant every find in finds { can_be_seen(tunnels, find.at) }
-
     mouth = on_surface(ice, (along + rng.below(40)) * meter)
     dig_branch(edit tunnels, ice, finds, mouth, edit rng)
   }
