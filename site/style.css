@@ -190,6 +190,9 @@ dialog h2 { font-size: 1.7rem }
   background: linear-gradient(transparent 70%, rgb(9 13 28 / 0.8) 84%);
   text-align: center;
 }
+@media (max-height: 560px) {
+  .overlook { background: linear-gradient(rgb(9 13 28 / 0.5), transparent 30% 48%, rgb(9 13 28 / 0.85) 68%) }
+}
 .overlook h1 {
   font-size: clamp(2rem, min(11vw, 10vh), 5rem);
   line-height: 1.05;
