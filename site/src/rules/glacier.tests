@@ -1,5 +1,39 @@
+import crc
+import ./expeditions { Expedition }
 import ./ice { front }
 import ./point { meter }
+import ./snow { first_year, present }
+
+// A save holds only its glacier's number, with guesses and stations that belong to that glacier. So
+// if this stops matching, people's games have changed under them. Mend the code, and not this file.
+const released: [u8] = embed "released_glaciers.txt"
+
+// The number, each expedition's first summer, and checksums of the rest.
+fn describe(number: Int, glacier: Glacier) -> Text {
+  summers = Expedition.all.map(party => "{glacier.find(party.relics()[0]).origin.year}")
+  snow = List.filled_by(present - first_year + 1, i => {
+    glacier.ice.snow.layer(first_year + i, present).bottom
+  })
+
+  parts = [
+    ("snow", snow),
+    ("ash", glacier.ash.map(band => Int(band.year))),
+    ("finds", glacier.finds.flat_map(f => [Int(f.origin.year), f.origin.along, f.at.x, f.at.y])),
+    ("tunnels", glacier.tunnels.stations.flat_map(s => [s.parent, s.at.x, s.at.y])),
+  ]
+
+  checksums = parts.map(((name, numbers)) => "{name} {checksum(numbers)}")
+  "{number}: {summers.join(" ")}, {checksums.join(", ")}"
+}
+
+fn checksum(numbers: [Int]) -> Text {
+  crc.crc32(0, numbers.map(number => "{number}").join(" ")).hex(8)
+}
+
+test "each number still gives the glacier that it was released with" {
+  number = each(1..=glacier_count)
+  expect describe(number, Glacier(number)) == released.utf8_lossy().lines()[number - 1]
+}
 
 test "every glacier's tunnels stay in the ice, and pass each find without melting it out" {
   glacier = Glacier(each(1..=glacier_count))

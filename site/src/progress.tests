@@ -1,0 +1,23 @@
+import test_tabs { BrowserTab, css }
+import ./helpers { depth, open_page, reload }
+
+with test_tabs
+
+fn open_save(text: Str) -> BrowserTab {
+  tab = open_page()
+  tab.store(:local, "journal", text)
+  reload(tab)
+  tab
+}
+
+// The browser works the glacier out for itself, so this sees that it gets the released one too.
+test "a game that was saved by the first release has the same place, dates and score" {
+  set_time_limit(120s)
+  found = `[{"relic":"compass","is_traced":true,"guess":1801}]`
+  tab = open_save(`{"glacier":42,"entries":` + found + `,"station":611,"walked":[611]}`)
+  expect depth(tab) == 82 and tab.is_visible("Lost in 1801")
+  tab.click("Notebook")
+  tab.click("Ledger")
+  expect tab.texts(css(".score")) == ["1 of 20 traced, and 1 dated exactly"]
+  expect tab.texts(css("tbody tr")) == ["Brass compass 1801 1801 228 m 86 m"]
+}
