@@ -16,7 +16,8 @@ pub data Find { key relic: Relic, origin: Origin, parcel: Parcel, at: Point }
 pub spec fn is_in_place(ice: Ice, find: Find) -> Bool {
   find.parcel.year == present
     and came_from(ice.snow, find.parcel, find.origin)
-    and find.at == ice.place(find.parcel)
+    and find.at.x == find.parcel.along
+    and find.at.y == ice.column(find.at.x).level(find.parcel.burial)
 }
 
 // There's a find for each relic, in the same order.

@@ -52,6 +52,15 @@ test "every glacier's tunnels stay in the ice, and pass each find without meltin
   }
 }
 
+// The proofs are about calls that return, and this sees that each one does.
+test "every find in every glacier rewinds to the surface" {
+  glacier = Glacier(each(1..=glacier_count))
+  for find in glacier.finds {
+    start = glacier.ice.place(trace_back(glacier.ice.snow, find.parcel)[0])
+    expect start.x == find.origin.along and glacier.ice.depth_at(start) == 0
+  }
+}
+
 test "a number always gives the same glacier, and the next gives another" {
   expect Glacier(7) == Glacier(7)
   expect Glacier(7).finds != Glacier(8).finds

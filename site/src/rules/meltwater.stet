@@ -22,6 +22,8 @@ const tries = 24
 const end_stations = 8
 
 pub fn can_be_seen(tunnels: Tunnels, at: Point) -> Bool {
+  claim result == any station in tunnels.stations { station.at.is_within(6500, at) }
+
   tunnels.stations.any(station => station.at.is_within(lamp_reach, at))
 }
 

@@ -14,6 +14,11 @@ pub fn Point.squared_distance(self, other: Point) -> Int {
 }
 
 pub fn Point.is_within(self, reach: Millimeters, other: Point) -> Bool {
+  // The claims about what can be seen rely on this, so it's written out again for them.
+  spec across = other.x - @x
+  spec down = other.y - @y
+  claim result == (across * across + down * down <= reach * reach)
+
   @squared_distance(other) <= reach * reach
 }
 

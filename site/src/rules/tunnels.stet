@@ -5,7 +5,7 @@ import ./point { Point }
 pub data Station { at: Point, parent: Int }
 
 pub type Tunnels { pub readonly stations: List<Station> }
-  claim @stations.size >= 1
+  claim @stations.size >= 1 and @stations[0].parent == 0
   // This is why no tunnel can be cut off from the rest.
   claim every i in 1..@stations.size { 0 <= @stations[i].parent < i }
 
@@ -16,6 +16,10 @@ pub fn Tunnels.new(entrance: Point) -> Tunnels {
 pub fn Tunnels.has(self, station: Int) -> Bool { 0 <= station < @stations.size }
 
 pub fn Tunnels.are_joined(self, a: Int, b: Int) -> Bool {
+  // Two stations are joined only if one was dug from the other.
+  spec is_dug = @stations.get(a)?.parent == b or @stations.get(b)?.parent == a
+  claim result == (@has(a) and @has(b) and a != b and is_dug)
+
   @has(a) and @has(b) and a != b and @stations[max(a, b)].parent == min(a, b)
 }
 
