@@ -1,6 +1,6 @@
 import test_tabs { css, wait }
 import ./helpers { beside, canvas, click_at, depth, open_page, reload }
-import ./rules/journal { Journal }
+import ./rules/journal { Save }
 
 with test_tabs
 
@@ -106,7 +106,7 @@ test "the sound stays off after a reload" {
 }
 
 test "a finger that goes on dragging doesn't carry the explorer past a find" {
-  tab = open_page(journal: Journal { station: 34 })
+  tab = open_page(journal: Save { station: 34 })
   tab.finger_down(css(canvas), 600.0, 330.0)
   for i in 0..4 {
     tab.finger_move(css(canvas), 700.0 + 10.0 * F64(i), 350.0)
@@ -117,7 +117,7 @@ test "a finger that goes on dragging doesn't carry the explorer past a find" {
 }
 
 test "there's no ice beyond the cliff" {
-  tab = open_page(journal: Journal { station: 440 })
+  tab = open_page(journal: Save { station: 440 })
   expect tab.color_at(css(canvas), 400.0, 120.0).b > 110
   for x in 0..8 {
     expect tab.color_at(css(canvas), 600.0 + 30.0 * F64(x), 120.0).b < 110

@@ -1,10 +1,10 @@
 import test_tabs { BrowserTab, becomes_true, css, wait }
 import ./helpers { beside, canvas, click_at, open_page }
-import ./rules/journal { Entry, Journal }
+import ./rules/journal { Entry, Save }
 
 with test_tabs
 
-const mug_traced = Journal {
+const mug_traced = Save {
   entries: [Entry { relic: :mug, is_traced: true, guess: 1993 }],
   station: 70,
 }

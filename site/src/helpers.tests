@@ -4,12 +4,12 @@ import json
 import test_tabs { BrowserTab, css, open_blank_tab, wait }
 import ./rules/expeditions { Relic }
 import ./rules/glacier { Glacier }
-import ./rules/journal { Entry, Journal }
+import ./rules/journal { Entry, Save }
 
 pub const canvas = "#glacier"
 
 // Frames are slow to paint without a GPU, so these tests ask for few of them.
-pub fn open_overlook(journal: Journal = Journal {}) -> BrowserTab {
+pub fn open_overlook(journal: Save = Save {}) -> BrowserTab {
   tab = open_blank_tab()
   tab.resize(900, 600)
   tab.set_frame_rate(2)
@@ -18,7 +18,7 @@ pub fn open_overlook(journal: Journal = Journal {}) -> BrowserTab {
   tab
 }
 
-pub fn open_page(journal: Journal = Journal {}) -> BrowserTab {
+pub fn open_page(journal: Save = Save {}) -> BrowserTab {
   tab = open_overlook(journal: journal)
   go_in(tab)
   tab
@@ -35,9 +35,9 @@ pub fn reload(tab: BrowserTab) {
 }
 
 // The journal of someone who has just found a relic, after making these other entries.
-pub fn beside(relic: Relic, earlier: List<Entry> = []) -> Journal {
+pub fn beside(relic: Relic, earlier: List<Entry> = []) -> Save {
   first = Glacier(1)
-  Journal {
+  Save {
     entries: earlier + [Entry { relic }],
     station: first.tunnels.nearest(first.find(relic).at),
   }

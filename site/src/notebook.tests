@@ -1,10 +1,10 @@
 import test_tabs { becomes_true, css }
 import ./helpers { open_page }
-import ./rules/journal { Entry, Journal }
+import ./rules/journal { Entry, Save }
 
 with test_tabs
 
-const some_way_in = Journal {
+const some_way_in = Save {
   entries: [
     Entry { relic: :teapot, is_traced: true, guess: 1870 },
     Entry { relic: :mug, is_traced: true, guess: 1993 },

@@ -2,7 +2,7 @@ import json
 import test_tabs { becomes_true, css, wait }
 import ./helpers { beside, open_overlook, open_page }
 import ./rules/expeditions { Relic }
-import ./rules/journal { Entry, Journal }
+import ./rules/journal { Entry, Save }
 
 with test_tabs
 
@@ -47,7 +47,7 @@ test "leaving for another glacier asks first, and then empties the notebook" {
 }
 
 test "the first glacier comes after the last" {
-  tab = open_page(journal: Journal { glacier: 100 })
+  tab = open_page(journal: Save { glacier: 100 })
   tab.click("Notebook")
   tab.click("Try another glacier")
   tab.click("Light the lamp")
@@ -57,18 +57,18 @@ test "the first glacier comes after the last" {
 
 test "a tab that's walking follows another tab to a new glacier, and takes nothing with it" {
   set_time_limit(120s)
-  tab = open_page(journal: Journal { ..beside(:mug), station: 890 })
+  tab = open_page(journal: Save { ..beside(:mug), station: 890 })
   tab.click("Follow the water")
-  tab.store(:local, "journal", json.encode(Journal { glacier: 21 }), is_heard: each(true, false))
+  tab.store(:local, "journal", json.encode(Save { glacier: 21 }), is_heard: each(true, false))
   expect becomes_true(5s, () => tab.is_visible("Light the lamp"))
   wait(2s)
-  expect tab.stored(:local, "journal") == json.encode(Journal { glacier: 21 })
+  expect tab.stored(:local, "journal") == json.encode(Save { glacier: 21 })
 }
 
 test "two tabs that explore at once keep each other's finds" {
   set_time_limit(120s)
-  first = open_page(journal: Journal { station: 160 })
-  second = open_page(journal: Journal { station: 30 })
+  first = open_page(journal: Save { station: 160 })
+  second = open_page(journal: Save { station: 30 })
   first.click("Follow the water")
   second.click("Follow the water")
   expect becomes_true(20s, () => first.is_visible("Teapot") and second.is_visible("Enamel mug"))

@@ -4,7 +4,7 @@ import ./rules/expeditions { Relic }
 import ./rules/glacier { GlacierNumber, glacier_count }
 import ./rules/journal { Journal }
 
-live saved = storage.slot("journal", Journal {})
+live saved = storage.slot("journal", Journal())
 
 pub live journal = @saved.value
 pub live entries = @journal.entries
@@ -20,5 +20,5 @@ pub fn trace(number: GlacierNumber, relic: Relic, guess: Int?) {
 }
 
 pub fn move_on() {
-  @saved.set(Journal { glacier: @journal.glacier % glacier_count + 1 })
+  @saved.set(Journal(glacier: @journal.glacier % glacier_count + 1))
 }

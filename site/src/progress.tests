@@ -1,5 +1,6 @@
 import test_tabs { BrowserTab, css }
-import ./helpers { depth, open_page, reload }
+import ./helpers { beside, depth, open_page, reload }
+import ./rules/journal { Entry }
 
 with test_tabs
 
@@ -20,4 +21,15 @@ test "a game that was saved by the first release has the same place, dates and s
   tab.click("Ledger")
   expect tab.texts(css(".score")) == ["1 of 20 traced, and 1 dated exactly"]
   expect tab.texts(css("tbody tr")) == ["Brass compass 1801 1801 228 m 86 m"]
+}
+
+test "a save that lists the mug twice counts it once, with its first guess" {
+  set_time_limit(120s)
+  mugs = [1990, 1993].map(guess => Entry { relic: :mug, is_traced: true, guess })
+  tab = open_page(journal: beside(:mug, earlier: mugs))
+  tab.click("Notebook")
+  expect tab.texts(css(".score")) == ["1 of 20 traced, and 0 dated exactly"]
+  expect not tab.is_visible("Still to rewind")
+  tab.click("Ledger")
+  expect tab.texts(css("tbody tr")) == ["Enamel mug 1993 1990 37 m 21 m"]
 }

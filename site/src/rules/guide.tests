@@ -2,7 +2,7 @@ import ./explorer { Explorer }
 
 test "following the water finds everything, in any glacier" {
   glacier = Glacier(each(1, 2, 50, 100))
-  var journal = Journal {}, walker = Explorer(0)
+  var journal = Journal(), walker = Explorer(0)
   for _ in Relic.all {
     goal = next_goal(glacier, journal, walker.station) else panic("there's more to do")
     walker.head_for(glacier.tunnels, goal)
@@ -20,7 +20,7 @@ test "following the water finds everything, in any glacier" {
 }
 
 test "the advice follows the journal" {
-  var journal = Journal {}
+  var journal = Journal()
   expect advice(journal, 0)?.starts_with("Click or tap") == true
   journal.reach(1, [:mug])
   expect advice(journal, 0)?.starts_with("Something that you passed") == true

@@ -8,27 +8,75 @@ pub data Entry { key relic: Relic, is_traced: Bool = false, guess: Int? = none }
 pub Entry is Json
 
 // `entries` are in the order of finding, and `walked` has each station that has been stood on.
-pub data Journal {
-  glacier: GlacierNumber = 1,
-  entries: List<Entry> = [],
-  station: Int? = none,
-  walked: List<Int> = [],
+pub type Journal {
+  pub readonly glacier: GlacierNumber = 1,
+  pub readonly entries: List<Entry> = [],
+  pub readonly station: Int? = none,
+  pub readonly walked: List<Int> = [],
 }
+  claim lists_each_once(@entries)
+  // Only the first guess counts, whatever is done to a journal.
+  claim every method { keeps_its_finds(old self, self) }
 
 pub Journal is Json
 
+spec fn lists_each_once(entries: [Entry]) -> Bool {
+  every later in 0..entries.size {
+    every earlier in 0..later { entries[earlier].relic != entries[later].relic }
+  }
+}
+
+// No find is forgotten, and nothing changes about one that has been traced.
+spec fn keeps_its_finds(before: Journal, after: Journal) -> Bool {
+  after.glacier == before.glacier
+    and after.entries.size >= before.entries.size
+    and every i, entry in before.entries {
+      after.entries[i].relic == entry.relic and if entry.is_traced { after.entries[i] == entry }
+    }
+}
+
+pub fn Journal.new(glacier: GlacierNumber = 1) -> Journal { Journal { glacier } }
+
 pub fn Journal.entry(self, relic: Relic) -> Entry? {
+  claim if result is some(entry) { entry.relic == relic and @entries.has(entry) }
+  claim every entry in @entries {
+    if entry.relic == relic { result == entry }
+  }
+
   @entries.first_where(entry => entry.relic == relic)
 }
 
-pub fn Journal.has_found(self, relic: Relic) -> Bool { @entry(relic) is not none }
-pub fn Journal.has_traced(self, relic: Relic) -> Bool { @entry(relic)?.is_traced else false }
+pub fn Journal.has_found(self, relic: Relic) -> Bool {
+  claim result == any entry in @entries { entry.relic == relic }
+
+  @entry(relic) is not none
+}
+
+pub fn Journal.has_traced(self, relic: Relic) -> Bool {
+  claim result == any entry in @entries { entry.relic == relic and entry.is_traced }
+
+  @entry(relic)?.is_traced else false
+}
 
 pub fn Journal.has_finished(self, expedition: Expedition) -> Bool {
   expedition.relics().all(relic => @has_traced(relic))
 }
 
+// Whatever is in sight is found, and nothing else is. Walking past a find again changes no entry.
 pub fn Journal.reach(edit self, station: Int, in_sight: [Relic]) {
+  claim @station == station and @walked.has(station)
+  claim every relic in in_sight {
+    any entry in @entries { entry.relic == relic }
+  }
+
+  claim every i, entry in @entries {
+    if i < old @entries.size {
+      entry == (old @entries)[i]
+    } else {
+      in_sight.has(entry.relic) and not entry.is_traced and entry.guess is none
+    }
+  }
+
   @station = station
   if not @walked.has(station) { @walked.push(station) }
   for relic in in_sight {
@@ -49,4 +97,48 @@ pub fn Journal.trace(edit self, relic: Relic, guess: Int?) {
       entry = Entry { relic, is_traced: true, guess }
     }
   }
+}
+
+// A journal as it's found in the browser, where it may have been edited, and may break any rule.
+pub data Save {
+  glacier: GlacierNumber = 1,
+  entries: List<Entry> = [],
+  station: Int? = none,
+  walked: List<Int> = [],
+}
+
+pub Save is Json
+
+// A find that's listed twice is kept once, with its first guess. Refusing such a save would throw
+// the whole game away.
+fn from_save(save: Save) -> Journal {
+  claim result.glacier == save.glacier
+  claim result.station == save.station and result.walked == save.walked
+  claim if lists_each_once(save.entries) { result.entries == save.entries }
+
+  var journal = Journal { glacier: save.glacier, station: save.station, walked: save.walked }
+  for i, entry in save.entries {
+    invariant if lists_each_once(save.entries) { journal.entries == save.entries[..i] }
+
+    if not journal.has_found(entry.relic) {
+      journal.entries.push(entry)
+    } else if entry.is_traced {
+      journal.trace(entry.relic, entry.guess)
+    }
+  }
+
+  journal
+}
+
+pub Journal is StandIn {
+  fn stand_in(self) -> Save {
+    Save { glacier: @glacier, entries: @entries, station: @station, walked: @walked }
+  }
+
+  fn from_stand_in(take save: Save) -> Journal? { from_save(save) }
+}
+
+// So a reload can't be used to guess again.
+pub proof fn a_journal_is_loaded_as_it_was_saved(journal: Journal) {
+  claim json.try_decode<Journal>(json.encode(journal)) == journal
 }
