@@ -23,8 +23,11 @@ pub fn trace_back(snow: Snow, today: Parcel) -> List<Parcel> {
 // Reads a year that someone has typed. Spaces round it don't matter.
 pub fn read_year(typed: Str) -> Year? { Year.of(try typed.trim().to_int()) }
 
+// A save that has been edited may hold any number as a guess, and one that's no year doesn't count.
 pub fn verdict(guess: Int?, truth: Year) -> Text {
-  year = guess else return "You didn't date it."
+  claim never panics
+
+  year = Year.of(guess else 0) else return "You didn't date it."
   if year == truth { return "You dated it exactly." }
   error = (year - truth).abs().with_noun("year", "years")
   "You said {year}, which is {error} too {if year < truth { "early" } else { "late" }}."
