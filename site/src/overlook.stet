@@ -48,6 +48,7 @@ pub view MoveOn() {
 }
 
 fn move_on() {
+  number = world.number
   is_sure = progress.entries.is_empty()
     or await dialog.confirm(
       "Leave this glacier?",
@@ -57,5 +58,5 @@ fn move_on() {
       is_destructive: true,
     )
 
-  if is_sure { progress.move_on() }
+  if is_sure { progress.move_on(number) }
 }

@@ -75,3 +75,16 @@ test "two tabs that explore at once keep each other's finds" {
   first.click("Notebook")
   expect first.texts(css(".notebook li b")).sorted() == ["Enamel mug", "Teapot"]
 }
+
+test "agreeing to leave one glacier doesn't erase the next, which another tab has begun" {
+  set_time_limit(120s)
+  tab = open_page(journal: beside(:mug))
+  tab.click("Notebook")
+  tab.click("Try another glacier")
+  begun = json.encode(Save { glacier: 2, entries: [Entry { relic: :axe }] })
+  tab.store(:local, "journal", begun, is_heard: each(true, false))
+  wait(1s)
+  tab.click("Leave")
+  wait(1s)
+  expect tab.stored(:local, "journal") == begun and tab.is_visible("Carry on")
+}

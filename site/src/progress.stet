@@ -19,6 +19,6 @@ pub fn trace(number: GlacierNumber, relic: Relic, guess: Int?) {
   @saved.change(it => if it.glacier == number { it.trace(relic, guess) })
 }
 
-pub fn move_on() {
-  @saved.set(Journal(glacier: @journal.glacier % glacier_count + 1))
+pub fn move_on(number: GlacierNumber) {
+  @saved.change(it => if it.glacier == number { it = Journal(glacier: number % glacier_count + 1) })
 }
