@@ -7,11 +7,17 @@ import ./dating { DatingPanel }
 import ./mode
 import ./notebook { Notebook }
 import ./overlook { Overlook }
+import ./progress
 import ./prompt { Prompt, Whereabouts }
 import ./rewind_panel { RewindPanel }
 import ./scene { Scene }
 import ./toolbar { Toolbar }
 import ./world
+
+// A notebook that has anything in it is only emptied after a yes.
+claim before progress.move_on(_) {
+  dialog.confirm returned true or progress.has_finds returned false
+}
 
 view Page() {
   <main class="dark" on.keydown={commands.press_key(event)} on.keyup={controls.release_key(event)}>

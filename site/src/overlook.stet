@@ -49,7 +49,7 @@ pub view MoveOn() {
 
 fn move_on() {
   number = world.number
-  is_sure = progress.entries.is_empty()
+  is_sure = not progress.has_finds()
     or await dialog.confirm(
       "Leave this glacier?",
       detail: "The next has new folds, tunnels and dates, and your notebook will start empty.",
