@@ -12,6 +12,7 @@ import ./progress
 import ./rewinding
 import ./rules/expeditions { Relic }
 import ./rules/finds { Find }
+import ./rules/flow { drift }
 import ./rules/point { to_meters }
 import ./rules/track
 import ./rules/vector { Vector }
@@ -106,12 +107,12 @@ fn paint_rewind(stage: Stage, relic: Relic) {
 
 // The ice carries the rest of the expedition's things too, each from its own summer.
 fn paint_companions(stage: Stage, relic: Relic) {
-  paint_clues(stage, clues.in_year(stage.year).filter(clue => clue.expedition == relic.expedition))
+  paint_clues(stage, clues.at(stage.time()).filter(clue => clue.expedition == relic.expedition))
   for companion in relic.expedition.relics() {
     origin = stage.glacier.find(companion).origin
     if companion == relic or not progress.journal.has_found(companion) { continue }
-    if F64(origin.year) > stage.year { continue }
-    (x, burial) = clues.drift(origin, stage.year)
-    relics.paint_relic(stage, companion, xy(x, stage.section.level(x, burial)))
+    if origin.year > stage.time().year { continue }
+    spot = drift(stage.glacier.ice.snow, origin, stage.time())
+    relics.paint_relic(stage, companion, stage.section.place(spot))
   }
 }

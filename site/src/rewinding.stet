@@ -1,11 +1,11 @@
 // Runs the years backward until a find is on the surface, and then forward again.
 import ./chimes
 import ./mode
-import ./paint/tools { whole, xy }
+import ./paint/tools { whole }
 import ./progress
 import ./rules/expeditions { Relic }
-import ./rules/flow { Parcel }
-import ./rules/point { to_meters }
+import ./rules/flow { Parcel, Spot }
+import ./rules/instant { Instant }
 import ./rules/snow { present }
 import ./rules/track
 import ./rules/vector { Vector }
@@ -60,9 +60,7 @@ pub fn advance(seconds: F64, is_calm: Bool) {
 }
 
 pub fn position() -> Vector {
-  i = whole(@year) - @year_lost
-  (x, burial) = @parcels[i].toward(@parcels[min(i + 1, @parcels.size - 1)], @year - @year.floor())
-  xy(x, world.section.level(x, burial))
+  world.section.place(track.spot_on(@parcels, Instant.near(@year)))
 }
 
 // The part of the find's track that's still to come.
@@ -71,8 +69,8 @@ pub fn trail() -> List<Vector> {
 }
 
 pub fn places(along_track: [Parcel]) -> List<Vector> {
-  along_track.map(parcel => {
-    x = to_meters(parcel.along)
-    xy(x, world.section.level(x, parcel.burial))
-  })
+  along_track.map(parcel => world.section.place(Spot {
+    along: parcel.along,
+    burial: parcel.burial,
+  }))
 }

@@ -41,7 +41,7 @@ fn in_view(stage: Stage, hollows: [Hollow]) -> List<Hollow> {
 // This is everything that stays still.
 fn paint_ground(stage: Stage, hollows: [Hollow]) {
   stage.begin()
-  visible = strata.visible_strata(stage.glacier.ice.snow, stage.section, stage.camera, stage.year)
+  visible = strata.visible_strata(stage.glacier.ice.snow, stage.section, stage.camera, stage.time())
   outdoors.paint_lake(stage)
   valley.paint_crust(stage)
   stage.pen.save()

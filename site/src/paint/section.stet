@@ -1,5 +1,6 @@
 // The ice's columns at even steps along the glacier, which are worked out once for all the frames.
 import ../rules/column { Column }
+import ../rules/flow { Spot }
 import ../rules/ice { Ice, front }
 import ../rules/point { to_meters, to_millimeters }
 import ../rules/vector { Vector }
@@ -26,6 +27,11 @@ pub fn Section.level(self, x: F64, burial: Int) -> F64 {
   left = to_meters(@columns[i].level(burial))
   right = to_meters(@columns[@index(x + step)].level(burial))
   left + (right - left) * (x / step - F64(i)).clamp(0.0, 1.0)
+}
+
+pub fn Section.place(self, spot: Spot) -> Vector {
+  x = to_meters(spot.along)
+  Vector { x, y: @level(x, spot.burial) }
 }
 
 // A line across the screen, through the ice that's under this much snow.

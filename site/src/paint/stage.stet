@@ -1,6 +1,7 @@
 // What every part of a picture is painted from.
 import browser
 import ../rules/glacier { Glacier }
+import ../rules/instant { Instant }
 import ../rules/snow { present }
 import ../rules/vector { Vector }
 import ./camera { Camera }
@@ -17,6 +18,8 @@ pub data Stage {
   year: F64,
   seconds: F64,
 }
+
+pub fn Stage.time(self) -> Instant { Instant.near(@year) }
 
 pub fn Stage.begin(self) {
   @use_meters()

@@ -1,7 +1,8 @@
 // Paints the yearly layers, and the ash among them.
 import browser
 import ../rules/column { bed_burial }
-import ../rules/snow { Snow, Year, first_year, present }
+import ../rules/instant { Instant }
+import ../rules/snow { Layer, Snow, Year, first_year, present }
 import ./camera { Camera }
 import ./section { Section }
 import ./stage { Stage }
@@ -28,15 +29,18 @@ pub data Stratum { year: Year, top: Int, bottom: Int }
 pub fn Stratum.at(self, part: F64) -> Int { @top + whole(F64(@bottom - @top) * part) }
 
 // The layers that are on the screen, from the top down.
-pub fn visible_strata(snow: Snow, section: Section, camera: Camera, time: F64) -> List<Stratum> {
-  to_come = snow.still_to_fall(time)
+pub fn visible_strata(
+  snow: Snow,
+  section: Section,
+  camera: Camera,
+  time: Instant,
+) -> List<Stratum> {
   probes = List.filled_by(13, i => camera.left() + (camera.right() - camera.left()) * F64(i) / 12.0)
 
   var strata = List<Stratum>()
   for year in reverse first_year..=present {
-    today = snow.layer(year, present)
-    (top, bottom) = (max(0, today.top - to_come), today.bottom - to_come)
-    if bottom <= 0 or probes.all(x => section.level(x, bottom) < camera.top() - 3.0) { continue }
+    Layer { top, bottom } = snow.layer_at(year, time) else continue
+    if probes.all(x => section.level(x, bottom) < camera.top() - 3.0) { continue }
 
     if top > bed_burial or probes.all(x => section.level(x, top) > camera.bottom() + 3.0) { break }
 
@@ -61,12 +65,11 @@ fn fill_between(stage: Stage, top: Int, bottom: Int, color: Str) {
 
 // Each band runs on under the next, so that no seam shows between them.
 fn paint_bands(stage: Stage, strata: [Stratum]) {
-  to_come = stage.glacier.ice.snow.still_to_fall(stage.year)
   for i, stratum in strata {
     band = stratum.year / years_in_band
     if i > 0 and strata[i - 1].year / years_in_band == band { continue }
     newest = min((band + 1) * years_in_band - 1, present)
-    burial = F64(max(0, stage.glacier.ice.snow.layer(newest, present).top - to_come))
+    burial = F64(stage.glacier.ice.snow.layer_at(newest, stage.time())?.top else 0)
     ice = blend(ice_colors, burial / F64(bed_burial))
     color = ice.toward(snow_color, 0.85 * (-burial / 520.0).exp() + 0.15 * jitter(band))
     fill_between(stage, stratum.top, stratum.top + 200 * years_in_band, color.css())

@@ -1,6 +1,7 @@
 // One upright line through the ice, which says at what level each amount of burial lies there.
 // However the ice is squeezed and folded, it's only ever drawn and read through a Column.
-import ./flow { Origin, Parcel, came_from }
+import ./flow { Origin, Parcel, Spot, came_from, has_drifted }
+import ./instant { Instant }
 import ./point { Millimeters, farthest }
 import ./snow { Snow, Year, first_year, present }
 
@@ -93,6 +94,44 @@ pub proof fn objects_stay_in_their_layer(
 
   if layer.top < parcel.burial { more_snow_means_deeper(column, layer.top, parcel.burial) }
   more_snow_means_deeper(column, parcel.burial, layer.bottom)
+}
+
+// Both rules hold between the years too, as a rewind shows them.
+pub proof fn layers_keep_their_order_in_a_rewind(
+  column: Column,
+  snow: Snow,
+  older: Year,
+  newer: Year,
+  time: Instant,
+) {
+  require older < newer
+  claim if snow.layer_at(newer, time) is some(upper) {
+    snow.layer_at(older, time) is some(lower)
+      and column.level(upper.top) < column.level(upper.bottom) <= column.level(lower.top)
+      and column.level(lower.top) < column.level(lower.bottom)
+  }
+
+  upper = snow.layer_at(newer, time) else return
+  lower = snow.layer_at(older, time) else return
+  more_snow_means_deeper(column, upper.top, upper.bottom)
+  more_snow_means_deeper(column, lower.top, lower.bottom)
+  if upper.bottom < lower.top { more_snow_means_deeper(column, upper.bottom, lower.top) }
+}
+
+pub proof fn objects_stay_in_their_layer_in_a_rewind(
+  column: Column,
+  snow: Snow,
+  spot: Spot,
+  origin: Origin,
+  time: Instant,
+) {
+  require has_drifted(snow, spot, origin, time)
+  claim snow.layer_at(origin.year, time) is some(layer)
+    and column.level(layer.top) <= column.level(spot.burial) < column.level(layer.bottom)
+
+  layer = snow.layer_at(origin.year, time) else return
+  if layer.top < spot.burial { more_snow_means_deeper(column, layer.top, spot.burial) }
+  more_snow_means_deeper(column, spot.burial, layer.bottom)
 }
 
 // So someone who reads the wall correctly is never told that they're wrong.

@@ -1,6 +1,6 @@
 // How the ice moves. Each year buries everything under that year's snow and carries it downhill,
 // and each such step can be undone exactly, since it's all in whole numbers.
-import ./point { to_meters }
+import ./instant { Instant }
 import ./snow { Snow, Year, first_year }
 
 // These are in millimeters a year. The bed holds the ice back, so deep ice is slower.
@@ -13,10 +13,11 @@ pub data Origin { year: Year, along: Int }
 // Where something is in a certain year, and how much snow lies over it. It doesn't know its origin.
 pub data Parcel { year: Year, along: Int, burial: Int }
 
-// The meters along and the burial, part of the way from one year's parcel to the next's.
-pub fn Parcel.toward(self, next: Parcel, part: F64) -> (F64, Int) {
-  along = to_meters(@along) + to_meters(next.along - @along) * part
-  (along, @burial + (F64(next.burial - @burial) * part).to_int_clamped())
+// Where something is at an instant, which may be between one year's parcel and the next's.
+pub data Spot { along: Int, burial: Int }
+
+pub fn Parcel.toward(self, next: Parcel, time: Instant) -> Spot {
+  Spot { along: time.between(@along, next.along), burial: time.between(@burial, next.burial) }
 }
 
 fn speed(burial: Int) -> Int {
@@ -43,6 +44,18 @@ pub spec fn came_from(snow: Snow, parcel: Parcel, origin: Origin) -> Bool {
     and parcel.along == origin.along + distance(snow, origin.year, parcel.year)
 }
 
+// The same, between two midsummers.
+pub spec fn has_drifted(snow: Snow, spot: Spot, origin: Origin, time: Instant) -> Bool {
+  origin.year <= time.year
+    and spot.burial == snow.fallen_by(time) - snow.by_midsummer(origin.year)
+    and spot.along == origin.along + distance_by(snow, origin.year, time)
+}
+
+pub spec fn distance_by(snow: Snow, lost: Year, time: Instant) -> Int {
+  so_far = distance(snow, lost, time.year)
+  so_far + (distance(snow, lost, time.next_year()) - so_far) * time.part / 1000
+}
+
 // Drops something on the surface, and lets the years pass until `now`.
 pub fn carry(snow: Snow, origin: Origin, now: Year) -> Parcel {
   require origin.year <= now
@@ -59,6 +72,14 @@ pub fn carry(snow: Snow, origin: Origin, now: Year) -> Parcel {
   }
 
   parcel
+}
+
+// Where something is at any instant since it was dropped.
+pub fn drift(snow: Snow, origin: Origin, time: Instant) -> Spot {
+  require origin.year <= time.year
+  claim has_drifted(snow, result, origin, time)
+
+  carry(snow, origin, time.year).toward(carry(snow, origin, time.next_year()), time)
 }
 
 // Runs the years backward until the parcel comes to the surface, or until the year `until`. It's

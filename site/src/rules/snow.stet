@@ -1,6 +1,7 @@
 // The record of each year's snowfall, which is what makes the layers. Snow is measured in
 // centimeters as it fell, before the weight above squeezed it into ice.
 import random
+import ./instant { Instant }
 
 pub const first_year = 1350
 pub const present = 2026
@@ -47,9 +48,18 @@ pub fn Snow.layer(self, year: Year, now: Year) -> Layer {
   Layer { top: max(0, fallen - @after(year)), bottom: fallen - @before(year) }
 }
 
-// How much of today's snow had yet to fall at a time that may be between two midsummers.
-pub fn Snow.still_to_fall(self, time: F64) -> Int {
-  year = time.floor().to_int_clamped(first_year, present)
-  coming = @by_midsummer(min(year + 1, present)) - @by_midsummer(year)
-  @by_midsummer(present) - @by_midsummer(year) - (F64(coming) * (time - F64(year))).to_int_clamped()
+// All the snow that has fallen by a time that may be between two midsummers.
+pub fn Snow.fallen_by(self, time: Instant) -> Int {
+  time.between(@by_midsummer(time.year), @by_midsummer(time.next_year()))
+}
+
+// A layer as it lies at such a time. It's none until its snow has begun to fall.
+pub fn Snow.layer_at(self, year: Year, time: Instant) -> Layer? {
+  claim if year <= time.year { result is not none }
+  claim if year <= time.year and time.part == 0 { result == @layer(year, time.year) }
+  claim if result is some(layer) { 0 <= layer.top < layer.bottom }
+
+  fallen = @fallen_by(time)
+  if fallen <= @before(year) { return none }
+  Layer { top: max(0, fallen - @after(year)), bottom: fallen - @before(year) }
 }

@@ -17,4 +17,10 @@ test "the layers lie one on another, with no gaps" (seed: u16, year: Year) {
   expect snow.layer(year, present).top == snow.layer(year + 1, present).bottom
 }
 
-expect [2026.0, 2025.0, 2015.25].map(time => steady_snow().still_to_fall(time)) == [0, 100, 1075]
+test "a layer grows and sinks steadily between two midsummers" {
+  layers = [2014.5, 2014.75, 2015.25, 2015.75].map(time => {
+    steady_snow().layer_at(2015, Instant.near(time)).map(layer => (layer.top, layer.bottom))
+  })
+
+  expect layers == [none, some((0, 25)), some((0, 75)), some((25, 125))]
+}
