@@ -1,6 +1,9 @@
 import test_tabs { BrowserTab, becomes_true, css, wait }
 import ./helpers { beside, canvas, click_at, open_page }
+import ./rules/expeditions { Relic }
+import ./rules/glacier { Glacier }
 import ./rules/journal { Entry, Save }
+import ./rules/point { meter }
 
 with test_tabs
 
@@ -53,4 +56,27 @@ test "the chart shows where the explorer stands, and the find beside them" {
 
 fn whole_meters(tab: BrowserTab, mark: Str) -> List<Int?> {
   ["cx", "cy"].map(name => tab.attribute(css(mark), name)?.to_float()?.round().to_int())
+}
+
+// The chart's lines are the ones that the canvas paints, in meters. The chapel key is 36 m from the
+// cliff here, which is the nearest of any find in this glacier.
+test "a hint runs along its thing's layer, and past the thing on both sides" {
+  sought = each(Relic.mug, Relic.chapel_key)
+  others = sought.expedition.relics().filter(relic => relic != sought)
+  entries = others.map(relic => Entry { relic, is_traced: true })
+  tab = open_page(journal: Save { glacier: 7, entries })
+  line = points_of(tab.attribute(css(".chart .clue"), "d") else "").map(place => place.point())
+
+  glacier = Glacier(7)
+  find = glacier.find(sought)
+  (from, to) = (line[0].x, line[line.size - 1].x)
+  expect from < find.at.x < to and to - from <= 81 * meter
+  expect line.all(point => glacier.ice.year_at(point) == find.origin.year)
+}
+
+fn points_of(line: Str) -> List<Vector> {
+  line[1..].split('L').list().map(pair => {
+    [some(x), some(y)] = pair.split(' ').list().map(it => it.to_float()) else panic("it's a point")
+    Vector { x, y }
+  })
 }

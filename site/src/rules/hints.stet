@@ -2,8 +2,10 @@
 // something else was dropped, and the ice carries the stretch just as it carries the thing.
 import ./expeditions { Expedition, Relic }
 import ./finds { Find }
-import ./flow { Origin, Parcel, came_from }
+import ./flow { Origin, Parcel, Spot, came_from, drift, has_drifted }
 import ./glacier { Glacier }
+import ./ice { front }
+import ./instant { Instant }
 import ./journal { Entry }
 import ./point { meter }
 import ./snow { Snow }
@@ -34,8 +36,23 @@ spec fn brackets(hint: Hint, origin: Origin) -> Bool {
   hint.from.year == origin.year == hint.to.year and hint.from.along < origin.along < hint.to.along
 }
 
+spec fn is_known(entries: [Entry], expedition: Expedition) -> Bool {
+  any entry in entries { entry.is_traced and entry.relic.expedition == expedition }
+}
+
+spec fn is_sought(entries: [Entry], relic: Relic) -> Bool {
+  is_known(entries, relic.expedition) and every entry in entries { entry.relic != relic }
+}
+
 // It's none until something of the expedition's has been traced.
 pub fn precision_for(glacier: Glacier, entries: [Entry], expedition: Expedition) -> Precision? {
+  claim (result is not none) == is_known(entries, expedition)
+  claim (result == :close) == any entry in entries {
+    entry.is_traced
+      and entry.relic.expedition == expedition
+      and entry.guess == glacier.find(entry.relic).origin.year
+  }
+
   traced = entries.filter(entry => entry.is_traced and entry.relic.expedition == expedition)
   if traced.is_empty() { return none }
   if traced.any(entry => entry.guess == glacier.find(entry.relic).origin.year) {
@@ -47,10 +64,67 @@ pub fn precision_for(glacier: Glacier, entries: [Entry], expedition: Expedition)
 
 // A hint for each thing that's still missing, from each expedition that's known.
 pub fn earned(glacier: Glacier, entries: [Entry]) -> List<Hint> {
+  claim every hint in result {
+    is_sought(entries, hint.relic) and brackets(hint, glacier.find(hint.relic).origin)
+  }
+
+  claim every hint in result {
+    precision_for(glacier, entries, hint.relic.expedition)?.length
+      == hint.to.along - hint.from.along
+  }
+
+  claim every find in glacier.finds {
+    if is_sought(entries, find.relic) {
+      any hint in result { hint.relic == find.relic }
+    }
+  }
+
   glacier.finds.filter_map(find => {
     if entries.any(entry => entry.relic == find.relic) { return none }
     hint_for(find, try precision_for(glacier, entries, find.relic.expedition))
   })
+}
+
+// A hint as it's shown: the ice between two places that's under this much snow.
+pub data Stretch { relic: Relic, from: Int, to: Int, burial: Int }
+
+// The ice cliff is ragged, so a stretch stops a little short of it.
+const last_ice = front - 2 * meter
+
+fn Hint.stretch(self, snow: Snow, time: Instant) -> Stretch {
+  (from, to) = (drift(snow, @from, time), drift(snow, @to, time))
+  Stretch { relic: @relic, from: from.along, to: min(to.along, last_ice), burial: from.burial }
+}
+
+// Only a thing within 2 m of the cliff could be cut off, and the tests show that none is.
+spec fn holds(stretch: Stretch, spot: Spot) -> Bool {
+  stretch.burial == spot.burial
+    and stretch.from < spot.along
+    and (spot.along < stretch.to or spot.along >= front - 2000)
+}
+
+// The hints that have been earned, as they lie at any instant. Each begins when its thing is lost.
+pub fn stretches(glacier: Glacier, entries: [Entry], time: Instant) -> List<Stretch> {
+  claim every stretch in result {
+    origin = glacier.find(stretch.relic).origin
+    is_sought(entries, stretch.relic) and origin.year <= time.year and every spot: Spot {
+      if has_drifted(glacier.ice.snow, spot, origin, time) { holds(stretch, spot) }
+    }
+  }
+
+  claim every stretch in result {
+    precision_for(glacier, entries, stretch.relic.expedition) is some(precision)
+      and stretch.to == min(stretch.from + precision.length, front - 2000)
+  }
+
+  claim every find in glacier.finds {
+    if is_sought(entries, find.relic) and find.origin.year <= time.year {
+      any stretch in result { stretch.relic == find.relic }
+    }
+  }
+
+  begun = earned(glacier, entries).filter(hint => hint.from.year <= time.year)
+  begun.map(hint => hint.stretch(glacier.ice.snow, time))
 }
 
 // A hint never misleads. However many years pass, the thing lies between its ends, in their layer.
