@@ -3,7 +3,7 @@
 import json
 import test_tabs { BrowserTab, css, open_blank_tab, wait }
 import ./rules/expeditions { Relic }
-import ./rules/glacier { Glacier }
+import ./rules/glacier { Glacier, GlacierNumber }
 import ./rules/journal { Entry, Save }
 
 pub const canvas = "#glacier"
@@ -35,11 +35,12 @@ pub fn reload(tab: BrowserTab) {
 }
 
 // The journal of someone who has just found a relic, after making these other entries.
-pub fn beside(relic: Relic, earlier: List<Entry> = []) -> Save {
-  first = Glacier(1)
+pub fn beside(relic: Relic, earlier: List<Entry> = [], number: GlacierNumber = 1) -> Save {
+  glacier = Glacier(number)
   Save {
+    glacier: number,
     entries: earlier + [Entry { relic }],
-    station: first.tunnels.nearest(first.find(relic).at),
+    station: glacier.tunnels.nearest(glacier.find(relic).at),
   }
 }
 

@@ -3,6 +3,9 @@
 import test_tabs { BrowserTab, TestColor, css, wait }
 import ./helpers { beside, canvas, click_at, open_page }
 import ./paint/tools { whole }
+import ./rules/flow { Origin }
+import ./rules/glacier { Glacier }
+import ./rules/journal { Entry }
 
 with test_tabs
 
@@ -45,4 +48,84 @@ test "a careful count to the dotted line, or to the find itself, gives the true 
     click_at(tab, place.x, place.y)
     expect tab.texts(css(".count")) == ["2 layers above the ash"]
   }
+}
+
+// In glacier 7, the camera and the record were both lost in 1920, in the year of Old Hob's ash.
+const ash_glacier = 7
+
+// Rewinds one of the film crew's things, and stops in a later year. The window is so large that the
+// whole glacier has 6 pixels to a meter, which makes a layer 2 or 3 pixels thick.
+fn rewind_to(year: Int, relic: Relic, others: List<Entry> = []) -> BrowserTab {
+  tab = open_page(journal: beside(relic, earlier: others, number: ash_glacier))
+  tab.set_reduced_motion(true)
+  tab.click("Examine")
+  tab.click("Just rewind")
+  wait(500ms)
+  tab.type("Year", "{year}")
+  tab.resize(4060, 1560)
+  wait(500ms)
+  tab
+}
+
+// Where the rules put something in that view. It comes from the yearly flow, and not from the calls
+// by which the page places things.
+fn pixel_of(origin: Origin, time: F64) -> Vector {
+  ice = Glacier(ash_glacier).ice
+  before = Vector.at(ice.place(flow.carry(ice.snow, origin, whole(time))))
+  after = Vector.at(ice.place(flow.carry(ice.snow, origin, whole(time) + 1)))
+  (before.toward(after, time - time.floor()) - xy(335.0, 60.0)) * 6.0 + xy(1830.0, 780.0)
+}
+
+fn origin_of(relic: Relic) -> Origin { Glacier(ash_glacier).find(relic).origin }
+
+fn is_at(found: Vector?, expected: Vector) -> Bool {
+  ((found else return false) - expected).length() < 1.0
+}
+
+fn shows_record(tab: BrowserTab, time: F64) -> Bool {
+  expected = pixel_of(origin_of(:record), time)
+  is_at(middle_of(tab, expected, xy(7.0, 7.0), is_label), expected)
+}
+
+fn is_ash(color: TestColor) -> Bool { color.b < 200 }
+
+// It looks 15 m uphill of the record, beyond its glow.
+fn shows_its_ash(tab: BrowserTab, time: F64) -> Bool {
+  origin = origin_of(:record)
+  expected = pixel_of(Origin { ..origin, along: origin.along - 15_000 }, time)
+  is_at(middle_of(tab, expected, xy(0.0, 7.0), is_ash), expected)
+}
+
+test "a find that's being rewound is drawn where the flow had it, and so is its layer" {
+  set_time_limit(120s)
+  year = each(1925, 1990)
+  tab = rewind_to(year, :record)
+  expect shows_record(tab, F64(year)) and shows_its_ash(tab, F64(year))
+}
+
+// Three years from the start, 5.3 years pass in a second, and a frame here takes half of one.
+test "a find and its layer keep together between two midsummers" {
+  set_time_limit(120s)
+  tab = rewind_to(1923, :record)
+  tab.set_reduced_motion(false)
+  tab.click("Let the years pass")
+  wait(500ms)
+  expect shows_record(tab, 1925.65) and shows_its_ash(tab, 1925.65)
+}
+
+test "a companion that has been found is drawn where the flow had it" {
+  set_time_limit(120s)
+  year = each(1925, 1990)
+  expect shows_record(rewind_to(year, :crown, others: [Entry { relic: :record }]), F64(year))
+}
+
+fn is_film_pink(color: TestColor) -> Bool { color.r > 215 and color.g < 170 and color.b > 170 }
+
+test "a companion that's missing isn't drawn, but its hint passes through its place" {
+  set_time_limit(120s)
+  year = each(1925, 1990)
+  tab = rewind_to(year, :crown)
+  expected = pixel_of(origin_of(:record), F64(year))
+  expect is_at(middle_of(tab, expected, xy(0.0, 7.0), is_film_pink), expected)
+  expect not shows_record(tab, F64(year))
 }
