@@ -1,11 +1,12 @@
 // These find things in the picture by their colors, and compare where they are with the rules. They
 // use the gramophone record, whose red label marks its very middle.
+import json
 import test_tabs { BrowserTab, TestColor, css, wait }
 import ./helpers { beside, canvas, click_at, open_page }
 import ./paint/tools { whole }
-import ./rules/flow { Origin }
+import ./rules/flow { Origin, Parcel }
 import ./rules/glacier { Glacier }
-import ./rules/journal { Entry }
+import ./rules/journal { Entry, Save }
 
 with test_tabs
 
@@ -22,21 +23,28 @@ fn middle_of(
   var total = Vector {}, count = 0.0
   for column in whole(near.x - reach.x)..=whole(near.x + reach.x) {
     for row in whole(near.y - reach.y)..=whole(near.y + reach.y) {
-      if not passes(tab.color_at(css(canvas), F64(column), F64(row))) { continue }
-      (total, count) = (total + xy(F64(column) + 0.5, F64(row) + 0.5), count + 1.0)
+      // A pixel is read at its center, since its very edge may round to the one before.
+      pixel = xy(F64(column) + 0.5, F64(row) + 0.5)
+      if not passes(tab.color_at(css(canvas), pixel.x, pixel.y)) { continue }
+      (total, count) = (total + pixel, count + 1.0)
     }
   }
 
   if count == 0.0 { none } else { total / count }
 }
 
-// The record was lost in 1922, and the find that's being dated is always 250 pixels across.
-test "a careful count to the dotted line, or to the find itself, gives the true year" {
-  set_time_limit(120s)
-  tab = open_page(journal: beside(:record))
+fn examine(relic: Relic) -> BrowserTab {
+  tab = open_page(journal: beside(relic))
   tab.set_reduced_motion(true)
   tab.click("Examine")
   wait(1s)
+  tab
+}
+
+// The record was lost in 1922, and the find that's being dated is always 250 pixels across.
+test "a careful count to the dotted line, or to the find itself, gives the true year" {
+  set_time_limit(120s)
+  tab = examine(:record)
   expect tab.has_text(css(".side"), "The nearest ash fell in 1920")
   label = middle_of(tab, xy(250.0, 300.0), xy(0.0, 120.0), is_label) else panic("it's in view")
   dots = [-60.0, 60.0].map(aside => {
@@ -48,6 +56,68 @@ test "a careful count to the dotted line, or to the find itself, gives the true 
     click_at(tab, place.x, place.y)
     expect tab.texts(css(".count")) == ["2 layers above the ash"]
   }
+}
+
+// The teapot is eight layers below its ash, which ends about 245 pixels down.
+test "one dark line is drawn between each layer and the next, from the ash to the find" {
+  set_time_limit(120s)
+  tab = examine(:teapot)
+  (x, top) = (140.0, 250)
+  greens = List.filled_by(155, i => tab.color_at(css(canvas), x, F64(top + i) + 0.5).g)
+  var counts = List<Text>()
+  for i in 2..greens.size - 2 {
+    is_darkest = greens[i] < greens[i - 1] and greens[i] <= greens[i + 1]
+    if not is_darkest or greens[i] > min(greens[i - 2], greens[i + 2]) - 8 { continue }
+    sides = [-3, 3].map(step => {
+      click_at(tab, x, F64(top + i + step))
+      copy tab.texts(css(".count"))[0].cut(' ').0
+    })
+
+    counts.push(sides.join("/"))
+  }
+
+  expect counts == ["1/2", "2/3", "3/4", "4/5", "5/6", "6/7", "7/8", "8/9"]
+}
+
+test "the year that a count starts from is written on its own ash" {
+  set_time_limit(120s)
+  tab = examine(:record)
+  tab.click("Count one layer up")
+  label = middle_of(tab, xy(74.0, 300.0), xy(0.0, 80.0), color => color.b < 70 and color.r < 50)
+  place = label else panic("the label is in view")
+  click_at(tab, place.x, place.y)
+  expect tab.texts(css(".count")) == ["The chalk is on the ash"]
+}
+
+// While exploring, the explorer's station is in the middle, and a meter is 30.4 pixels.
+test "in the tunnels, a thing glints in its place, then has a hint through it, and then is drawn" {
+  set_time_limit(120s)
+  glacier = Glacier(1)
+  (find, found) = (glacier.find(:record), beside(:record))
+  here = Vector.at(glacier.tunnels.stations[found.station else 0].at)
+  in_layer = glacier.ice.place(Parcel { ..find.parcel, along: find.at.x + 3000 })
+  place = (Vector.at(find.at) - here) * 30.37 + xy(450.0, 300.0)
+  aside = (Vector.at(in_layer) - here) * 30.37 + xy(450.0, 300.0)
+
+  tab = open_page(journal: Save { ..found, entries: [] })
+  tab.set_reduced_motion(true)
+  wait(1s)
+  expect is_at(middle_of(tab, place, xy(3.0, 3.0), color => color.r > 240), place)
+
+  bare = reds_round(tab, aside)
+  camera_traced = Save { ..found, entries: [Entry { relic: :camera, is_traced: true }] }
+  tab.store(:local, "journal", json.encode(camera_traced))
+  wait(1s)
+  hinted = reds_round(tab, aside)
+  expect hinted[1] > bare[1] + 20 and (hinted[0], hinted[2]) == (bare[0], bare[2])
+
+  tab.store(:local, "journal", json.encode(found))
+  wait(1s)
+  expect is_at(middle_of(tab, place, xy(8.0, 8.0), is_label), place)
+}
+
+fn reds_round(tab: BrowserTab, place: Vector) -> List<Int> {
+  [-15.0, 0.0, 15.0].map(down => tab.color_at(css(canvas), place.x, place.y + down).r)
 }
 
 // In glacier 7, the camera and the record were both lost in 1920, in the year of Old Hob's ash.
@@ -96,11 +166,13 @@ fn shows_its_ash(tab: BrowserTab, time: F64) -> Bool {
   is_at(middle_of(tab, expected, xy(0.0, 7.0), is_ash), expected)
 }
 
-test "a find that's being rewound is drawn where the flow had it, and so is its layer" {
+test "a find that's being rewound is where the flow had it, with its layer and its trail" {
   set_time_limit(120s)
   year = each(1925, 1990)
   tab = rewind_to(year, :record)
   expect shows_record(tab, F64(year)) and shows_its_ash(tab, F64(year))
+  still_to_come = pixel_of(origin_of(:record), 2015.0)
+  expect is_at(middle_of(tab, still_to_come, xy(0.0, 7.0), is_dot), still_to_come)
 }
 
 // Three years from the start, 5.3 years pass in a second, and a frame here takes half of one.

@@ -1,6 +1,6 @@
 import json
-import test_tabs { becomes_true, css, wait }
-import ./helpers { beside, open_overlook, open_page }
+import test_tabs { BrowserTab, TestColor, becomes_true, css, wait }
+import ./helpers { beside, canvas, open_overlook, open_page }
 import ./rules/expeditions { Relic }
 import ./rules/journal { Entry, Save }
 
@@ -87,4 +87,19 @@ test "agreeing to leave one glacier doesn't erase the next, which another tab ha
   tab.click("Leave")
   wait(1s)
   expect tab.stored(:local, "journal") == begun and tab.is_visible("Carry on")
+}
+
+fn sample_ice(tab: BrowserTab) -> List<TestColor> {
+  wait(1s)
+  List.filled_by(40, i => tab.color_at(css(canvas), 300.0 + 10.0 * F64(i), 310.0))
+}
+
+test "none of the last glacier's ice is left in the picture of the next" {
+  set_time_limit(120s)
+  tab = open_overlook()
+  first = sample_ice(tab)
+  tab.store(:local, "journal", json.encode(Save { glacier: 2 }))
+  second = sample_ice(tab)
+  tab.reload()
+  expect second != first and second == sample_ice(tab)
 }

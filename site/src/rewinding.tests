@@ -104,7 +104,7 @@ test "with less motion, a rewind goes straight to the surface" {
 }
 
 // The view has 23.8 pixels to a meter, and the starting point is at 250 across and 348 down.
-test "the find is drawn lying on the snow, under the sky" {
+test "the find is drawn lying on the snow, under the sky and beside its party" {
   set_time_limit(120s)
   tab = open_page(journal: beside(:mitten))
   tab.set_reduced_motion(true)
@@ -114,4 +114,6 @@ test "the find is drawn lying on the snow, under the sky" {
   expect mitten.r > 200 and mitten.g < 110
   (sky, snow) = (tab.color_at(css(canvas), 250.0, 130.0), tab.color_at(css(canvas), 190.0, 352.0))
   expect sky.b > sky.r + 40 and snow.r > 170 and snow.b > 220
+  coats = List.filled_by(30, i => tab.color_at(css(canvas), 305.0, 320.0 + F64(i)))
+  expect coats.any(color => (color.r, color.g, color.b) == (63, 111, 74))
 }
