@@ -9,6 +9,7 @@ import ./rules/instant { Instant }
 import ./rules/snow { present }
 import ./rules/track
 import ./rules/vector { Vector }
+import ./travel
 import ./world
 
 const today = F64(present)
@@ -28,6 +29,8 @@ pub live is_at_surface = @year == F64(@year_lost)
 pub live is_back = @has_surfaced and @year == today
 
 pub fn start(relic: Relic, guess: Int?) {
+  // Another tab may have saved over this find, and a guess can only be kept in an entry.
+  progress.reach(world.number, travel.station, [relic])
   progress.trace(world.number, relic, guess)
   @parcels = track.trace_back(world.glacier.ice.snow, world.glacier.find(relic).parcel)
   (@year, @has_surfaced, @direction) = (today, false, :backward)

@@ -1,7 +1,7 @@
 import test_tabs { BrowserTab, becomes_true, css, role, wait }
 import ./helpers { beside, canvas, open_page, reload }
 import ./rules/expeditions { Relic }
-import ./rules/journal { Entry }
+import ./rules/journal { Entry, Save }
 
 with test_tabs
 
@@ -116,4 +116,15 @@ test "the find is drawn lying on the snow, under the sky and beside its party" {
   expect sky.b > sky.r + 40 and snow.r > 170 and snow.b > 220
   coats = List.filled_by(30, i => tab.color_at(css(canvas), 305.0, 320.0 + F64(i)))
   expect coats.any(color => (color.r, color.g, color.b) == (63, 111, 74))
+}
+
+// If two tabs save at the same moment, one's find can be lost while it's still in sight.
+test "the first guess counts even for a find that has gone missing from the save" {
+  set_time_limit(120s)
+  tab = open_page(journal: Save { ..beside(:mug), entries: [] })
+  rewind_with(tab, "1990")
+  tab.click("Skip to the surface")
+  expect tab.has_text(css(".facts"), "You said 1990")
+  tab.click("Step back")
+  expect tab.is_visible("Rewind again")
 }
