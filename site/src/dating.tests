@@ -1,5 +1,6 @@
 import test_tabs { css, wait }
 import ./helpers { beside, canvas, click_at, depth, open_page }
+import ./rules/glacier { Glacier, glacier_count }
 
 with test_tabs
 
@@ -50,4 +51,14 @@ test "the ash, the find and the chalk are drawn in their own layers" {
   wait(1s)
   expect tab.texts(css(".count")) == ["8 layers below the ash"]
   expect tab.color_at(css(canvas), 95.0, 383.0).r > 230
+}
+
+test "in every glacier, the chalk can reach each find from its nearest ash" {
+  for number in 1..=glacier_count {
+    glacier = Glacier(number)
+    for find in glacier.finds {
+      band = ash.nearest(glacier.ash, find.origin.year)
+      expect (band.year - find.origin.year).abs() <= most_chalk_marks
+    }
+  }
 }
