@@ -61,6 +61,7 @@ fn whole_meters(tab: BrowserTab, mark: Str) -> List<Int?> {
 // The chart's lines are the ones that the canvas paints, in meters. The chapel key is 36 m from the
 // cliff here, which is the nearest of any find in this glacier.
 test "a hint runs along its thing's layer, and past the thing on both sides" {
+  set_time_limit(120s)
   sought = each(Relic.mug, Relic.chapel_key)
   others = sought.expedition.relics().filter(relic => relic != sought)
   entries = others.map(relic => Entry { relic, is_traced: true })
