@@ -89,6 +89,20 @@ test "agreeing to leave one glacier doesn't erase the next, which another tab ha
   expect tab.stored(:local, "journal") == begun and tab.is_visible("Carry on")
 }
 
+// A tab that has been frozen in the background misses what the others save.
+test "a tab whose notebook looks empty still asks before it erases another tab's finds" {
+  set_time_limit(120s)
+  tab = open_page()
+  tab.click("Notebook")
+  played = json.encode(Save { entries: [Entry { relic: :mug, is_traced: true, guess: 1993 }] })
+  tab.store(:local, "journal", played, is_heard: false)
+  tab.click("Try another glacier")
+  expect tab.stored(:local, "journal") == played
+  tab.click("Stay")
+  expect tab.stored(:local, "journal") == played
+  expect tab.texts(css(".score")) == ["1 of 20 traced, and 1 dated exactly"]
+}
+
 fn sample_ice(tab: BrowserTab) -> List<TestColor> {
   wait(1s)
   List.filled_by(40, i => tab.color_at(css(canvas), 300.0 + 10.0 * F64(i), 310.0))
