@@ -15,9 +15,7 @@ import ./toolbar { Toolbar }
 import ./world
 
 // A notebook that has anything in it is only emptied after a yes.
-claim before progress.move_on(_) {
-  dialog.confirm returned true or progress.has_finds returned false
-}
+claim before progress.move_on(_, is_agreed) { not is_agreed or dialog.confirm returned true }
 
 view Page() {
   <main class="dark" on.keydown={commands.press_key(event)} on.keyup={controls.release_key(event)}>

@@ -49,14 +49,18 @@ pub view MoveOn() {
 
 fn move_on() {
   number = world.number
-  is_sure = not progress.has_finds()
-    or await dialog.confirm(
-      "Leave this glacier?",
-      detail: "The next has new folds, tunnels and dates, and your notebook will start empty.",
-      accept: "Leave",
-      decline: "Stay",
-      is_destructive: true,
-    )
+  if not progress.has_finds() {
+    _ = progress.move_on(number, false)
+    return
+  }
 
-  if is_sure { progress.move_on(number) }
+  is_sure = await dialog.confirm(
+    "Leave this glacier?",
+    detail: "The next has new folds, tunnels and dates, and your notebook will start empty.",
+    accept: "Leave",
+    decline: "Stay",
+    is_destructive: true,
+  )
+
+  if is_sure { _ = progress.move_on(number, true) }
 }

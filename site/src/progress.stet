@@ -1,7 +1,7 @@
 // Keeps the journal in the browser, so that a visit can carry on where the last one ended.
 import storage
 import ./rules/expeditions { Relic }
-import ./rules/glacier { GlacierNumber, glacier_count }
+import ./rules/glacier { GlacierNumber }
 import ./rules/journal { Journal }
 
 live saved = storage.slot("journal", Journal())
@@ -21,6 +21,6 @@ pub fn trace(number: GlacierNumber, relic: Relic, guess: Int?) {
   @saved.change(it => if it.glacier == number { it.trace(relic, guess) })
 }
 
-pub fn move_on(number: GlacierNumber) {
-  @saved.change(it => if it.glacier == number { it = Journal(glacier: number % glacier_count + 1) })
+pub fn move_on(number: GlacierNumber, is_agreed: Bool) -> Bool {
+  @saved.change(it => journal.move_on(edit it, number, is_agreed))
 }

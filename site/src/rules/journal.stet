@@ -1,7 +1,7 @@
 // All that the explorer has done in one glacier. This is what's saved.
 import json { Json }
 import ./expeditions { Expedition, Relic }
-import ./glacier { GlacierNumber }
+import ./glacier { GlacierNumber, glacier_count }
 
 // `guess` is the year that the explorer gave before the first rewind, if they gave one.
 pub data Entry { key relic: Relic, is_traced: Bool = false, guess: Int? = none }
@@ -97,6 +97,21 @@ pub fn Journal.trace(edit self, relic: Relic, guess: Int?) {
       entry = Entry { relic, is_traced: true, guess }
     }
   }
+}
+
+// Leaves a glacier for the next, with an empty journal. It returns false, and stays, if there are
+// finds to lose and the person hasn't agreed to that.
+pub fn move_on(edit journal: Journal, from: GlacierNumber, is_agreed: Bool) -> Bool {
+  claim is_agreed or journal.entries == old journal.entries
+  claim result == (journal.glacier != from)
+  claim if old journal.glacier == from and (is_agreed or old journal.entries.is_empty()) {
+    journal == Journal(glacier: if from == glacier_count { 1 } else { from + 1 })
+  } else {
+    journal == old journal
+  }
+
+  if journal.glacier == from { journal = Journal(glacier: from % glacier_count + 1) }
+  true
 }
 
 // A journal as it's found in the browser, where it may have been edited, and may break any rule.
