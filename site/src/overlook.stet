@@ -49,11 +49,9 @@ pub view MoveOn() {
 
 fn move_on() {
   number = world.number
-  if not progress.has_finds() {
-    _ = progress.move_on(number, false)
-    return
-  }
 
+  // This tab's notebook may be out of date, so only the save can say that there's nothing to lose.
+  if progress.move_on(number) { return }
   is_sure = await dialog.confirm(
     "Leave this glacier?",
     detail: "The next has new folds, tunnels and dates, and your notebook will start empty.",
@@ -62,5 +60,5 @@ fn move_on() {
     is_destructive: true,
   )
 
-  if is_sure { _ = progress.move_on(number, true) }
+  if is_sure { _ = progress.move_on(number, is_agreed: true) }
 }

@@ -10,8 +10,6 @@ pub live journal = @saved.value
 pub live entries = @journal.entries
 pub live is_finished = Relic.all.all(relic => @journal.has_traced(relic))
 
-pub fn has_finds() -> Bool { not @entries.is_empty() }
-
 // These say which glacier they mean, since another tab may have moved on to the next.
 pub fn reach(number: GlacierNumber, station: Int, in_sight: List<Relic>) {
   @saved.change(it => if it.glacier == number { it.reach(station, in_sight) })
@@ -21,6 +19,6 @@ pub fn trace(number: GlacierNumber, relic: Relic, guess: Int?) {
   @saved.change(it => if it.glacier == number { it.trace(relic, guess) })
 }
 
-pub fn move_on(number: GlacierNumber, is_agreed: Bool) -> Bool {
+pub fn move_on(number: GlacierNumber, is_agreed: Bool = false) -> Bool {
   @saved.change(it => journal.move_on(edit it, number, is_agreed))
 }

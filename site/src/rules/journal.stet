@@ -110,7 +110,9 @@ pub fn move_on(edit journal: Journal, from: GlacierNumber, is_agreed: Bool) -> B
     journal == old journal
   }
 
-  if journal.glacier == from { journal = Journal(glacier: from % glacier_count + 1) }
+  if journal.glacier != from { return true }
+  if not is_agreed and not journal.entries.is_empty() { return false }
+  journal = Journal(glacier: from % glacier_count + 1)
   true
 }
 
