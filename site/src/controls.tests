@@ -1,4 +1,4 @@
-import test_tabs { becomes_true, wait }
+import test_tabs { BrowserTab, becomes_true, wait }
 import ./helpers { open_page }
 import ./rules/journal { Save }
 
@@ -16,4 +16,45 @@ test "letting go of one of two held keys doesn't carry the explorer past a find"
   tab.key_up("down")
   wait(4s)
   expect tab.is_visible("Examine")
+}
+
+fn saved(tab: BrowserTab) -> Text? { tab.stored(:local, "journal") }
+
+type Interruption = find | escape | map | help
+
+test "whatever stopped the explorer, it takes a new press of a key to set them off again" {
+  set_time_limit(120s)
+  interruption = each(Interruption.find, Interruption.escape, Interruption.map, Interruption.help)
+  (first, second) = each(("right", "down"), ("down", "right"))
+  tab = open_page(journal: if interruption == :find { above_the_mug } else { Save {} })
+  tab.key_down("right")
+  tab.key_down("down")
+  wait(500ms)
+  match interruption {
+    :find => expect becomes_true(5s, () => tab.is_visible("Examine"))
+    :escape => tab.press("escape")
+    :map => for _ in 0..2 { tab.press("m") }
+    :help => for key in ["?", "escape"] { tab.press(key) }
+  }
+
+  wait(1s)
+  stopped_at = saved(tab)
+  for key in [first, second] {
+    tab.key_repeat(key)
+    tab.key_up(key)
+    wait(1s)
+    expect saved(tab) == stopped_at
+  }
+
+  tab.key_down("right")
+  wait(1s)
+  expect saved(tab) != stopped_at
+}
+
+test "letting go of one of two held keys steers by the other" {
+  tab = open_page(journal: above_the_mug)
+  tab.key_down("right")
+  tab.key_down("left")
+  tab.key_up("left")
+  expect becomes_true(5s, () => tab.is_visible("Examine"))
 }
