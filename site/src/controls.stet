@@ -43,18 +43,16 @@ pub fn press_key(event: KeyEvent) {
   event.prevent_default()
 }
 
+// The keys that are still held only take over if nothing has stopped the explorer meanwhile.
 pub fn release_key(event: KeyEvent) {
-  if @held_keys.swap_remove(event.code) is not none { steer_by_keys() }
+  was_held = @held_keys.swap_remove(event.code) is not none
+  if was_held and travel.is_pulled { steer_by_keys() }
 }
 
 fn steer_by_keys() {
   var total = Vector {}
   for _, direction in @held_keys { total = total + direction }
-  if @held_keys.is_empty() or mode.current != :exploring {
-    travel.let_go()
-  } else {
-    travel.steer(total)
-  }
+  if @held_keys.is_empty() { travel.let_go() } else { travel.steer(total) }
 }
 
 // A key that's let go while another window has the focus is never reported.

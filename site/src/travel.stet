@@ -23,6 +23,7 @@ pub live sighting =
 
 // The way that a held key or a dragging finger is pulling.
 var pull: Vector? = none
+pub live is_pulled = @pull is not none
 
 // The lamp turns to this direction, and otherwise faces the way that the explorer last walked.
 var gaze = Vector { x: 1.0, y: 0.3 }
@@ -50,7 +51,7 @@ pub fn follow_water() {
 pub fn steer(direction: Vector) { @pull = direction }
 
 pub fn let_go() {
-  if @pull is not none { halt() }
+  if @is_pulled { halt() }
 }
 
 pub fn halt() {
