@@ -1,5 +1,5 @@
-import test_tabs { BrowserTab, becomes_true, wait }
-import ./helpers { open_page }
+import test_tabs { BrowserTab, becomes_true, css, wait }
+import ./helpers { beside, canvas, open_page }
 import ./rules/journal { Save }
 
 with test_tabs
@@ -57,4 +57,16 @@ test "letting go of one of two held keys steers by the other" {
   tab.key_down("left")
   tab.key_up("left")
   expect becomes_true(5s, () => tab.is_visible("Examine"))
+}
+
+fn right_click_at(tab: BrowserTab, x: F64, y: F64) {
+  tab.point_at(css(canvas), x, y)
+  tab.right_click(css(canvas))
+}
+
+test "a right click doesn't walk the explorer away from a find" {
+  tab = open_page(journal: beside(:mug))
+  right_click_at(tab, 60.0, 150.0)
+  wait(3s)
+  expect tab.is_visible("Examine")
 }
