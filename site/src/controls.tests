@@ -1,5 +1,5 @@
 import test_tabs { BrowserTab, becomes_true, css, wait }
-import ./helpers { beside, canvas, open_page }
+import ./helpers { beside, canvas, click_at, open_page }
 import ./rules/journal { Save }
 
 with test_tabs
@@ -69,4 +69,18 @@ test "a right click doesn't walk the explorer away from a find" {
   right_click_at(tab, 60.0, 150.0)
   wait(3s)
   expect tab.is_visible("Examine")
+}
+
+test "wherever a click on the picture does something, a right click does nothing" {
+  set_time_limit(120s)
+  tab = open_page(journal: beside(:mug))
+  if each(none, some("Map"), some("Examine")) is some(button) { tab.click(button) }
+  wait(3s)
+  before = (tab.screen(), saved(tab))
+  right_click_at(tab, 60.0, 150.0)
+  wait(2s)
+  expect (tab.screen(), saved(tab)) == before
+  click_at(tab, 60.0, 150.0)
+  wait(2s)
+  expect (tab.screen(), saved(tab)) != before
 }
