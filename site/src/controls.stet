@@ -78,7 +78,9 @@ fn place_under(event: PointerEvent) -> Vector? {
   lens.camera?.to_world(Vector { x: event.x, y: event.y })
 }
 
+// Any button but the main one is left to the browser, whose menu may swallow its release.
 pub fn press_pointer(event: PointerEvent) {
+  if event.button != 0 { return }
   @pointers.press(event)
   @finds_at_press = progress.entries.size
 }
