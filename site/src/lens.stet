@@ -31,7 +31,8 @@ var map_x = 0.0
 
 pub fn pan_map(pixels: F64) {
   size = @camera?.size else return
-  @map_x = on_map(size).center.x - pixels / on_map(size).scale
+  shown = on_map(size, @map_x)
+  @map_x = shown.center.x - pixels / shown.scale
 }
 
 // For someone who has asked for less motion, the camera cuts and doesn't swoop.
@@ -43,7 +44,7 @@ pub fn follow(size: Vector, seconds: F64, is_calm: Bool) -> Camera {
     :exploring if is_calm => Camera { ..on_explorer(size), center: travel.position }
     :exploring => on_explorer(size)
     :overlook => on_overlook(size)
-    :map => on_map(size)
+    :map => on_map(size, @map_x)
     :dating(relic) => on_layers(size, world.glacier.find(relic))
     :rewinding(_) => on_rewind(size)
   }
@@ -65,12 +66,12 @@ fn on_overlook(size: Vector) -> Camera {
   Camera { center: xy(min(320.0, 60.0 + size.x / 2.0 / scale), 82.0), scale, size }
 }
 
-fn on_map(size: Vector) -> Camera {
+fn on_map(size: Vector, x: F64) -> Camera {
   (left, right) = (0.0, 660.0)
   scale = max(size.x / (right - left), min(1.3, size.y / 300.0))
   slack = max(0.0, (right - left - size.x / scale) / 2.0)
   middle = (left + right) / 2.0
-  Camera { center: xy(@map_x.clamp(middle - slack, middle + slack), 75.0), scale, size }
+  Camera { center: xy(x.clamp(middle - slack, middle + slack), 75.0), scale, size }
 }
 
 // This takes in the find, and the ash that it's counted from.
