@@ -1,6 +1,6 @@
 import test_tabs { BoundingBox, BrowserTab, css }
 import ./helpers { open_page }
-import ./rules/glacier { Glacier }
+import ./rules/glacier { Glacier, glacier_count }
 import ./rules/expeditions { Relic }
 
 with test_tabs
@@ -27,4 +27,17 @@ test "the map shows the deepest finds on a phone that's held sideways, and in a 
   (width, height) = each((844, 340), (1920, 520))
   places = [Relic.clog, :chapel_key].map(relic => Vector.at(Glacier(1).find(relic).at))
   expect hidden_on_map(tab, width, height, places) == []
+}
+
+test "the map shows every find of every glacier, clear of its panels, in any shape of window" {
+  set_time_limit(120s)
+  finds = List.filled_by(glacier_count, i => Glacier(i + 1)).flat_map(glacier => glacier.finds)
+  places = finds.map(find => Vector.at(find.at))
+  tab = open_page()
+  tab.click("Map")
+  for width in [320, 390, 480, 568, 667, 844, 1280, 1920, 3440] {
+    for height in [300, 340, 420, 520, 800, 1400] {
+      expect (width, height, hidden_on_map(tab, width, height, places).size) == (width, height, 0)
+    }
+  }
 }
