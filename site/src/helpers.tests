@@ -9,8 +9,9 @@ import ./rules/journal { Entry, Save }
 pub const canvas = "#glacier"
 
 // Frames are slow to paint without a GPU, so these tests ask for few of them.
-pub fn open_overlook(journal: Save = Save {}) -> BrowserTab {
+pub fn open_overlook(journal: Save = Save {}, has_touch_screen: Bool = false) -> BrowserTab {
   tab = open_blank_tab()
+  if has_touch_screen { tab.add_touch_screen() }
   tab.resize(900, 600)
   tab.set_frame_rate(2)
   tab.store(:local, "journal", json.encode(journal))
@@ -18,8 +19,8 @@ pub fn open_overlook(journal: Save = Save {}) -> BrowserTab {
   tab
 }
 
-pub fn open_page(journal: Save = Save {}) -> BrowserTab {
-  tab = open_overlook(journal: journal)
+pub fn open_page(journal: Save = Save {}, has_touch_screen: Bool = false) -> BrowserTab {
+  tab = open_overlook(journal: journal, has_touch_screen: has_touch_screen)
   go_in(tab)
   tab
 }

@@ -16,6 +16,16 @@ const wide_window = 700.0
 const panel_width = 400.0
 const panel_share_of_height = 0.46
 
+// The map leaves this many pixels for the caption, and for the toolbar, which runs along the top of
+// a wide window and down the side of a narrow one.
+const caption_height = 135.0
+const map_headroom = 40.0
+const toolbar_width = 75.0
+
+// These are in meters. No find lies further downhill than `farthest_find`, or lower.
+const map_width = 660.0
+const farthest_find = xy(600.0, 185.0)
+
 pub var camera: Camera? = none
 
 // This is 1 for the full dark of the deep ice. The eyes adjust when there are layers to count.
@@ -66,12 +76,14 @@ fn on_overlook(size: Vector) -> Camera {
   Camera { center: xy(min(320.0, 60.0 + size.x / 2.0 / scale), 82.0), scale, size }
 }
 
+// The map can only be dragged sideways, so all of its depth has to fit above the caption.
 fn on_map(size: Vector, x: F64) -> Camera {
-  (left, right) = (0.0, 660.0)
-  scale = max(size.x / (right - left), min(1.3, size.y / 300.0))
-  slack = max(0.0, (right - left - size.x / scale) / 2.0)
-  middle = (left + right) / 2.0
-  Camera { center: xy(x.clamp(middle - slack, middle + slack), 75.0), scale, size }
+  free_height = max(size.y - map_headroom - caption_height, size.y / 3.0)
+  scale = min(max(size.x / map_width, 1.3), free_height / farthest_find.y)
+  middle = max(map_width, farthest_find.x + toolbar_width / scale) / 2.0
+  slack = max(0.0, middle - size.x / scale / 2.0)
+  y = max(75.0, farthest_find.y - (size.y / 2.0 - caption_height) / scale)
+  Camera { center: xy(x.clamp(middle - slack, middle + slack), y), scale, size }
 }
 
 // This takes in the find, and the ash that it's counted from.

@@ -33,7 +33,7 @@ test "the map shows every find of every glacier, clear of its panels, in any sha
   set_time_limit(120s)
   finds = List.filled_by(glacier_count, i => Glacier(i + 1)).flat_map(glacier => glacier.finds)
   places = finds.map(find => Vector.at(find.at))
-  tab = open_page()
+  tab = open_page(has_touch_screen: each(false, true))
   tab.click("Map")
   for width in [320, 390, 480, 568, 667, 844, 1280, 1920, 3440] {
     for height in [300, 340, 420, 520, 800, 1400] {
