@@ -1,5 +1,5 @@
-import test_tabs { css, wait }
-import ./helpers { beside, depth, open_page }
+import test_tabs { BrowserTab, TestColor, css, wait }
+import ./helpers { beside, canvas, depth, open_page }
 
 with test_tabs
 
@@ -37,4 +37,22 @@ test "opening the help lets go of a held key" {
   tab.click("Close")
   wait(2s)
   expect depth(tab) == 6
+}
+
+fn sample_picture(tab: BrowserTab) -> List<TestColor> {
+  wait(2s)
+  List.filled_by(30, i => tab.color_at(css(canvas), 300.0, 10.0 + 15.0 * F64(i)))
+}
+
+test "the keyboard zooms in and out as far as the wheel does" {
+  set_time_limit(120s)
+  (key, turn) = each(("+", -500.0), ("-", 500.0))
+  tab = open_page(journal: beside(:teapot))
+  tab.set_reduced_motion(true)
+  for _ in 0..8 { tab.scroll_by(css(canvas), 0.0, turn) }
+  by_wheel = sample_picture(tab)
+  for _ in 0..8 { tab.scroll_by(css(canvas), 0.0, -turn) }
+  expect sample_picture(tab) != by_wheel
+  for _ in 0..8 { tab.press(key) }
+  expect sample_picture(tab) == by_wheel
 }
