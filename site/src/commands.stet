@@ -54,7 +54,7 @@ pub view Help(on.close) {
       <li>
         <b>"Walk. "</b>
         "Click or tap a tunnel, drag, or hold the arrow keys or WASD. The lamp follows the "
-        "pointer, and the wheel or a pinch zooms."
+        "pointer, and the wheel, a pinch, or + and − zoom."
       </li>
       <li>
         <b>"Count. "</b>

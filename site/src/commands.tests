@@ -53,6 +53,9 @@ test "the keyboard zooms in and out as far as the wheel does" {
   by_wheel = sample_picture(tab)
   for _ in 0..8 { tab.scroll_by(css(canvas), 0.0, -turn) }
   expect sample_picture(tab) != by_wheel
+
+  // The keys have to work wherever the focus is.
+  if each(false, true) { tab.focus("Examine") }
   for _ in 0..8 { tab.press(key) }
   expect sample_picture(tab) == by_wheel
 }

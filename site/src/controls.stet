@@ -17,6 +17,13 @@ table direction_of(code: Str) -> Vector? {
   else                   => none
 }
 
+// These aren't shortcuts, since + needs Shift on some keyboards and not on others.
+table zoom_of(key: Str) -> F64? {
+  "+" or "=" => 1.25
+  "-"        => 0.8
+  else       => none
+}
+
 var held_keys = Map<Text, Vector>()
 var pointers = gestures.Pointers.new()
 
@@ -27,6 +34,7 @@ pub fn press_key(event: KeyEvent) {
   // The year's field has no use for the up and down arrows, so they still count layers.
   is_typing = event.in_text_field and event.code is not "ArrowUp" | "ArrowDown"
   if is_typing or event.ctrl or event.meta or event.alt { return }
+  if mode.current == :exploring and zoom_of(event.key) is some(factor) { lens.zoom_by(factor) }
   direction = direction_of(event.code) else return
   match mode.current {
     // A key that's held past a new find has to be pressed again.
