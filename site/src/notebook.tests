@@ -1,5 +1,6 @@
 import test_tabs { becomes_true, css }
-import ./helpers { open_page }
+import ./helpers { beside, open_overlook, open_page }
+import ./rules/expeditions { Relic }
 import ./rules/journal { Entry, Save }
 
 with test_tabs
@@ -59,4 +60,16 @@ test "the notebook leads back to a find that was passed by" {
   tab.click("Walk to the cassette tape")
   expect becomes_true(60s, () => tab.is_visible("Examine"))
   expect tab.texts(css(".sighting h2")) == ["Cassette tape"]
+}
+
+const all_traced = Relic.all.map(relic => Entry { relic, is_traced: true, guess: 1800 })
+
+// In glacier 25, something else is in sight wherever the spectacles are, and it gets the card.
+test "a find that's never alone in the lamplight can be rewound again with the keyboard" {
+  tab = open_overlook(journal: Save { ..beside(:spectacles, number: 25), entries: all_traced })
+  tab.click("Back to the tunnels")
+  expect tab.texts(css(".sighting h2"))[0] != "Spectacles"
+  tab.press("n")
+  tab.press_in("Rewind the spectacles again", "enter")
+  expect tab.texts(css(".side h2")) == ["Spectacles"] and tab.is_focused("Skip to the surface")
 }
