@@ -1,3 +1,4 @@
+import json
 import test_tabs { becomes_true, css }
 import ./helpers { beside, open_overlook, open_page }
 import ./rules/expeditions { Relic }
@@ -72,4 +73,24 @@ test "a find that's never alone in the lamplight can be rewound again with the k
   tab.press("n")
   tab.press_in("Rewind the spectacles again", "enter")
   expect tab.texts(css(".side h2")) == ["Spectacles"] and tab.is_focused("Skip to the surface")
+}
+
+test "the notebook rewinds each traced find again, from anywhere, and changes no guess" {
+  set_time_limit(120s)
+  tab = open_overlook(journal: Save { entries: all_traced })
+  tab.set_reduced_motion(true)
+  for relic in Relic.all {
+    tab.press("n")
+    tab.press_in("Rewind the {relic.title} again", "enter")
+    expect tab.texts(css(".side h2")) == [relic.heading()]
+    expect becomes_true(2s, () => tab.is_visible("Let the years pass"))
+  }
+
+  expect json.try_decode<Save>(tab.stored(:local, "journal") else "")?.entries == all_traced
+}
+
+test "the notebook doesn't offer to rewind what hasn't been dated" {
+  tab = open_page(journal: some_way_in)
+  tab.click("Notebook")
+  expect tab.count(css(".chapter button")) == 3 and tab.count(css(".missing button")) == 0
 }
