@@ -170,7 +170,7 @@ dialog h2 { font-size: 1.7rem }
 .notebook h3 { font-size: 1.3rem }
 .notebook ul { display: grid; gap: 0.7rem; margin: 0.3rem 0; padding: 0; list-style: none }
 .notebook li { display: flex; align-items: center; gap: 0.9rem; margin: 0 }
-.notebook li button { margin-inline-start: auto }
+.notebook li button { flex: none; margin-inline-start: auto }
 .notebook li p { color: var(--haze); line-height: 1.35 }
 .notebook .portrait { padding: 0.3rem; width: 3.4rem; height: 3.4rem; border-radius: 12px; background: #2a62a6 }
 .notebook .missing { color: var(--haze) }

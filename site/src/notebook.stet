@@ -7,6 +7,7 @@ import ./mode
 import ./overlook { MoveOn }
 import ./portrait { Portrait }
 import ./progress
+import ./rewinding
 import ./rules/expeditions { Expedition, Relic }
 import ./rules/glacier { glacier_count }
 import ./rules/ledger
@@ -113,6 +114,11 @@ view Chapter(expedition: Expedition) {
 view Belonging(relic: Relic) {
   live is_traced = progress.journal.has_traced(relic)
 
+  fn rewind_again() {
+    mode.close_sheet()
+    rewinding.start(relic, none)
+  }
+
   <li class.missing={not @is_traced}>
     <Portrait relic={relic}/>
     <div>
@@ -130,6 +136,15 @@ view Belonging(relic: Relic) {
         </p>
       }
     </div>
+    if @is_traced {
+      <button
+        class="ghost icon"
+        aria-label="Rewind the {relic.title} again"
+        on.click={rewind_again()}
+      >
+        <Icon name={icons.rewind}/>
+      </button>
+    }
   </li>
 }
 
