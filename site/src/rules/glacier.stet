@@ -58,6 +58,9 @@ pub proof fn each_find_keeps_the_rules(glacier: Glacier, relic: Relic) {
   spec find = glacier.find(relic)
   claim glacier.ice.year_at(find.at) == find.origin.year
   claim any station in 0..glacier.tunnels.stations.size { glacier.seen_from(station).has(relic) }
+
+  // This is where "Follow the water" and "Walk there" go.
+  claim glacier.seen_from(glacier.tunnels.nearest(find.at)).has(relic)
   claim trace_back(glacier.ice.snow, find.parcel)[0]
     == Parcel { year: find.origin.year, along: find.origin.along, burial: 0 }
 

@@ -50,6 +50,9 @@ pub fn Tunnels.dig(edit self, from: Int, bends: [Point], end: Point) -> Int {
 
 pub fn Tunnels.nearest(self, to: Point) -> Int {
   claim @has(result)
+  claim every station in @stations {
+    @stations[result].at.squared_distance(to) <= station.at.squared_distance(to)
+  }
 
   var best = 0
   for i, station in @stations {
