@@ -17,6 +17,11 @@ import ./world
 // A notebook that has anything in it is only emptied after a yes.
 claim before progress.move_on(_, is_agreed) { not is_agreed or dialog.confirm returned true }
 
+// A rewind gives a find's year away, so it only begins once the journal has been told its guess.
+claim before mode.enter(next) {
+  if next is :rewinding(shown) { progress.trace(relic: shown) returned _ }
+}
+
 view Page() {
   <main class="dark" on.keydown={commands.press_key(event)} on.keyup={controls.release_key(event)}>
     <Scene key={world.number}/>

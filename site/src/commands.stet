@@ -9,7 +9,8 @@ import ./travel
 
 type Order = examine | follow_water | map | notebook | step_back | help
 
-const all_commands: List<Command<Order>> = [
+// If this were a constant, the prover would get stuck on its keys in the page's claims.
+live all_commands: List<Command<Order>> = [
   Command { id: :examine, label: "Examine what's in sight", keys: "e" },
   Command { id: :follow_water, label: "Follow the water to the next find", keys: "f" },
   Command { id: :map, label: "Map", keys: "m" },
@@ -29,7 +30,7 @@ table applies(order: Order, now: mode.Mode) -> Bool {
 var listener = shortcuts.Listener()
 
 pub fn press_key(event: KeyEvent) {
-  available = all_commands.filter(command => applies(command.id, mode.current))
+  available = @all_commands.filter(command => applies(command.id, mode.current))
   order = @listener.press(event, available) else return controls.press_key(event)
   if event.repeat { return }
   match order {
@@ -70,6 +71,6 @@ pub view Help(on.close) {
         "Their other things went the same way. The map shows the stretch of ice that holds each."
       </li>
     </ol>
-    <shortcuts.Sheet commands={all_commands}/>
+    <shortcuts.Sheet commands={@all_commands}/>
   </dialog.Dialog>
 }
