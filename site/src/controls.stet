@@ -8,7 +8,8 @@ import ./rules/vector { Vector }
 import ./travel
 import ./world
 
-// Keys are known by where they are, so W, A, S and D suit any layout.
+// Keys are known by where they are, so W, A, S and D keep their places in any layout. A shortcut
+// comes first, though, so on Dvorak the key in the place of D, which types E, doesn't walk.
 table direction_of(code: Str) -> Vector? {
   "ArrowLeft" or "KeyA"  => Vector { x: -1.0 }
   "ArrowRight" or "KeyD" => Vector { x: 1.0 }
