@@ -1,6 +1,6 @@
 import crc
 import ./expeditions { Expedition }
-import ./ice { front }
+import ./ice { front, thickness }
 import ./point { meter }
 import ./snow { first_year, present }
 
@@ -49,6 +49,18 @@ test "every glacier's tunnels stay in the ice, and pass each find without meltin
   for find in glacier.finds {
     expect glacier.seen_from(glacier.tunnels.nearest(find.at)).has(find.relic)
     expect glacier.ice.year_at(find.at) == find.origin.year
+  }
+}
+
+test "every layer between a find and its ash is thick enough to count, for 4 m to each side" {
+  glacier = Glacier(each(1..=glacier_count))
+  for find in glacier.finds {
+    (lost, fell) = (find.origin.year, ash.nearest(glacier.ash, find.origin.year).year)
+    for year in min(lost, fell)..=max(lost, fell) {
+      for aside in -4..=4 {
+        expect thickness(glacier.ice, year, find.at.x + aside * meter) >= 90
+      }
+    }
   }
 }
 

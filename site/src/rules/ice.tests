@@ -19,12 +19,18 @@ test "the wall round a lost thing dates from the year it was lost" (
   expect ice.year_at(ice.place(today)) == year
 }
 
-test "every layer is thick enough to count" (seed: u16, year: Recent, along: Along) {
-  ice = ice_from(seed)
+pub fn thickness(ice: Ice, year: Year, along: Int) -> Int {
   layer = ice.snow.layer(year, present)
   column = ice.column(along)
-  expect column.level(layer.bottom) - column.level(layer.top) >= 90
+  column.level(layer.bottom) - column.level(layer.top)
 }
+
+// That's the least snowfall, squeezed as far as a column allows.
+test "every layer is at least 7 cm thick" (seed: u16, year: Recent, along: Along) {
+  expect thickness(ice_from(seed), year, along) >= 70
+}
+
+expect thickness(ice_from(70), 1728, 7654) == 89 and thickness(ice_from(1), 1765, 34_000) == 70
 
 test "the surface runs downhill" (seed: u16, along: Along) {
   ice = ice_from(seed)
