@@ -12,7 +12,7 @@ test "every find is in the ice, in the layer of its year" (seed: u16) {
   for find in finds {
     column = ice.column(find.at.x)
     expect top_of_trails < find.at.x < front - 20 * meter
-    expect column.surface() + 8 * meter < find.at.y < column.bed() - 3 * meter
+    expect column.surface() + 8 * meter < find.at.y < column.bed() - 2600
     expect ice.year_at(find.at) == find.origin.year
   }
 }

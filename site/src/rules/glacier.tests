@@ -49,6 +49,7 @@ test "every glacier's tunnels stay in the ice, and pass each find without meltin
   for find in glacier.finds {
     expect glacier.seen_from(glacier.tunnels.nearest(find.at)).has(find.relic)
     expect glacier.ice.year_at(find.at) == find.origin.year
+    expect find.at.y < glacier.ice.column(find.at.x).bed() - 3 * meter
   }
 }
 
