@@ -5,7 +5,7 @@ import test_tabs { BrowserTab, TestColor, css, wait }
 import ./helpers { beside, canvas, click_at, open_page }
 import ./paint/tools { whole }
 import ./rules/flow { Origin, Parcel }
-import ./rules/glacier { Glacier }
+import ./rules/glacier { Glacier, GlacierNumber }
 import ./rules/journal { Entry, Save }
 
 with test_tabs
@@ -123,10 +123,15 @@ fn reds_round(tab: BrowserTab, place: Vector) -> List<Int> {
 // In glacier 7, the camera and the record were both lost in 1920, in the year of Old Hob's ash.
 const ash_glacier = 7
 
-// Rewinds one of the film crew's things, and stops in a later year. The window is so large that the
-// whole glacier has 6 pixels to a meter, which makes a layer 2 or 3 pixels thick.
-fn rewind_to(year: Int, relic: Relic, others: List<Entry> = []) -> BrowserTab {
-  tab = open_page(journal: beside(relic, earlier: others, number: ash_glacier))
+// Rewinds a find with no guess, and stops in a later year. The window is so large that the whole
+// glacier has 6 pixels to a meter, which makes a layer 2 or 3 pixels thick.
+fn rewind_to(
+  year: Int,
+  relic: Relic,
+  others: List<Entry> = [],
+  number: GlacierNumber = ash_glacier,
+) -> BrowserTab {
+  tab = open_page(journal: beside(relic, earlier: others, number: number))
   tab.set_reduced_motion(true)
   tab.click("Examine")
   tab.click("Just rewind")
@@ -139,8 +144,8 @@ fn rewind_to(year: Int, relic: Relic, others: List<Entry> = []) -> BrowserTab {
 
 // Where the rules put something in that view. It comes from the yearly flow, and not from the calls
 // by which the page places things.
-fn pixel_of(origin: Origin, time: F64) -> Vector {
-  ice = Glacier(ash_glacier).ice
+fn pixel_of(origin: Origin, time: F64, number: GlacierNumber = ash_glacier) -> Vector {
+  ice = Glacier(number).ice
   before = Vector.at(ice.place(flow.carry(ice.snow, origin, whole(time))))
   after = Vector.at(ice.place(flow.carry(ice.snow, origin, whole(time) + 1)))
   (before.toward(after, time - time.floor()) - xy(335.0, 60.0)) * 6.0 + xy(1830.0, 780.0)
@@ -200,4 +205,37 @@ test "a companion that's missing isn't drawn, but its hint passes through its pl
   expected = pixel_of(origin_of(:record), F64(year))
   expect is_at(middle_of(tab, expected, xy(0.0, 7.0), is_film_pink), expected)
   expect not shows_record(tab, F64(year))
+}
+
+fn slide_to(tab: BrowserTab, year: Int) {
+  tab.type("Year", "{year}")
+  wait(500ms)
+}
+
+// Where a thing in the first glacier is drawn in a year, or where it's going to be dropped.
+fn pixel_in_first(relic: Relic, year: Int) -> Vector {
+  origin = Glacier(1).find(relic).origin
+  pixel_of(origin, F64(max(year, origin.year)), number: 1)
+}
+
+fn is_station_orange(color: TestColor) -> Bool {
+  color.r > 235 and 140 < color.g < 180 and color.b < 125
+}
+
+// The mug's companions that have a stretch through their places.
+fn hinted(tab: BrowserTab, year: Int) -> List<Relic> {
+  [Relic.cassette, :goggles, :knight].filter(relic => {
+    expected = pixel_in_first(relic, year)
+    is_at(middle_of(tab, expected, xy(0.0, 7.0), is_station_orange), expected)
+  })
+}
+
+// The mug was lost in 1993, the cassette and the goggles in 1994, and the knight in 1995.
+test "the mug's three stretches appear together in 1996, and are hidden again before it" {
+  set_time_limit(120s)
+  tab = rewind_to(1994, :mug, number: 1)
+  for (year, count) in [(1994, 0), (1995, 0), (1996, 3), (1995, 0)] {
+    slide_to(tab, year)
+    expect hinted(tab, year).size == count
+  }
 }
