@@ -10,9 +10,9 @@ import ./paint/stage { Stage }
 import ./paint/tools { ramp, xy }
 import ./progress
 import ./rewinding
+import ./rules/companions { Companions }
 import ./rules/expeditions { Relic }
 import ./rules/finds { Find }
-import ./rules/flow { drift }
 import ./rules/point { to_meters }
 import ./rules/track
 import ./rules/vector { Vector }
@@ -105,14 +105,11 @@ fn paint_rewind(stage: Stage, relic: Relic) {
   relics.paint_relic(stage, relic, at - xy(0.0, 0.35 * nearness), least_size: 36.0)
 }
 
-// The ice carries the rest of the expedition's things too, each from its own summer.
+// The ice carries the rest of the expedition's things too.
 fn paint_companions(stage: Stage, relic: Relic) {
-  paint_clues(stage, clues.at(stage.time()).filter(clue => clue.expedition == relic.expedition))
-  for companion in relic.expedition.relics() {
-    origin = stage.glacier.find(companion).origin
-    if companion == relic or not progress.journal.has_found(companion) { continue }
-    if origin.year > stage.time().year { continue }
-    spot = drift(stage.glacier.ice.snow, origin, stage.time())
-    relics.paint_relic(stage, companion, stage.section.place(spot))
+  shown = Companions(stage.glacier, progress.journal, relic, stage.time())
+  paint_clues(stage, clues.along(shown.stretches))
+  for thing in shown.things {
+    relics.paint_relic(stage, thing.relic, stage.section.place(thing.spot))
   }
 }

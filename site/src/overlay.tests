@@ -239,3 +239,31 @@ test "the mug's three stretches appear together in 1996, and are hidden again be
     expect hinted(tab, year).size == count
   }
 }
+
+// The colors at the place of each of a find's companions, with these entries for them.
+fn colors_with(tab: BrowserTab, rewound: Relic, others: List<Entry>, year: Int) -> List<TestColor> {
+  entries = others + [Entry { relic: rewound, is_traced: true }]
+  tab.store(:local, "journal", json.encode(Save { entries }))
+  slide_to(tab, year)
+  rewound.expedition.relics().filter(relic => relic != rewound).map(relic => {
+    place = pixel_in_first(relic, year)
+    tab.color_at(css(canvas), place.x, place.y)
+  })
+}
+
+// A stretch and a thing look different, so a place looks the same either way only if neither is
+// drawn. These three were lost in their parties' first, second and third summers.
+test "nothing is painted of an untraced companion, found or missing, until the third summer" {
+  set_time_limit(120s)
+  rewound = each(Relic.camera, Relic.mitten, Relic.chapel_key)
+  lost = Glacier(1).find(rewound).origin.year
+  found =
+    rewound.expedition.relics().filter(relic => relic != rewound).map(relic => Entry { relic })
+  tab = rewind_to(lost, rewound, number: 1)
+  for year in lost + 1..=lost + 3 {
+    if_missing = colors_with(tab, rewound, [], year)
+    for i, color in colors_with(tab, rewound, found, year) {
+      expect (color == if_missing[i]) == (year < lost + 3)
+    }
+  }
+}

@@ -40,7 +40,7 @@ spec fn is_known(entries: [Entry], expedition: Expedition) -> Bool {
   any entry in entries { entry.is_traced and entry.relic.expedition == expedition }
 }
 
-spec fn is_sought(entries: [Entry], relic: Relic) -> Bool {
+pub spec fn is_sought(entries: [Entry], relic: Relic) -> Bool {
   is_known(entries, relic.expedition) and every entry in entries { entry.relic != relic }
 }
 
