@@ -42,6 +42,26 @@ test "the map shows no hint before anything is traced" {
   expect tab.is_visible("Examine")
 }
 
+test "the map has every hint, even if the rewind was left before they appeared in it" {
+  set_time_limit(120s)
+  tab = open_page(journal: beside(:chapel_key))
+  tab.click("Examine")
+  tab.type("The year it was lost", "1741")
+  tab.press("enter")
+  tab.click("Skip to the surface")
+  expect tab.texts(css(".calendar")) == ["1741"]
+  tab.click("Step back")
+  expect tab.count(css(".chart .clue")) == 3
+  tab.click("Map")
+  wait(4s)
+  for relic in [Relic.clog, :lantern, :handbell] {
+    at = Vector.at(Glacier(1).find(relic).at)
+    (x, y) = on_map(at.x, at.y)
+    mark = tab.color_at(css(canvas), x, y)
+    expect mark.r > 190 and mark.g < 190 and mark.b > 240
+  }
+}
+
 test "following the water leads to a find" {
   set_time_limit(120s)
   tab = open_page()

@@ -212,10 +212,10 @@ fn slide_to(tab: BrowserTab, year: Int) {
   wait(500ms)
 }
 
-// Where a thing in the first glacier is drawn in a year, or where it's going to be dropped.
-fn pixel_in_first(relic: Relic, year: Int) -> Vector {
+// Where a thing in the first glacier is drawn at a time, or where it's going to be dropped.
+fn pixel_in_first(relic: Relic, time: F64) -> Vector {
   origin = Glacier(1).find(relic).origin
-  pixel_of(origin, F64(max(year, origin.year)), number: 1)
+  pixel_of(origin, max(time, F64(origin.year)), number: 1)
 }
 
 fn is_station_orange(color: TestColor) -> Bool {
@@ -223,9 +223,9 @@ fn is_station_orange(color: TestColor) -> Bool {
 }
 
 // The mug's companions that have a stretch through their places.
-fn hinted(tab: BrowserTab, year: Int) -> List<Relic> {
+fn hinted(tab: BrowserTab, time: F64) -> List<Relic> {
   [Relic.cassette, :goggles, :knight].filter(relic => {
-    expected = pixel_in_first(relic, year)
+    expected = pixel_in_first(relic, time)
     is_at(middle_of(tab, expected, xy(0.0, 7.0), is_station_orange), expected)
   })
 }
@@ -236,7 +236,19 @@ test "the mug's three stretches appear together in 1996, and are hidden again be
   tab = rewind_to(1994, :mug, number: 1)
   for (year, count) in [(1994, 0), (1995, 0), (1996, 3), (1995, 0)] {
     slide_to(tab, year)
-    expect hinted(tab, year).size == count
+    expect hinted(tab, F64(year)).size == count
+  }
+}
+
+// From 1994, one frame takes the years to 1995.35, and the next to 1997.58.
+test "they appear no sooner when the years pass by themselves" {
+  set_time_limit(120s)
+  tab = rewind_to(1994, :mug, number: 1)
+  tab.set_reduced_motion(false)
+  tab.click("Let the years pass")
+  for (time, count) in [(1995.35, 0), (1997.58, 3)] {
+    wait(500ms)
+    expect hinted(tab, time).size == count
   }
 }
 
@@ -246,7 +258,7 @@ fn colors_with(tab: BrowserTab, rewound: Relic, others: List<Entry>, year: Int) 
   tab.store(:local, "journal", json.encode(Save { entries }))
   slide_to(tab, year)
   rewound.expedition.relics().filter(relic => relic != rewound).map(relic => {
-    place = pixel_in_first(relic, year)
+    place = pixel_in_first(relic, F64(year))
     tab.color_at(css(canvas), place.x, place.y)
   })
 }
@@ -266,4 +278,33 @@ test "nothing is painted of an untraced companion, found or missing, until the t
       expect (color == if_missing[i]) == (year < lost + 3)
     }
   }
+}
+
+fn is_cream(color: TestColor) -> Bool { (color.r, color.g, color.b) == (251, 241, 217) }
+
+// Of these two, which are both partly cream, the ones that are drawn.
+fn drawn(tab: BrowserTab, time: F64) -> List<Relic> {
+  [Relic.cassette, :knight].filter(relic => {
+    middle_of(tab, pixel_in_first(relic, time), xy(0.0, 7.0), is_cream) is not none
+  })
+}
+
+test "a rewind from the notebook shows a traced companion in its own summer, and the rest later" {
+  set_time_limit(120s)
+  others = [Entry { relic: :mug, is_traced: true }, Entry { relic: :knight }]
+  tab = rewind_to(1996, :cassette, others: others, number: 1)
+  expect drawn(tab, 1996.0) == [:cassette] and hinted(tab, 1996.0) == []
+  slide_to(tab, 1997)
+  expect drawn(tab, 1997.0) == [:cassette, :knight] and hinted(tab, 1997.0) == [:goggles]
+
+  tab.press_in("Let the years pass", "n")
+  tab.click("Rewind the enamel mug again")
+  wait(500ms)
+  for year in [1994, 1995] {
+    slide_to(tab, year)
+    expect drawn(tab, F64(year)) == [:cassette] and hinted(tab, F64(year)) == []
+  }
+
+  slide_to(tab, 1996)
+  expect drawn(tab, 1996.0) == [:cassette, :knight] and hinted(tab, 1996.0) == [:goggles]
 }

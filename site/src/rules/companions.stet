@@ -6,6 +6,9 @@ import ./hints { Stretch }
 import ./instant { Instant }
 import ./journal { Journal }
 
+// By this long after any one of its things, an expedition has lost all the rest.
+const years_hidden = 3
+
 // Those that have been found are shown as themselves, and those that are missing by their hints.
 pub data Companions { things: List<Thing>, stretches: List<Stretch> }
 pub data Thing { relic: Relic, spot: Spot }
@@ -24,17 +27,15 @@ pub fn Companions.new(
   rewound: Relic,
   time: Instant,
 ) -> Companions {
-  // A traced one appears in its own summer, and all the rest three years after the rewound find's.
   claim every relic: Relic {
-    from = if journal.has_traced(relic) {
-      Int(glacier.find(relic).origin.year)
-    } else {
-      glacier.find(rewound).origin.year + 3
-    }
+    has_thing(result, relic)
+      == (journal.has_found(relic) and has_appeared(glacier, journal, rewound, relic, time))
+  }
 
-    is_due = relic != rewound and relic.expedition == rewound.expedition and from <= time.year
-    has_thing(result, relic) == (is_due and journal.has_found(relic))
-      and has_stretch(result, relic) == (is_due and hints.is_sought(journal.entries, relic))
+  claim every relic: Relic {
+    has_stretch(result, relic)
+      == (hints.is_sought(journal.entries, relic)
+        and has_appeared(glacier, journal, rewound, relic, time))
   }
 
   // Whatever is shown is in its true place.
@@ -46,15 +47,43 @@ pub fn Companions.new(
     hints.stretches(glacier, journal.entries, time).has(stretch)
   }
 
-  things = rewound.expedition.relics().filter_map(relic => {
-    origin = glacier.find(relic).origin
-    if relic == rewound or not journal.has_found(relic) or origin.year > time.year { return none }
-    Thing { relic, spot: drift(glacier.ice.snow, origin, time) }
-  })
+  found = Relic.all.filter(
+    relic => journal.has_found(relic) and has_appeared(glacier, journal, rewound, relic, time)
+  )
+  Companions {
+    things: found.map(relic => Thing {
+      relic,
+      spot: drift(glacier.ice.snow, glacier.find(relic).origin, time),
+    }),
+    stretches: hints.stretches(glacier, journal.entries, time)
+      .filter(stretch => has_appeared(glacier, journal, rewound, stretch.relic, time)),
+  }
+}
 
-  stretches = hints.stretches(glacier, journal.entries, time)
-    .filter(stretch => stretch.relic.expedition == rewound.expedition)
-  Companions { things, stretches }
+// A thing that appeared in its own summer would give its year away, so only a traced one does.
+fn has_appeared(
+  glacier: Glacier,
+  journal: Journal,
+  rewound: Relic,
+  relic: Relic,
+  time: Instant,
+) -> Bool {
+  // A traced one appears in its own summer, and all the rest three years after the rewound find's.
+  spec from = if journal.has_traced(relic) {
+    Int(glacier.find(relic).origin.year)
+  } else {
+    glacier.find(rewound).origin.year + 3
+  }
+
+  claim result
+    == (relic != rewound and relic.expedition == rewound.expedition and from <= time.year)
+
+  // Nothing is due before it was lost.
+  claim if result { glacier.find(relic).origin.year <= time.year }
+
+  if relic == rewound or relic.expedition != rewound.expedition { return false }
+  if journal.has_traced(relic) { return time.year >= glacier.find(relic).origin.year }
+  time.year >= glacier.find(rewound).origin.year + years_hidden
 }
 
 // Watching things appear tells nothing of a year that's still to be guessed. Two glaciers that

@@ -80,6 +80,8 @@ pub table Relic.note(self) -> Str {
 pub fn Relic.heading(self) -> Text { @title[..1].upper_ascii() + @title[1..] }
 
 pub fn Expedition.relics(self) -> List<Relic> {
+  claim result.size == 4
+
   Relic.all.filter(relic => relic.expedition == self)
 }
 

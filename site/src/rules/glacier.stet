@@ -2,7 +2,7 @@
 import random
 import ./ash { AshBand }
 import ./expeditions { Relic }
-import ./finds { Find, is_in_place }
+import ./finds { Find, are_lost_together, is_in_place }
 import ./flow { Parcel }
 import ./ice { Ice }
 import ./meltwater { can_be_seen, lamp_reach }
@@ -24,6 +24,7 @@ pub type Glacier {
   // Every relic that the notebook lists is here, where the flow has brought it.
   claim @finds.size == Relic.all.size
   claim every i, find in @finds { find.relic == Relic.all[i] and is_in_place(@ice, find) }
+  claim are_lost_together(@finds)
   // Every one of them can be seen from a tunnel.
   claim every find in @finds { can_be_seen(@tunnels, find.at) }
 

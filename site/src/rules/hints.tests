@@ -47,7 +47,7 @@ test "in every glacier, each stretch that's shown today holds its thing, well cl
   }
 }
 
-test "a stretch appears on the surface in the summer that its thing was lost" {
+test "a stretch starts on the surface in the summer that its thing was lost" {
   entries = [Entry { relic: :mug, is_traced: true }]
   shown = [1993.9, 1994.0, 1995.0].map(time => {
     stretches(Glacier(1), entries, Instant.near(time)).map(it => (it.relic, it.burial > 0))
