@@ -1,3 +1,4 @@
+import json
 import test_tabs { BrowserTab, becomes_true, css, wait }
 import ./helpers { beside, canvas, click_at, open_page }
 import ./rules/journal { Save }
@@ -57,6 +58,18 @@ test "letting go of one of two held keys steers by the other" {
   tab.key_down("left")
   tab.key_up("left")
   expect becomes_true(5s, () => tab.is_visible("Examine"))
+}
+
+fn station(tab: BrowserTab) -> Int? { json.try_decode<Save>(try saved(tab))?.station }
+
+test "Down and Left take the short branches to the spectacles and the camera, and stop there" {
+  set_time_limit(120s)
+  (number, fork, lookout, find) = each((39, 331, 757, "Spectacles"), (67, 123, 604, "Box camera"))
+  tab = open_page(journal: Save { glacier: number, station: fork })
+  tab.key_down("down")
+  tab.key_down("left")
+  wait(3s)
+  expect station(tab) == lookout and tab.texts(css(".sighting h2")) == [find]
 }
 
 fn right_click_at(tab: BrowserTab, x: F64, y: F64) {
