@@ -68,7 +68,7 @@ pub fn ahead() -> Vector {
 }
 
 pub fn advance(seconds: F64) {
-  if @pull is some(direction) { @explorer.steer(world.glacier.tunnels, direction) }
+  if @pull is some(direction) { @explorer.steer(world.steering, direction) }
   if @explorer.is_walking() { walk(seconds) }
   move_limbs(seconds)
 }

@@ -1,13 +1,11 @@
 // The explorer, who only ever moves from one station to the next along the tunnels.
+import ./steering { Steering }
 import ./tunnels { Tunnels }
 import ./vector { Vector }
 
 // These are in meters a second. A long way is taken at a run.
 const walking_speed = 5.5
 const running_speed = 19.0
-
-// Steering looks this many stations ahead, which is enough to see round a small bend.
-const foresight = 7
 
 pub type Explorer {
   // This is the last station that was reached, and `covered` is how many meters beyond it.
@@ -43,23 +41,8 @@ pub fn Explorer.halt(edit self) {
   @way.truncate(if @covered > 0.0 { 1 } else { 0 })
 }
 
-// Heads for whichever nearby station is furthest in this direction.
-pub fn Explorer.steer(edit self, tunnels: Tunnels, direction: Vector) {
-  start = @next_stop()
-  var nearby: List<Int> = [start], looked_from = 0
-  for _ in 0..foresight {
-    edge = nearby[looked_from..].flat_map(station => tunnels.neighbors(station))
-    looked_from = nearby.size
-    nearby.append(edge.filter(station => not nearby.has(station)))
-  }
-
-  var goal = start, best = 0.5
-  for station in nearby {
-    gain = (place(tunnels, station) - place(tunnels, start)).dot(direction.direction())
-    if gain > best { (goal, best) = (station, gain) }
-  }
-
-  @head_for(tunnels, goal)
+pub fn Explorer.steer(edit self, steering: Steering, direction: Vector) {
+  @head_for(steering.tunnels, steering.goal(@next_stop(), direction))
 }
 
 // Walks for a while, and returns the stations that were reached. It stops short at the first one

@@ -21,11 +21,11 @@ test "even one long stride stops at something worth seeing" {
 
 test "steering takes the branch that leads that way, and goes nowhere through a wall" {
   var explorer = Explorer(1)
-  explorer.steer(forked_tunnels(), Vector { y: 1.0 })
+  explorer.steer(Steering(forked_tunnels()), Vector { y: 1.0 })
   expect explorer.way == [4, 5]
-  explorer.steer(forked_tunnels(), Vector { x: 1.0 })
+  explorer.steer(Steering(forked_tunnels()), Vector { x: 1.0 })
   expect explorer.way == [2, 3]
-  explorer.steer(forked_tunnels(), Vector { y: -1.0 })
+  explorer.steer(Steering(forked_tunnels()), Vector { y: -1.0 })
   expect explorer.way == []
 }
 
@@ -39,7 +39,7 @@ test "no run of orders makes the explorer jump, or leave the tunnels" (orders: L
     var last = explorer.station, allowed = 0.001
     match order {
       :go(goal) => explorer.head_for(tunnels, Int(goal) % tunnels.stations.size)
-      :steer(x, y) => explorer.steer(tunnels, Vector { x: F64(x), y: F64(y) })
+      :steer(x, y) => explorer.steer(Steering(tunnels), Vector { x: F64(x), y: F64(y) })
       :halt => explorer.halt()
       :walk(hundredths) => {
         allowed += running_speed * F64(hundredths) / 100.0

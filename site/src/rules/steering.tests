@@ -1,0 +1,81 @@
+import ./explorer { Explorer }
+import ./glacier { Glacier, glacier_count }
+import ./point { Point }
+
+const eight_directions = [(1, 0), (1, 1), (0, 1), (-1, 1), (-1, 0), (-1, -1), (0, -1), (1, -1)].map(
+  ((x, y)) => Vector { x: F64(x), y: F64(y) }
+)
+
+const frame = 1.0 / 60.0
+
+// Where the explorer ends up if keys are held for just one frame.
+fn tap(steering: Steering, from: Int, direction: Vector) -> Int {
+  var walker = Explorer(from)
+  walker.steer(steering, direction)
+  _ = walker.walk(steering.tunnels, frame, _ => false)
+  walker.halt()
+  _ = walker.walk(steering.tunnels, 60.0, _ => false)
+  walker.station
+}
+
+// There's a route between any two stations, so the keys can get from anywhere to anywhere.
+test "in every glacier, each step is taken by keys that point less than a right angle from it" {
+  set_time_limit(120s)
+  steering = Steering(Glacier(each(1..=glacier_count)).tunnels)
+  stations = steering.tunnels.stations
+  var missed = List<(Int, Int)>()
+  for child in 1..stations.size {
+    for (from, to) in [(child, stations[child].parent), (stations[child].parent, child)] {
+      step = Vector.at(stations[to].at) - Vector.at(stations[from].at)
+      is_taken =
+        eight_directions.any(keys => step.dot(keys) > 0.0001 and tap(steering, from, keys) == to)
+      if not is_taken { missed.push((from, to)) }
+    }
+  }
+
+  expect missed == []
+}
+
+// The stations that a held key leads through, as they're planned in its second frame.
+fn held_way(steering: Steering, from: Int, direction: Vector) -> List<Int> {
+  var walker = Explorer(from)
+  walker.steer(steering, direction)
+  _ = walker.walk(steering.tunnels, frame, _ => false)
+  walker.steer(steering, direction)
+  walker.way
+}
+
+type Visit = unseen | open | closed
+
+// A slow frame may get to any station along a way before the keys are asked again.
+fn can_go_on_forever(ways: [List<Int>], from: Int, edit visits: List<Visit>) -> Bool {
+  if visits[from] != :unseen { return visits[from] == :open }
+  visits[from] = :open
+  for next in ways[from] {
+    if can_go_on_forever(ways, next, edit visits) { return true }
+  }
+
+  visits[from] = :closed
+  false
+}
+
+test "in every glacier, a held key doesn't undo its own step, and comes to rest at any frame rate" {
+  set_time_limit(120s)
+  steering = Steering(Glacier(each(1..=glacier_count)).tunnels)
+  size = steering.tunnels.stations.size
+  for keys in eight_directions {
+    ways = List.filled_by(size, from => held_way(steering, from, keys))
+    var visits = List.filled(size, Visit.unseen)
+    for from, way in ways {
+      if way.first() is some(next) { expect not way.has(from) and ways[next].first() != from }
+      expect not can_go_on_forever(ways, from, edit visits)
+    }
+  }
+}
+
+test "a held key carries the explorer round a bend that doubles back" {
+  var tunnels = Tunnels(Point { x: 0, y: 0 })
+  bends = [(1000, 0), (500, 1000), (1500, 2000)].map(((x, y)) => Point { x, y })
+  _ = tunnels.dig(0, bends, Point { x: 3000, y: 2000 })
+  expect held_way(Steering(tunnels), 0, Vector { x: 1.0 }) == [1, 2, 3, 4]
+}
