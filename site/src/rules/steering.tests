@@ -79,3 +79,42 @@ test "a held key carries the explorer round a bend that doubles back" {
   _ = tunnels.dig(0, bends, Point { x: 3000, y: 2000 })
   expect held_way(Steering(tunnels), 0, Vector { x: 1.0 }) == [1, 2, 3, 4]
 }
+
+test "in every glacier, a turning never diverts a single key, and stops no keys short of a dead end" {
+  set_time_limit(120s)
+  steering = Steering(Glacier(each(1..=glacier_count)).tunnels)
+  plain = Steering { ..steering, turnings: [] }
+  for from, neighbors in steering.neighbors {
+    for keys in eight_directions {
+      (goal, usual) = (steering.goal(from, keys), plain.goal(from, keys))
+      if keys.x == 0.0 or keys.y == 0.0 { expect goal == usual }
+      if goal == from { expect usual == from or neighbors.size == 1 }
+    }
+  }
+}
+
+// Where the explorer comes to rest if keys are held.
+fn hold(steering: Steering, from: Int, direction: Vector) -> Int {
+  var walker = Explorer(from)
+  loop {
+    walker.steer(steering, direction)
+    if not walker.is_walking() { return walker.station }
+    _ = walker.walk(steering.tunnels, frame, _ => false)
+  }
+}
+
+const left = Vector { x: -1.0 }
+const down_and_left = Vector { x: -1.0, y: 1.0 }
+
+test "Down and Left turn off to the spectacles in passing, and Left keeps to the main tunnel" {
+  steering = Steering(Glacier(39).tunnels)
+  expect hold(steering, 332, down_and_left) == 759
+  expect tap(steering, 331, left) == 330
+}
+
+test "of two branches that are two degrees apart, each can be walked into, and out of again" {
+  steering = Steering(Glacier(82).tunnels)
+  expect tap(steering, 610, down_and_left) == 611 and tap(steering, 610, left) == 666
+  expect hold(steering, 610, down_and_left) == 614
+  expect held_way(steering, 614, Vector { x: 1.0 })[..5] == [613, 612, 611, 610, 609]
+}
