@@ -94,8 +94,7 @@ test "in every glacier, a turning never diverts a single key, and stops no keys 
 }
 
 // Where the explorer comes to rest if keys are held.
-fn hold(steering: Steering, from: Int, direction: Vector) -> Int {
-  var walker = Explorer(from)
+fn hold(steering: Steering, take walker: Explorer, direction: Vector) -> Int {
   loop {
     walker.steer(steering, direction)
     if not walker.is_walking() { return walker.station }
@@ -108,13 +107,27 @@ const down_and_left = Vector { x: -1.0, y: 1.0 }
 
 test "Down and Left turn off to the spectacles in passing, and Left keeps to the main tunnel" {
   steering = Steering(Glacier(39).tunnels)
-  expect hold(steering, 332, down_and_left) == 759
+  expect hold(steering, Explorer(332), down_and_left) == 759
   expect tap(steering, 331, left) == 330
 }
 
 test "of two branches that are two degrees apart, each can be walked into, and out of again" {
   steering = Steering(Glacier(82).tunnels)
   expect tap(steering, 610, down_and_left) == 611 and tap(steering, 610, left) == 666
-  expect hold(steering, 610, down_and_left) == 614
+  expect hold(steering, Explorer(610), down_and_left) == 614
   expect held_way(steering, 614, Vector { x: 1.0 })[..5] == [613, 612, 611, 610, 609]
+}
+
+// Nobody presses two keys in the very same frame.
+test "in every glacier, each turning is taken even if either key is pressed 0.1 s before the other" {
+  steering = Steering(Glacier(each(1..=glacier_count)).tunnels)
+  for turning in steering.turnings {
+    for first in [Vector { x: turning.direction.x }, Vector { y: turning.direction.y }] {
+      var walker = Explorer(turning.from)
+      walker.steer(steering, first)
+      _ = walker.walk(steering.tunnels, 0.1, _ => false)
+      expect hold(steering, walker, turning.direction)
+        == hold(steering, Explorer(turning.to), turning.direction)
+    }
+  }
 }
