@@ -41,8 +41,10 @@ pub fn Explorer.halt(edit self) {
   @way.truncate(if @covered > 0.0 { 1 } else { 0 })
 }
 
+// Two keys never go down quite together, so a turning can still be taken during the step past it.
 pub fn Explorer.steer(edit self, steering: Steering, direction: Vector) {
-  @head_for(steering.tunnels, steering.goal(@next_stop(), direction))
+  from = steering.turning(@station, direction) else @next_stop()
+  @head_for(steering.tunnels, steering.goal(from, direction))
 }
 
 // Walks for a while, and returns the stations that were reached. It stops short at the first one

@@ -17,7 +17,12 @@ const diagonals = [
 // Looking ahead, a short branch can lose every direction to a longer one beside it. So a step that
 // no keys would take is given the nearest diagonal, which always takes it and never comes back over
 // it.
-data Turning { from: Int, to: Int, direction: Vector }
+data Turning { from: Int, to: Int, diagonal: Vector }
+
+// A pull of any strength will do, if it's exactly along the diagonal.
+fn Turning.is_along(self, direction: Vector) -> Bool {
+  direction.x * @diagonal.x == direction.y * @diagonal.y > 0.0
+}
 
 pub type Steering {
   pub readonly tunnels: Tunnels,
@@ -36,8 +41,8 @@ fn Steering.missed_steps(self) -> List<Turning> {
   for from, neighbors in @neighbors {
     for to in neighbors {
       if (single_keys[..] + diagonals).any(keys => @takes(from, to, keys)) { continue }
-      nearest = diagonals.max_by(keys => @gain(from, to, keys)) else panic("there are four")
-      missed.push(Turning { from, to, direction: nearest.direction() })
+      diagonal = diagonals.max_by(keys => @gain(from, to, keys)) else panic("there are four")
+      missed.push(Turning { from, to, diagonal })
     }
   }
 
@@ -50,10 +55,8 @@ fn Steering.takes(self, from: Int, to: Int, keys: Vector) -> Bool {
 }
 
 // The step that has been given this direction at a station, if there is one.
-fn Steering.turning(self, from: Int, direction: Vector) -> Int? {
-  @turnings.first_where(
-    turning => turning.from == from and turning.direction == direction.direction()
-  )?.to
+pub fn Steering.turning(self, from: Int, direction: Vector) -> Int? {
+  @turnings.first_where(turning => turning.from == from and turning.is_along(direction))?.to
 }
 
 // The furthest nearby station in this direction, unless there's a turning on the way to it.

@@ -122,12 +122,12 @@ test "of two branches that are two degrees apart, each can be walked into, and o
 test "in every glacier, each turning is taken even if either key is pressed 0.1 s before the other" {
   steering = Steering(Glacier(each(1..=glacier_count)).tunnels)
   for turning in steering.turnings {
-    for first in [Vector { x: turning.direction.x }, Vector { y: turning.direction.y }] {
+    for first in [Vector { x: turning.diagonal.x }, Vector { y: turning.diagonal.y }] {
       var walker = Explorer(turning.from)
       walker.steer(steering, first)
       _ = walker.walk(steering.tunnels, 0.1, _ => false)
-      expect hold(steering, walker, turning.direction)
-        == hold(steering, Explorer(turning.to), turning.direction)
+      expect hold(steering, walker, turning.diagonal)
+        == hold(steering, Explorer(turning.to), turning.diagonal)
     }
   }
 }
