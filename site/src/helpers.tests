@@ -9,14 +9,18 @@ import ./rules/journal { Entry, Save }
 pub const canvas = "#glacier"
 
 // Frames are slow to paint without a GPU, so these tests ask for few of them.
-pub fn open_overlook(journal: Save = Save {}, has_touch_screen: Bool = false) -> BrowserTab {
+pub fn visit_with(saved: Str?, has_touch_screen: Bool = false) -> BrowserTab {
   tab = open_blank_tab()
   if has_touch_screen { tab.add_touch_screen() }
   tab.resize(900, 600)
   tab.set_frame_rate(2)
-  tab.store(:local, "journal", json.encode(journal))
+  tab.store(:local, "journal", saved)
   tab.visit("/")
   tab
+}
+
+pub fn open_overlook(journal: Save = Save {}, has_touch_screen: Bool = false) -> BrowserTab {
+  visit_with(json.encode(journal), has_touch_screen: has_touch_screen)
 }
 
 pub fn open_page(journal: Save = Save {}, has_touch_screen: Bool = false) -> BrowserTab {

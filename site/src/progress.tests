@@ -1,5 +1,5 @@
 import test_tabs { BrowserTab, css }
-import ./helpers { beside, depth, open_page, reload }
+import ./helpers { beside, depth, open_page, reload, visit_with }
 import ./rules/journal { Entry }
 
 with test_tabs
@@ -32,4 +32,11 @@ test "a save that lists the mug twice counts it once, with its first guess" {
   expect not tab.is_visible("Still to rewind")
   tab.click("Ledger")
   expect tab.texts(css("tbody tr")) == ["Enamel mug 1993 1990 37 m 21 m"]
+}
+
+const apology = "Your saved game couldn't be read, so this is a new one."
+const cut_short = `{"glacier":42,"entr`
+
+test "the first screen says that a damaged save couldn't be read" {
+  expect visit_with(cut_short).is_visible(apology)
 }
