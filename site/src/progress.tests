@@ -1,4 +1,4 @@
-import test_tabs { BrowserTab, css }
+import test_tabs { BrowserTab, css, wait }
 import ./helpers { beside, depth, open_page, reload, visit_with }
 import ./rules/journal { Entry }
 
@@ -39,4 +39,55 @@ const cut_short = `{"glacier":42,"entr`
 
 test "the first screen says that a damaged save couldn't be read" {
   expect visit_with(cut_short).is_visible(apology)
+}
+
+test "whatever is wrong with a save, each visit says so until the new game is saved, and it's kept" {
+  set_time_limit(120s)
+  text = each(
+    cut_short,
+    `{"glacier":42,"entries":[{"relic":"yeti","is_traced":false}]}`,
+    `{"glacier":101}`,
+    `{"glacier":42,"station":"six"}`,
+    "null",
+    "",
+  )
+
+  tab = visit_with(text)
+  expect tab.is_visible(apology)
+  tab.click("Light the lamp")
+  tab.click("Notebook")
+  expect tab.is_visible("Glacier 1 of 100")
+  tab.reload()
+  expect tab.is_visible(apology) and tab.stored(:local, "journal") == text
+
+  tab.click("Light the lamp")
+  tab.key_down("right")
+  wait(1s)
+  tab.key_up("right")
+  tab.reload()
+  expect tab.is_visible("Light the lamp") and not tab.is_visible(apology)
+  expect tab.stored(:local, "journal.unread") == text
+}
+
+test "nothing is said when there's no save, or when it loads" {
+  mugs = `{"glacier":1,"entries":[{"relic":"mug"},{"relic":"mug"}]}`
+  (text, button) = each(
+    (none, "Light the lamp"),
+    (some(`{"glacier":1}`), "Light the lamp"),
+    (some(mugs), "Carry on"),
+  )
+  tab = visit_with(text)
+  expect tab.is_visible(button) and not tab.is_visible(apology)
+}
+
+test "it's said again if the new game couldn't be saved" {
+  set_time_limit(120s)
+  tab = visit_with(cut_short)
+  tab.set_storage_full(true)
+  tab.click("Light the lamp")
+  tab.key_down("right")
+  wait(1s)
+  tab.key_up("right")
+  tab.reload()
+  expect tab.is_visible(apology) and tab.stored(:local, "journal") == cut_short
 }
