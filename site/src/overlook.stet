@@ -21,6 +21,9 @@ view Beginning() {
     "Five expeditions crossed this ice in three centuries, and lost {Relic.all.size} things on it. "
     "The snow buried them, and the glacier has been carrying them downhill ever since."
   </p>
+  if progress.is_replacement {
+    <p class="unread" role="alert">"Your saved game couldn't be read, so this is a new one."</p>
+  }
   <div class="row">
     <button class="primary" autofocus on.click={mode.enter(:exploring)}>
       <Icon name={icons.flashlight}/>

@@ -10,6 +10,10 @@ pub live journal = @saved.value
 pub live entries = @journal.entries
 pub live is_finished = Relic.all.all(relic => @journal.has_traced(relic))
 
+// Whether this is a new journal in place of one that couldn't be read. A tab that had already read
+// its game keeps it. Either way, the next save moves the damaged text to "journal.unread".
+pub live is_replacement = @saved.is_unreadable and @saved.found is none
+
 // These say which glacier they mean, since another tab may have moved on to the next.
 pub fn reach(number: GlacierNumber, station: Int, in_sight: List<Relic>) {
   @saved.change(it => if it.glacier == number { it.reach(station, in_sight) })

@@ -1,6 +1,6 @@
 import test_tabs { BrowserTab, css, wait }
-import ./helpers { beside, depth, open_page, reload, visit_with }
-import ./rules/journal { Entry }
+import ./helpers { beside, depth, open_overlook, open_page, reload, visit_with }
+import ./rules/journal { Entry, Save }
 
 with test_tabs
 
@@ -90,4 +90,35 @@ test "it's said again if the new game couldn't be saved" {
   tab.key_up("right")
   tab.reload()
   expect tab.is_visible(apology) and tab.stored(:local, "journal") == cut_short
+}
+
+test "the sentence is whole, and clear of the rest, on a phone held either way" {
+  set_time_limit(120s)
+  tab = visit_with(cut_short)
+  for (width, height) in [(390, 800), (800, 390), (320, 480)] {
+    tab.resize(width, height)
+    box = tab.bounding_box(css(".unread"))
+    expect box.x >= 0.0 and box.x + box.width <= F64(width) and box.y + box.height <= F64(height)
+    expect not tab.overflows_horizontally(css(".unread"))
+    for other in tab.bounding_boxes(css(".overlook :is(h1, p, button):not(.unread)")) {
+      expect not box.overlaps(other) and other.y + other.height <= F64(height)
+    }
+  }
+}
+
+test "a tab whose save is damaged as it plays keeps its game, and saves that again" {
+  set_time_limit(120s)
+  tab = open_page(journal: Save { glacier: 42 })
+  tab.store(:local, "journal", cut_short, is_heard: each(true, false))
+  tab.key_down("right")
+  wait(1s)
+  expect tab.stored(:local, "journal")?.starts_with(`{"glacier":42,"entries":`) == true
+  expect tab.stored(:local, "journal.unread") == cut_short
+}
+
+test "a first screen that still has its game doesn't call it a new one" {
+  tab = open_overlook(journal: beside(:mug))
+  tab.store(:local, "journal", cut_short)
+  wait(1s)
+  expect tab.is_visible("Carry on") and not tab.is_visible(apology)
 }
