@@ -1,3 +1,4 @@
+import json
 import test_tabs { BrowserTab, css, wait }
 import ./helpers { beside, depth, open_overlook, open_page, reload, visit_with }
 import ./rules/journal { Entry, Save }
@@ -121,4 +122,38 @@ test "a first screen that still has its game doesn't call it a new one" {
   tab.store(:local, "journal", cut_short)
   wait(1s)
   expect tab.is_visible("Carry on") and not tab.is_visible(apology)
+}
+
+// Another tab has moved on, and has found the mug there too, but hasn't yet dated it.
+const elsewhere = Save {
+  glacier: 2,
+  entries: [Entry { relic: :mug }, Entry { relic: :axe, is_traced: true, guess: 1870 }],
+}
+
+type Deed = guess | rewind_again | walk | move_on
+
+test "nothing that's done in an earlier or a later glacier changes the save of another" {
+  set_time_limit(120s)
+  deed = each(Deed.guess, Deed.rewind_again, Deed.walk, Deed.move_on)
+  teapot = Entry { relic: :teapot, is_traced: true }
+  tab = open_page(journal: beside(:mug, earlier: [teapot], number: each(1, 3)))
+  match deed {
+    :guess => {
+      tab.click("Examine")
+      tab.type("The year it was lost", "1993")
+    }
+    :rewind_again | :move_on => tab.click("Notebook")
+    :walk => {}
+  }
+
+  tab.store(:local, "journal", json.encode(elsewhere), is_heard: false)
+  match deed {
+    :guess => tab.press("enter")
+    :rewind_again => tab.click("Rewind the teapot again")
+    :walk => tab.key_down("right")
+    :move_on => tab.click("Try another glacier")
+  }
+
+  wait(1s)
+  expect tab.stored(:local, "journal") == json.encode(elsewhere) and tab.is_visible("Carry on")
 }
