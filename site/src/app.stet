@@ -1,6 +1,7 @@
 import widgets/dialog
 import widgets/tooltips
 import ./chart { Chart }
+import ./chimes
 import ./commands { Help }
 import ./controls
 import ./dating { DatingPanel }
@@ -14,8 +15,11 @@ import ./scene { Scene }
 import ./toolbar { Toolbar }
 import ./world
 
+// Every change to the save goes through the one function that applies the journal's rules.
+claim never uses Storage.set except [progress.record, chimes.toggle]
+
 // A notebook that has anything in it is only emptied after a yes.
-claim before progress.move_on(_, is_agreed) { not is_agreed or dialog.confirm returned true }
+claim before progress.record(_, change) { change != :move_on(true) or dialog.confirm returned true }
 
 // A rewind gives a find's year away, so it only begins once the journal has been told its guess.
 claim before mode.enter(next) {

@@ -2,7 +2,7 @@
 import storage
 import ./rules/expeditions { Relic }
 import ./rules/glacier { GlacierNumber }
-import ./rules/journal { Journal }
+import ./rules/journal { Change, Journal }
 
 live saved = storage.slot("journal", Journal())
 
@@ -16,13 +16,18 @@ pub live is_replacement = @saved.is_unreadable and @saved.found is none
 
 // These say which glacier they mean, since another tab may have moved on to the next.
 pub fn reach(number: GlacierNumber, station: Int, in_sight: List<Relic>) {
-  @saved.change(it => if it.glacier == number { it.reach(station, in_sight) })
+  _ = record(number, :reach(station, in_sight))
 }
 
 pub fn trace(number: GlacierNumber, relic: Relic, guess: Int?) {
-  @saved.change(it => if it.glacier == number { it.trace(relic, guess) })
+  _ = record(number, :trace(relic, guess))
 }
 
 pub fn move_on(number: GlacierNumber, is_agreed: Bool = false) -> Bool {
-  @saved.change(it => journal.move_on(edit it, number, is_agreed))
+  record(number, :move_on(is_agreed))
+}
+
+// A claim in app.stet makes this the only way to change the save.
+fn record(number: GlacierNumber, change: Change) -> Bool {
+  @saved.change(it => journal.apply(edit it, number, change))
 }

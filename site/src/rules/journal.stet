@@ -116,6 +116,33 @@ pub fn move_on(edit journal: Journal, from: GlacierNumber, is_agreed: Bool) -> B
   true
 }
 
+pub type Change =
+  | reach(station: Int, in_sight: List<Relic>)
+  | trace(relic: Relic, guess: Int?)
+  | move_on(is_agreed: Bool)
+
+// Makes a change that was asked for in one glacier, unless the journal is another's. It returns
+// whether the journal has left that glacier.
+pub fn apply(edit journal: Journal, from: GlacierNumber, change: Change) -> Bool {
+  // Nothing that's done in one glacier changes another's journal.
+  claim if old journal.glacier != from { journal == old journal }
+
+  // Only moving on replaces a journal, and only with a yes if it has any finds.
+  claim change is :move_on(_) or keeps_its_finds(old journal, journal)
+  claim change is :move_on(_) or every station in old journal.walked { journal.walked.has(station) }
+  claim if change == :move_on(false) { journal.entries == old journal.entries }
+  claim result == (journal.glacier != from)
+
+  if journal.glacier != from { return true }
+  match change {
+    :reach(station, in_sight) => journal.reach(station, in_sight)
+    :trace(relic, guess) => journal.trace(relic, guess)
+    :move_on(is_agreed) => return move_on(edit journal, from, is_agreed)
+  }
+
+  false
+}
+
 // A journal as it's found in the browser, where it may have been edited, and may break any rule.
 pub data Save {
   glacier: GlacierNumber = 1,
