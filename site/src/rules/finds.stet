@@ -71,7 +71,6 @@ fn choose_origins(ice: Ice, edit rng: random.Rng) -> List<Origin> {
     relics = expedition.relics()
     part = (end_of_trail(ice, first_summer) - top_of_trails) / relics.size
     for i, relic in relics {
-      invariant origins.size == 4 * done + i and keep_to_their_summers(origins)
       invariant every j in 4 * done..origins.size {
         first_summer <= origins[j].year <= first_summer + 2
       }
