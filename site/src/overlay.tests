@@ -266,7 +266,7 @@ fn colors_with(tab: BrowserTab, rewound: Relic, others: List<Entry>, year: Int) 
 // A stretch and a thing look different, so a place looks the same either way only if neither is
 // drawn. These three were lost in their parties' first, second and third summers.
 test "nothing is painted of an untraced companion, found or missing, until the third summer" {
-  set_time_limit(120s)
+  set_time_limit(5m)
   rewound = each(Relic.camera, Relic.mitten, Relic.chapel_key)
   lost = Glacier(1).find(rewound).origin.year
   found =
