@@ -7,7 +7,7 @@ import ./point { Point, meter }
 import ./snow { Year, present }
 
 // No party goes higher than this, where the rock of the valley's head begins.
-const top_of_trails = 70 * meter
+pub const top_of_trails = 70 * meter
 
 // `origin` is the record of where it was lost. `parcel` and `at` are where it lies today.
 pub data Find { key relic: Relic, origin: Origin, parcel: Parcel, at: Point }
