@@ -70,7 +70,9 @@ small { color: var(--haze) }
   padding: 0.5rem 1rem 0.6rem;
   pointer-events: none;
 }
+.distances { display: flex; align-items: baseline; gap: 0.7rem }
 .depth { font: 1.5rem/1.2 var(--font-heading) }
+.along { font: 1.05rem/1.2 var(--font-heading) }
 .age { color: var(--haze); font-size: 0.9rem }
 
 .prompt {

@@ -26,6 +26,14 @@ test "a held key walks the explorer down into older ice, until it's let go" {
   expect depth(tab) == stopped_at
 }
 
+test "the meters along are shown beside the depth, rounded down" {
+  tab = open_page(journal: Save { station: 881 })
+  expect tab.texts(css(".along")) == ["259 m along"]
+
+  // This station is 257.875 m along.
+  expect open_page(journal: Save { station: 880 }).texts(css(".along")) == ["257 m along"]
+}
+
 test "a click walks to the nearest tunnel" {
   tab = open_page()
   click_at(tab, 180.0, 110.0)

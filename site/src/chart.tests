@@ -3,7 +3,7 @@ import ./helpers { beside, canvas, click_at, open_page }
 import ./rules/expeditions { Relic }
 import ./rules/glacier { Glacier }
 import ./rules/journal { Entry, Save }
-import ./rules/point { meter }
+import ./rules/point { meter, to_meters }
 
 with test_tabs
 
@@ -59,6 +59,20 @@ test "the map has every hint, even if the rewind was left before they appeared i
     (x, y) = on_map(at.x, at.y)
     mark = tab.color_at(css(canvas), x, y)
     expect mark.r > 190 and mark.g < 190 and mark.b > 240
+  }
+}
+
+// A long tick stands 12 pixels above the snow, and a short one 5.
+test "the map's ruler has a long tick at every 50 m, and a short one at every 10" {
+  set_time_limit(120s)
+  tab = open_page()
+  tab.set_reduced_motion(true)
+  tab.click("Map")
+  wait(1s)
+  ice = Glacier(1).ice
+  for (along, heights) in [(100, 2), (350, 2), (355, 0), (360, 1), (600, 2)] {
+    (x, y) = on_map(F64(along), to_meters(ice.column(along * meter).surface()))
+    expect [4.0, 10.0].count(up => tab.color_at(css(canvas), x, y - up).g > 220) == heights
   }
 }
 

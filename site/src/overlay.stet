@@ -6,6 +6,7 @@ import ./paint/camps
 import ./paint/glimmer
 import ./paint/marks
 import ./paint/relics
+import ./paint/ruler
 import ./paint/stage { Stage }
 import ./paint/tools { ramp, xy }
 import ./progress
@@ -27,6 +28,7 @@ pub fn paint(stage: Stage) {
       label_lit_ash(stage)
     }
     :map => {
+      ruler.paint_ruler(stage)
       marks.paint_footsteps(stage, progress.journal.walked)
       paint_clues(stage, clues.today)
     }

@@ -14,7 +14,10 @@ pub view Whereabouts() {
   live here = world.glacier.tunnels.stations[travel.station].at
 
   <div class="panel whereabouts">
-    <p class="depth">"{max(0, world.glacier.ice.depth_at(@here)) / meter} m down"</p>
+    <div class="distances">
+      <p class="depth">"{max(0, world.glacier.ice.depth_at(@here)) / meter} m down"</p>
+      <p class="along">"{@here.x / meter} m along"</p>
+    </div>
     <p class="age">{ash.describe_age(world.glacier.ash, world.glacier.ice.year_at(@here))}</p>
   </div>
 }
