@@ -26,9 +26,18 @@ pub fn erupt(edit rng: random.Rng) -> List<AshBand> {
   Volcano.all.map(volcano => AshBand { volcano, year: 2014 - 23 * Int(volcano) - rng.below(7) })
 }
 
-// The band from which it takes the fewest layers to count to this year.
+// The band from which it takes the fewest layers to count to this year. The newest comes first,
+// so a tie goes to the later.
 pub fn nearest(bands: [AshBand], year: Year) -> AshBand {
   bands.min_by(band => (band.year - year).abs()) else panic("a glacier has ash bands")
+}
+
+// Where a layer is, as it's counted from the nearest band.
+pub fn describe_count(bands: [AshBand], year: Year) -> Text {
+  fell = nearest(bands, year).year
+  if year == fell { return "On the ash of {fell}" }
+  layers = (year - fell).abs().with_noun("layer", "layers")
+  "{layers} {if year > fell { "above" } else { "below" }} the ash of {fell}"
 }
 
 // All that the ash says about the age of a wall, before any layers are counted.

@@ -9,6 +9,11 @@ expect describe_age(bands, 1990) == "In the ash of 1990"
 expect describe_age(bands, 1989) == "Ice from between 1965 and 1990"
 expect describe_age(bands, 1964) == "Ice from before 1965"
 expect nearest(bands, 1978).year == 1990 and nearest(bands, 1977).year == 1965
+expect describe_count(bands, 2026) == "16 layers above the ash of 2010"
+expect describe_count(bands, 2000) == "10 layers below the ash of 2010"
+expect describe_count(bands, 1999) == "9 layers above the ash of 1990"
+expect describe_count(bands, 1990) == "On the ash of 1990"
+expect describe_count(bands, 1964) == "1 layer below the ash of 1965"
 
 test "no year since the first expedition is more than 14 layers from a band" (seed: u16) {
   var rng = random.new(seed)
