@@ -72,8 +72,9 @@ small { color: var(--haze) }
 }
 .distances { display: flex; align-items: baseline; gap: 0.7rem }
 .depth { font: 1.5rem/1.2 var(--font-heading) }
-.along { font: 1.05rem/1.2 var(--font-heading) }
+.distances .along { font: 1.05rem/1.2 var(--font-heading) }
 .age { color: var(--haze); font-size: 0.9rem }
+.whereabouts button { margin-block: 0.45rem 0.2rem; pointer-events: auto }
 
 .prompt {
   position: absolute;
@@ -99,7 +100,7 @@ small { color: var(--haze) }
 .chart svg { display: block; width: 100%; height: auto }
 @media (max-width: 899px) { .chart { display: none } }
 
-/* The panel for dating and rewinding. lens.stet leaves room for it. */
+/* The panel for dating, reading the wall and rewinding. lens.stet leaves room for it. */
 
 .side {
   position: absolute;
@@ -132,6 +133,8 @@ small { color: var(--haze) }
 
 .counter { display: flex; align-items: center; gap: 0.5rem }
 .counter p { margin-inline-start: 0.4rem; color: var(--haze) }
+
+.side header .count { margin-top: 0.2rem; color: var(--lamp) }
 
 .guess { display: grid; grid-template-columns: 1fr auto; align-items: end; gap: 0.4rem 0.6rem }
 .guess button { align-self: end }

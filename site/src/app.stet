@@ -10,6 +10,7 @@ import ./notebook { Notebook }
 import ./overlook { Overlook }
 import ./progress
 import ./prompt { Prompt, Whereabouts }
+import ./reading { WallPanel }
 import ./rewind_panel { RewindPanel }
 import ./scene { Scene }
 import ./toolbar { Toolbar }
@@ -39,6 +40,7 @@ view Page() {
       }
       :map => <MapCaption/>
       :dating(relic) => <DatingPanel find={world.glacier.find(relic)}/>
+      :reading => <WallPanel/>
       :rewinding(relic) => <RewindPanel find={world.glacier.find(relic)}/>
     }
     if mode.sheet == :notebook { <Notebook on.close={mode.close_sheet()}/> }

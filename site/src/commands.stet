@@ -5,13 +5,15 @@ import widgets/shortcuts { Command }
 import ./controls
 import ./dating
 import ./mode
+import ./reading
 import ./travel
 
-type Order = examine | follow_water | map | notebook | step_back | help
+type Order = examine | read_wall | follow_water | map | notebook | step_back | help
 
 // If this were a constant, the prover would get stuck on its keys in the page's claims.
 live all_commands: List<Command<Order>> = [
   Command { id: :examine, label: "Examine what's in sight", keys: "e" },
+  Command { id: :read_wall, label: "Read the wall", keys: "r" },
   Command { id: :follow_water, label: "Follow the water to the next find", keys: "f" },
   Command { id: :map, label: "Map", keys: "m" },
   Command { id: :notebook, label: "Notebook", keys: "n" },
@@ -20,7 +22,7 @@ live all_commands: List<Command<Order>> = [
 ]
 
 table applies(order: Order, now: mode.Mode) -> Bool {
-  :examine              | :exploring         => true
+  :examine or :read_wall | :exploring         => true
   :follow_water or :map | :exploring or :map => true
   :notebook or :help    | _                  => true
   :step_back            | _                  => true
@@ -35,6 +37,7 @@ pub fn press_key(event: KeyEvent) {
   if event.repeat { return }
   match order {
     :examine => if travel.sighting is some(relic) { dating.examine(relic) }
+    :read_wall => reading.begin()
     :follow_water => mode.follow_water()
     :map => mode.toggle_map()
     :notebook => mode.open(:notebook)

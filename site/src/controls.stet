@@ -4,6 +4,7 @@ import ./dating
 import ./lens
 import ./mode
 import ./progress
+import ./reading
 import ./rules/vector { Vector }
 import ./travel
 import ./world
@@ -45,6 +46,7 @@ pub fn press_key(event: KeyEvent) {
     }
     :exploring => {}
     :dating(_) => dating.count(-direction.y.to_int_clamped())
+    :reading => reading.step(direction.x.to_int_clamped(), -direction.y.to_int_clamped())
     :map => lens.pan_map(-40.0 * direction.x)
     :overlook | :rewinding(_) => return
   }
@@ -108,7 +110,7 @@ pub fn move_pointer(event: PointerEvent) {
     }
     :map => lens.pan_map(motion.dx)
     :dating(_) => dating.chalk_at(place)
-    :overlook | :rewinding(_) => {}
+    :overlook | :reading | :rewinding(_) => {}
   }
 }
 
@@ -131,6 +133,7 @@ fn tap(place: Vector) {
       travel.walk_to(place)
     }
     :dating(_) => dating.chalk_at(place)
+    :reading => reading.chalk_at(place)
     :overlook | :rewinding(_) => {}
   }
 }

@@ -59,3 +59,12 @@ pub fn click_at(tab: BrowserTab, x: F64, y: F64) {
   tab.pointer_down()
   tab.pointer_up()
 }
+
+// What the panel says of the chalk while the wall is being read.
+pub fn chalk_reading(tab: BrowserTab) -> Text {
+  tab.texts(css(".side .along, .side .count")).join(", ")
+}
+
+pub fn press_times(tab: BrowserTab, key: Str, count: Int) {
+  for _ in 0..count { tab.press(key) }
+}

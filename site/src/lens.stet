@@ -3,6 +3,7 @@ import ./dating
 import ./mode
 import ./paint/camera { Camera }
 import ./paint/tools { xy }
+import ./reading
 import ./rewinding
 import ./rules/finds { Find }
 import ./rules/snow { present }
@@ -48,7 +49,7 @@ pub fn pan_map(pixels: F64) {
 // For someone who has asked for less motion, the camera cuts and doesn't swoop.
 pub fn follow(size: Vector, seconds: F64, is_calm: Bool) -> Camera {
   ease = if is_calm { 1.0 } else { 1.0 - (-3.5 * seconds).exp() }
-  @darkness += ease * ((if mode.current is :dating(_) { 0.5 } else { 1.0 }) - @darkness)
+  @darkness += ease * ((if mode.current is :dating(_) | :reading { 0.5 } else { 1.0 }) - @darkness)
   if mode.current != :map { @map_x = travel.position.x }
   wanted = match mode.current {
     :exploring if is_calm => Camera { ..on_explorer(size), center: travel.position }
@@ -56,10 +57,15 @@ pub fn follow(size: Vector, seconds: F64, is_calm: Bool) -> Camera {
     :overlook => on_overlook(size)
     :map => on_map(size, @map_x)
     :dating(relic) => on_layers(size, world.glacier.find(relic))
+    :reading => on_wall(size)
     :rewinding(_) => on_rewind(size)
   }
 
-  moved = @camera?.toward(wanted, ease) else wanted
+  var moved = @camera?.toward(wanted, ease) else wanted
+  if mode.current == :reading and reading.chalk_place is some(chalk) {
+    moved = keeping_in_view(moved, chalk)
+  }
+
   @camera = moved
   moved
 }
@@ -98,6 +104,26 @@ fn on_layers(size: Vector, find: Find) -> Camera {
   )
 }
 
+// The view is as close as a find's, so it holds only part of the 16 m round the chalk's reach. It
+// slides toward the part that the chalk is in.
+fn on_wall(size: Vector) -> Camera {
+  (some(wall), some(chalk)) = (reading.wall, reading.chalk_place) else return on_explorer(size)
+  close_up(size, Vector.at(wall.explorer), xy(16.0, 16.0), chalk, 1.9)
+}
+
+// Magnifies the view of `extent` meters round a place, and leaves the chalk on the same pixel.
+fn close_up(size: Vector, middle: Vector, extent: Vector, chalk: Vector, factor: F64) -> Camera {
+  beside_panel(size, middle.toward(chalk, max(0.0, 1.0 - 1.0 / factor)), extent / factor)
+}
+
+// The chalk can outrun a camera that eases after it, so near an edge it drags the camera along.
+fn keeping_in_view(shown: Camera, chalk: Vector) -> Camera {
+  (pixel, free) = (shown.to_screen(chalk), shown.size - covered_by_panel(shown.size))
+  (low, high) = (free * 0.08, free * 0.92)
+  inside = xy(pixel.x.clamp(low.x, high.x), pixel.y.clamp(low.y, high.y))
+  Camera { ..shown, center: shown.center + (pixel - inside) / shown.scale }
+}
+
 // The view keeps both the find and the sky in it, so it closes in as the find rises. When the years
 // go forward again, it stands back to show the whole glacier.
 fn on_rewind(size: Vector) -> Camera {
@@ -112,13 +138,12 @@ fn on_rewind(size: Vector) -> Camera {
 
 // Fits `extent` meters round a place into the part of the window that the panel leaves free.
 fn beside_panel(size: Vector, middle: Vector, extent: Vector) -> Camera {
-  covered = if size.x >= wide_window {
-    xy(panel_width, 0.0)
-  } else {
-    xy(0.0, size.y * panel_share_of_height)
-  }
-
+  covered = covered_by_panel(size)
   free = size - covered
   scale = min(free.x / extent.x, free.y / extent.y)
   Camera { center: middle + covered / (2.0 * scale), scale, size }
+}
+
+fn covered_by_panel(size: Vector) -> Vector {
+  if size.x >= wide_window { xy(panel_width, 0.0) } else { xy(0.0, size.y * panel_share_of_height) }
 }

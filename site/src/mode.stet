@@ -4,7 +4,7 @@ import ./rules/expeditions { Relic }
 import ./travel
 import ./world
 
-pub type Mode = overlook | exploring | map | dating(Relic) | rewinding(Relic)
+pub type Mode = overlook | exploring | map | dating(Relic) | reading | rewinding(Relic)
 
 pub var current = Mode.overlook
 

@@ -10,7 +10,9 @@ import ./paint/ruler
 import ./paint/stage { Stage }
 import ./paint/tools { ramp, xy }
 import ./progress
+import ./reading
 import ./rewinding
+import ./rules/ash
 import ./rules/companions { Companions }
 import ./rules/expeditions { Relic }
 import ./rules/finds { Find }
@@ -33,6 +35,7 @@ pub fn paint(stage: Stage) {
       paint_clues(stage, clues.today)
     }
     :dating(relic) => paint_chalk(stage, stage.glacier.find(relic))
+    :reading => paint_wall(stage)
     :rewinding(relic) => return paint_rewind(stage, relic)
   }
 
@@ -91,6 +94,17 @@ fn paint_chalk(stage: Stage, find: Find) {
     "#f4c46a",
   )
   marks.paint_tally(stage, tally.band.year, tally.year, tally.along)
+}
+
+fn paint_wall(stage: Stage) {
+  wall = reading.wall else return
+  (year, x) = (wall.chalk.year, F64(wall.chalk.meters))
+  fell = ash.nearest(stage.glacier.ash, year).year
+  marks.paint_reach(stage, Vector.at(wall.explorer))
+  beside_chalk = marks.layer_middle(stage, fell, x + 0.7 + stage.pixels(36.0))
+  marks.paint_label(stage, "{fell}", beside_chalk, "#f4c46a")
+  marks.paint_tally(stage, fell, year, x)
+  marks.paint_chalk_tip(stage, marks.layer_middle(stage, year, x))
 }
 
 fn paint_rewind(stage: Stage, relic: Relic) {

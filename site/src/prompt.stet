@@ -1,8 +1,10 @@
 // What's shown round the edges of the picture while exploring.
+import icons { Icon }
 import ./clues
 import ./dating
 import ./portrait { Portrait }
 import ./progress
+import ./reading
 import ./rules/ash
 import ./rules/expeditions { Relic }
 import ./rules/guide
@@ -19,6 +21,10 @@ pub view Whereabouts() {
       <p class="along">"{@here.x / meter} m along"</p>
     </div>
     <p class="age">{ash.describe_age(world.glacier.ash, world.glacier.ice.year_at(@here))}</p>
+    <button class="small" data-tip="Count layers here" data-tip-keys="R" on.click={reading.begin()}>
+      <Icon name={icons.pencil}/>
+      "Read the wall"
+    </button>
   </div>
 }
 

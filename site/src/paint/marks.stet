@@ -2,10 +2,12 @@
 import browser
 import ../rules/ash { AshBand }
 import ../rules/finds { Find }
+import ../rules/meltwater { lamp_reach }
+import ../rules/point { to_meters }
 import ../rules/snow { Year, present }
 import ../rules/vector { Vector }
 import ./stage { Stage }
-import ./tools { add_line, fill_circle, fill_with, ramp, rgb, stroke_line, stroke_with, xy }
+import ./tools { add_circle, add_line, fill_circle, fill_with, ramp, rgb, stroke_line, stroke_with, xy }
 
 const chalk = "#fffdf4"
 
@@ -107,4 +109,20 @@ pub fn paint_tally(stage: Stage, ash_year: Year, last: Year, x: F64) {
       )
     }
   }
+}
+
+// A ring round the ice that the chalk can reach.
+pub fn paint_reach(stage: Stage, explorer: Vector) {
+  stage.pen.save()
+  stage.pen.set_line_dash([stage.pixels(6.0), stage.pixels(8.0)])
+  stage.pen.begin_path()
+  add_circle(stage.pen, explorer, to_meters(lamp_reach))
+  stroke_with(stage.pen, "rgb(255 253 244 / 0.45)", stage.pixels(1.5))
+  stage.pen.restore()
+}
+
+// A stroke shows the chalk's layer, and this shows its meter.
+pub fn paint_chalk_tip(stage: Stage, at: Vector) {
+  fill_circle(stage.pen, at, stage.pixels(7.0), "#07142b")
+  fill_circle(stage.pen, at, stage.pixels(5.0), "#ffd57e")
 }

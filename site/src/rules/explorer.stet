@@ -28,7 +28,7 @@ pub fn Explorer.position(self, tunnels: Tunnels) -> Vector {
 }
 
 // A step that has been started is always finished, so any new way begins where that step ends.
-fn Explorer.next_stop(self) -> Int {
+pub fn Explorer.next_stop(self) -> Int {
   if @covered > 0.0 { @way[0] } else { @station }
 }
 

@@ -1,0 +1,73 @@
+// Reading the wall anywhere in the tunnels, with a chalk that tells its meter and its layer.
+import icons { Icon }
+import ./chimes
+import ./mode
+import ./rules/ash
+import ./rules/vector { Vector }
+import ./rules/wall { Wall }
+import ./paint/tools { whole }
+import ./travel
+import ./world
+
+pub var wall: Wall? = none
+
+pub live chalk_place = @wall.map(it => Vector.at(it.chalk.place(world.glacier.ice)))
+
+// A step that has been started is finished, so the wall is read from where the explorer stops.
+pub fn begin() {
+  @wall = Wall(world.glacier.ice, world.glacier.tunnels.stations[travel.explorer.next_stop()].at)
+  mode.enter(:reading)
+}
+
+fn chalk_to(meters: Int, year: Int) {
+  before = @wall else return
+  var moved = before
+  moved.move_chalk(world.glacier.ice, meters, year)
+  if moved == before { return }
+  @wall = moved
+  travel.look_at(Vector.at(moved.chalk.place(world.glacier.ice)))
+  chimes.chalked(moved.chalk.year - ash.nearest(world.glacier.ash, moved.chalk.year).year)
+}
+
+pub fn chalk_at(place: Vector) {
+  chalk_to(whole(place.x.round()), world.glacier.ice.year_at(place.point()))
+}
+
+pub fn step(meters: Int, layers_up: Int) {
+  if @wall is some(wall) {
+    chalk_to(wall.chalk.meters + meters, wall.chalk.year + layers_up)
+  }
+}
+
+pub view WallPanel() {
+  chalk = @wall?.chalk else return
+
+  <section class="panel side" aria-label="Reading the wall">
+    <header>
+      <div role="status">
+        <h2 class="along">"{chalk.meters} m along"</h2>
+        <p class="count">{ash.describe_count(world.glacier.ash, chalk.year)}</p>
+      </div>
+      <button class="ghost icon end" aria-label="Step back" on.click={mode.enter(:exploring)}>
+        <Icon name={icons.x}/>
+      </button>
+    </header>
+    <div class="counter">
+      <button class="icon" aria-label="One layer up" on.click={step(0, 1)}>
+        <Icon name={icons.chevron_up}/>
+      </button>
+      <button class="icon" aria-label="One layer down" on.click={step(0, -1)}>
+        <Icon name={icons.chevron_down}/>
+      </button>
+      <button class="icon" aria-label="One meter back" on.click={step(-1, 0)}>
+        <Icon name={icons.chevron_left}/>
+      </button>
+      <button class="icon" aria-label="One meter on" on.click={step(1, 0)}>
+        <Icon name={icons.chevron_right}/>
+      </button>
+    </div>
+    <p class="muted">
+      "Each stripe is one year, and higher ones are later. Tap the ice to chalk it."
+    </p>
+  </section>
+}
