@@ -32,11 +32,20 @@ var pointers = gestures.Pointers.new()
 // A drag ends at a new find, just as a held key does.
 var finds_at_press = 0
 
+// Two fingers never lift quite together, and the one that's left isn't meant to move the chalk.
+var is_pinch = false
+
 pub fn press_key(event: KeyEvent) {
-  // The year's field has no use for the up and down arrows, so they still count layers.
-  is_typing = event.in_text_field and event.code is not "ArrowUp" | "ArrowDown"
-  if is_typing or event.ctrl or event.meta or event.alt { return }
-  if mode.current == :exploring and zoom_of(event.key) is some(factor) { lens.zoom_by(factor) }
+  if event.ctrl or event.meta or event.alt { return }
+
+  // The year's field has no use for + and -, or for the up and down arrows, so they still zoom and
+  // count layers.
+  if zoom_of(event.key) is some(factor) {
+    lens.zoom_by(factor)
+    return event.prevent_default()
+  }
+
+  if event.in_text_field and event.code is not "ArrowUp" | "ArrowDown" { return }
   direction = direction_of(event.code) else return
   match mode.current {
     // A key that's held past a new find has to be pressed again.
@@ -94,6 +103,7 @@ pub fn press_pointer(event: PointerEvent) {
   if event.button != 0 { return }
   @pointers.press(event)
   @finds_at_press = progress.entries.size
+  @is_pinch = @pointers.count() > 1
 }
 
 pub fn move_pointer(event: PointerEvent) {
@@ -109,6 +119,7 @@ pub fn move_pointer(event: PointerEvent) {
       lens.zoom_by(motion.scale)
     }
     :map => lens.pan_map(motion.dx)
+    :dating(_) | :reading if @is_pinch => lens.zoom_by(motion.scale)
     :dating(_) => dating.chalk_at(place)
     :overlook | :reading | :rewinding(_) => {}
   }
@@ -145,7 +156,5 @@ pub fn cancel_pointer(event: PointerEvent) {
 
 pub fn turn_wheel(event: PointerEvent) {
   event.prevent_default()
-  if mode.current == :exploring {
-    lens.zoom_by(gestures.wheel(event, always_zooms: true).scale)
-  }
+  lens.zoom_by(gestures.wheel(event, always_zooms: true).scale)
 }

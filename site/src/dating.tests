@@ -1,5 +1,5 @@
-import test_tabs { css, wait }
-import ./helpers { beside, canvas, click_at, depth, open_page }
+import test_tabs { BrowserTab, css, wait }
+import ./helpers { beside, canvas, click_at, depth, open_page, pinch }
 import ./rules/glacier { Glacier, glacier_count }
 
 with test_tabs
@@ -51,6 +51,39 @@ test "the ash, the find and the chalk are drawn in their own layers" {
   wait(1s)
   expect tab.texts(css(".count")) == ["8 layers below the ash"]
   expect tab.color_at(css(canvas), 95.0, 383.0).r > 230
+}
+
+// At zoom 1, the chalk on the ash is 238 pixels down, and the middle of 1873 is 56 lower.
+fn count_for_tap_below_ash(tab: BrowserTab, pixels: F64) -> Text {
+  wait(1s)
+  click_at(tab, 95.0, 238.0 + pixels)
+  counted = tab.texts(css(".count"))[0]
+  for _ in 0..3 { tab.press("up") }
+  counted
+}
+
+type Zoomer = fingers | wheel | keys
+
+test "a pinch, the wheel or + zooms in on the chalk, and neither moves it nor types in the year" {
+  set_time_limit(120s)
+  tab = open_page(journal: beside(:teapot))
+  tab.set_reduced_motion(true)
+  tab.click("Examine")
+  match each(Zoomer.fingers, Zoomer.wheel, Zoomer.keys) {
+    :fingers => pinch(tab, 5.0)
+    :wheel => for _ in 0..12 { tab.scroll_by(css(canvas), 0.0, -500.0) }
+    :keys => for _ in 0..8 { tab.press("+") }
+  }
+
+  expect tab.texts(css(".count")) == ["The chalk is on the ash"]
+  expect tab.value("The year it was lost") == ""
+  expect count_for_tap_below_ash(tab, 4.0 * 56.0) == "3 layers below the ash"
+
+  // The next look at a find starts afresh.
+  tab.click("Step back")
+  wait(1s)
+  tab.click("Examine")
+  expect count_for_tap_below_ash(tab, 56.0) == "3 layers below the ash"
 }
 
 test "in every glacier, the chalk can reach each find from its nearest ash" {

@@ -68,3 +68,13 @@ pub fn chalk_reading(tab: BrowserTab) -> Text {
 pub fn press_times(tab: BrowserTab, key: Str, count: Int) {
   for _ in 0..count { tab.press(key) }
 }
+
+// Two fingers go from 40 pixels apart to `factor` times that. One of them slips as the other lifts.
+pub fn pinch(tab: BrowserTab, factor: F64) {
+  tab.finger_down(css(canvas), 100.0, 250.0, finger: 1)
+  tab.finger_down(css(canvas), 140.0, 250.0, finger: 2)
+  tab.finger_move(css(canvas), 100.0 + 40.0 * factor, 250.0, finger: 2)
+  tab.finger_up(finger: 2)
+  tab.finger_move(css(canvas), 100.0, 280.0, finger: 1)
+  tab.finger_up(finger: 1)
+}

@@ -35,7 +35,13 @@ pub var darkness = 1.0
 // How far the person has zoomed in or out while exploring.
 var zoom = 1.0
 
-pub fn zoom_by(factor: F64) { @zoom = (@zoom * factor).clamp(0.45, 2.2) }
+// The same, while counting layers. It starts afresh each time, so that a find opens in view.
+var close_zoom = 1.0
+
+pub fn zoom_by(factor: F64) {
+  if mode.current == :exploring { @zoom = (@zoom * factor).clamp(0.45, 2.2) }
+  if mode.is_counting { @close_zoom = (@close_zoom * factor).clamp(0.45, 4.0) }
+}
 
 // A narrow window shows only part of the map, which starts at the explorer and can be dragged.
 var map_x = 0.0
@@ -49,8 +55,9 @@ pub fn pan_map(pixels: F64) {
 // For someone who has asked for less motion, the camera cuts and doesn't swoop.
 pub fn follow(size: Vector, seconds: F64, is_calm: Bool) -> Camera {
   ease = if is_calm { 1.0 } else { 1.0 - (-3.5 * seconds).exp() }
-  @darkness += ease * ((if mode.current is :dating(_) | :reading { 0.5 } else { 1.0 }) - @darkness)
+  @darkness += ease * ((if mode.is_counting { 0.5 } else { 1.0 }) - @darkness)
   if mode.current != :map { @map_x = travel.position.x }
+  if not mode.is_counting { @close_zoom = 1.0 }
   wanted = match mode.current {
     :exploring if is_calm => Camera { ..on_explorer(size), center: travel.position }
     :exploring => on_explorer(size)
@@ -97,10 +104,13 @@ fn on_layers(size: Vector, find: Find) -> Camera {
   tally = dating.tally else return on_explorer(size)
   burial = world.glacier.ice.snow.layer(tally.band.year, present).top
   (at, start) = (Vector.at(find.at), xy(tally.along, world.section.level(tally.along, burial)))
-  beside_panel(
+  layer = world.glacier.ice.snow.layer(tally.year, present)
+  close_up(
     size,
     xy(at.x, (at.y + start.y) / 2.0),
     xy(8.4, max(8.0, (at.y - start.y).abs() + 4.0)),
+    xy(tally.along, world.section.level(tally.along, (layer.top + layer.bottom) / 2)),
+    @close_zoom,
   )
 }
 
@@ -108,7 +118,7 @@ fn on_layers(size: Vector, find: Find) -> Camera {
 // slides toward the part that the chalk is in.
 fn on_wall(size: Vector) -> Camera {
   (some(wall), some(chalk)) = (reading.wall, reading.chalk_place) else return on_explorer(size)
-  close_up(size, Vector.at(wall.explorer), xy(16.0, 16.0), chalk, 1.9)
+  close_up(size, Vector.at(wall.explorer), xy(16.0, 16.0), chalk, 1.9 * @close_zoom)
 }
 
 // Magnifies the view of `extent` meters round a place, and leaves the chalk on the same pixel.

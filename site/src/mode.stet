@@ -8,6 +8,8 @@ pub type Mode = overlook | exploring | map | dating(Relic) | reading | rewinding
 
 pub var current = Mode.overlook
 
+pub live is_counting = @current is :dating(_) | :reading
+
 // These open over whatever is going on.
 pub type Sheet = notebook | help
 

@@ -1,6 +1,6 @@
 import json
 import test_tabs { BrowserTab, css, wait }
-import ./helpers { canvas, chalk_reading, click_at, open_page, press_times }
+import ./helpers { canvas, chalk_reading, click_at, open_page, pinch, press_times }
 import ./rules/glacier { Glacier }
 import ./rules/journal { Save }
 import ./rules/wall { Chalk }
@@ -87,4 +87,23 @@ test "a wall that's opened in the middle of a step is read from where that step 
   wait(2s)
   tab.press("escape")
   expect chalked != passed and tab.texts(css(".along")) == chalked
+}
+
+// Zoomed right in on a phone, a meter is 185 pixels, so three take the chalk well past the edge.
+test "the chalk stays in view, and above the panel, while the camera is still catching up" {
+  set_time_limit(120s)
+  tab = read_wall_at(816)
+  tab.resize(390, 800)
+  pinch(tab, 5.0)
+  wait(1s)
+  expect chalk_reading(tab) == "514 m along, 7 layers below the ash of 1759"
+  tab.set_reduced_motion(false)
+  tab.set_frame_rate(60)
+  wait(500ms)
+  press_times(tab, "right", 3)
+  wait(20ms)
+
+  // It's held at 359 pixels across, and the next frame brings it in to 352.
+  above_panel = List.filled_by(108, i => tab.color_at(css(canvas), 355.0, 4.0 * F64(i)))
+  expect above_panel.any(color => (color.r, color.g, color.b) == (255, 213, 126))
 }

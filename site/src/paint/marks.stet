@@ -101,12 +101,9 @@ pub fn paint_tally(stage: Stage, ash_year: Year, last: Year, x: F64) {
     stroke_line(stage.pen, mark, "rgb(7 20 43 / 0.6)", stage.pixels(5.0))
     stroke_line(stage.pen, mark, chalk, stage.pixels(2.5))
     if number == count or (number % 5 == 0 and number > 0 and count - number > 1) {
-      paint_label(
-        stage,
-        "{number}",
-        layer_middle(stage, year, x - reach - stage.pixels(19.0)),
-        chalk,
-      )
+      // In a close view, the end of a stroke may be off the screen.
+      label_x = max(x - reach - stage.pixels(19.0), stage.camera.left() + stage.pixels(19.0))
+      paint_label(stage, "{number}", layer_middle(stage, year, label_x), chalk)
     }
   }
 }
