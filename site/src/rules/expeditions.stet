@@ -11,6 +11,8 @@ pub table Expedition | title: Str               | about: Year | color: Literal {
   bell               | "The Bell Carriers"      | 1740        | "#c9b0ff"
 }
 
+pub Expedition is Json
+
 pub table Expedition.story(self) -> Str {
   :station => "Two drillers spent three summers in a hut on the ice, boring toward the bed."
   :film    => "A film crew came up to shoot The Snow Queen, with eleven mules and no script."

@@ -2,17 +2,24 @@
 import json { Json }
 import ./expeditions { Expedition, Relic }
 import ./glacier { GlacierNumber, glacier_count }
+import ./tins { Tin }
+import ./wall { Chalk }
 
 // `guess` is the year that the explorer gave before the first rewind, if they gave one.
 pub data Entry { key relic: Relic, is_traced: Bool = false, guess: Int? = none }
 pub Entry is Json
 
 // `entries` are in the order of finding, and `walked` has each station that has been stood on.
+// `tins` has the parties whose tins have been uncovered, and `misses` counts the cuts since the
+// last.
 pub type Journal {
   pub readonly glacier: GlacierNumber = 1,
   pub readonly entries: List<Entry> = [],
   pub readonly station: Int? = none,
   pub readonly walked: List<Int> = [],
+  pub readonly tins: List<Expedition> = [],
+  pub readonly cuts: Size = 0,
+  pub readonly misses: Size = 0,
 }
   claim lists_each_once(@entries)
   // Only the first guess counts, whatever is done to a journal.
@@ -58,8 +65,24 @@ pub fn Journal.has_traced(self, relic: Relic) -> Bool {
   @entry(relic)?.is_traced else false
 }
 
+// This is what earns a party's ending, and the page of its diary.
 pub fn Journal.has_finished(self, expedition: Expedition) -> Bool {
+  claim result == every relic: Relic {
+    if relic.expedition == expedition { @has_traced(relic) }
+  }
+
   expedition.relics().all(relic => @has_traced(relic))
+}
+
+// Whether a party's page has been earned, and its tin is still buried.
+pub fn Journal.is_seeking_tin(self, expedition: Expedition) -> Bool {
+  @has_finished(expedition) and not @tins.has(expedition)
+}
+
+pub fn Journal.can_cut(self) -> Bool {
+  claim result == any party: Expedition { @has_finished(party) and not @tins.has(party) }
+
+  Expedition.all.any(expedition => @is_seeking_tin(expedition))
 }
 
 // Whatever is in sight is found, and nothing else is. Walking past a find again changes no entry.
@@ -99,6 +122,35 @@ pub fn Journal.trace(edit self, relic: Relic, guess: Int?) {
   }
 }
 
+// Cuts the wall at the chalk. `buried` is where all of this glacier's tins lie.
+pub fn Journal.cut(edit self, chalk: Chalk, buried: [Tin]) {
+  claim every party: Expedition {
+    @tins.has(party) == (old @tins.has(party) or uncovers(old self, chalk, buried, party))
+  }
+
+  spec is_hit = any party: Expedition { uncovers(old self, chalk, buried, party) }
+  claim if old @can_cut() {
+    @cuts == old @cuts + 1 and @misses == if is_hit { 0 } else { old @misses + 1 }
+  } else {
+    self == old self
+  }
+
+  claim @entries == old @entries and @station == old @station and @walked == old @walked
+
+  // Another tab may have uncovered the last tin that there was to look for.
+  if not @can_cut() { return }
+  struck = buried.filter(tin => @is_seeking_tin(tin.expedition) and tin.is_struck_by(chalk))
+  @tins += struck.map(tin => tin.expedition)
+  @cuts += 1
+  @misses = if struck.is_empty() { @misses + 1 } else { 0 }
+}
+
+spec fn uncovers(journal: Journal, chalk: Chalk, buried: [Tin], party: Expedition) -> Bool {
+  journal.has_finished(party)
+    and not journal.tins.has(party)
+    and any tin in buried { tin.expedition == party and tin.is_struck_by(chalk) }
+}
+
 // Leaves a glacier for the next, with an empty journal. It returns false, and stays, if there are
 // finds to lose and the person hasn't agreed to that.
 pub fn move_on(edit journal: Journal, from: GlacierNumber, is_agreed: Bool) -> Bool {
@@ -119,6 +171,7 @@ pub fn move_on(edit journal: Journal, from: GlacierNumber, is_agreed: Bool) -> B
 pub type Change =
   | reach(station: Int, in_sight: List<Relic>)
   | trace(relic: Relic, guess: Int?)
+  | cut(chalk: Chalk, buried: List<Tin>)
   | move_on(is_agreed: Bool)
 
 // Makes a change that was asked for in one glacier, unless the journal is another's. It returns
@@ -133,10 +186,22 @@ pub fn apply(edit journal: Journal, from: GlacierNumber, change: Change) -> Bool
   claim if change == :move_on(false) { journal.entries == old journal.entries }
   claim result == (journal.glacier != from)
 
+  // Nothing but a cut uncovers a tin, and nothing but moving on takes one away.
+  claim every party in journal.tins {
+    old journal.tins.has(party)
+      or (change is :cut(chalk, buried) and uncovers(old journal, chalk, buried, party))
+  }
+
+  claim change is :move_on(_) or every party in old journal.tins { journal.tins.has(party) }
+  claim if change is :reach(_, _) | :trace(_, _) {
+    journal.cuts == old journal.cuts and journal.misses == old journal.misses
+  }
+
   if journal.glacier != from { return true }
   match change {
     :reach(station, in_sight) => journal.reach(station, in_sight)
     :trace(relic, guess) => journal.trace(relic, guess)
+    :cut(chalk, buried) => journal.cut(chalk, buried)
     :move_on(is_agreed) => return move_on(edit journal, from, is_agreed)
   }
 
@@ -149,6 +214,9 @@ pub data Save {
   entries: List<Entry> = [],
   station: Int? = none,
   walked: List<Int> = [],
+  tins: List<Expedition> = [],
+  cuts: Size = 0,
+  misses: Size = 0,
 }
 
 pub Save is Json
@@ -158,9 +226,18 @@ pub Save is Json
 fn from_save(save: Save) -> Journal {
   claim result.glacier == save.glacier
   claim result.station == save.station and result.walked == save.walked
+  claim result.tins == save.tins and result.cuts == save.cuts and result.misses == save.misses
   claim if lists_each_once(save.entries) { result.entries == save.entries }
 
-  var journal = Journal { glacier: save.glacier, station: save.station, walked: save.walked }
+  var journal = Journal {
+    glacier: save.glacier,
+    station: save.station,
+    walked: save.walked,
+    tins: save.tins,
+    cuts: save.cuts,
+    misses: save.misses,
+  }
+
   for i, entry in save.entries {
     invariant if lists_each_once(save.entries) { journal.entries == save.entries[..i] }
 
@@ -176,7 +253,15 @@ fn from_save(save: Save) -> Journal {
 
 pub Journal is StandIn {
   fn stand_in(self) -> Save {
-    Save { glacier: @glacier, entries: @entries, station: @station, walked: @walked }
+    Save {
+      glacier: @glacier,
+      entries: @entries,
+      station: @station,
+      walked: @walked,
+      tins: @tins,
+      cuts: @cuts,
+      misses: @misses,
+    }
   }
 
   fn from_stand_in(take save: Save) -> Journal? { from_save(save) }

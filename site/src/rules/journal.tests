@@ -1,3 +1,8 @@
+import ./glacier { Glacier }
+import ./ledger
+import ./tins
+import ./wall { Wall }
+
 test "a find is listed once, however often it's seen" {
   var journal = Journal {}
   journal.reach(5, [:mug])
@@ -26,12 +31,14 @@ test "walking past a traced find doesn't allow another guess" {
   expect journal.entries == [Entry { relic: :mug, is_traced: true, guess: 1990 }]
 }
 
-test "a journal is written just as the first release wrote it" {
+test "a journal is written as the first release wrote it, and then come its tins and cuts" {
   var journal = Journal(glacier: 42)
   journal.reach(5, [:mug, :axe])
   journal.trace(:mug, 1990)
   entries = `[{"relic":"mug","is_traced":true,"guess":1990},{"relic":"axe","is_traced":false}]`
-  expect json.encode(journal) == `{"glacier":42,"entries":` + entries + `,"station":5,"walked":[5]}`
+  as_released = `{"glacier":42,"entries":` + entries + `,"station":5,"walked":[5]`
+  expect json.encode(journal) == as_released + `,"tins":[],"cuts":0,"misses":0}`
+  expect json.try_decode<Journal>(as_released + "}") == journal
 }
 
 // With only three relics, a save often lists one twice.
@@ -57,4 +64,75 @@ test "a save that repeats a find keeps it once, with its first guess" (
   }
 
   expect json.try_decode<Journal>(json.encode(Save { entries }))?.entries == expected
+}
+
+fn finish(edit journal: Journal, expedition: Expedition) {
+  journal.reach(0, expedition.relics())
+  for relic in expedition.relics() { journal.trace(relic, none) }
+}
+
+fn tins_in(glacier: Glacier) -> List<Tin> { Expedition.all.map(party => tins.bury(glacier, party)) }
+
+// Station Kestrel's tin is 259.583 m along, in the layer of 1995.
+test "a cut uncovers a tin from its own layer, and no more than 2 m to either side" {
+  buried = tins_in(Glacier(1))
+  for year in 1993..=1997 {
+    for meters in 255..=264 {
+      var journal = Journal {}
+      finish(edit journal, :station)
+      journal.cut(Chalk { meters, year }, buried)
+      is_hit = year == 1995 and 258 <= meters <= 261
+      expect journal.tins == if is_hit { [Expedition.station] } else { [] }
+      expect (journal.cuts, journal.misses) == (1, if is_hit { 0 } else { 1 })
+    }
+  }
+}
+
+test "a cut at a tin with no page, or at one that's uncovered, misses, if it's made at all" {
+  buried = tins_in(Glacier(1))
+  (kestrel, harrow) = (Chalk { meters: 259, year: 1995 }, Chalk { meters: 398, year: 1870 })
+  var journal = Journal {}
+  journal.cut(kestrel, buried)
+  expect journal == Journal {}
+
+  finish(edit journal, :station)
+  journal.cut(harrow, buried)
+  expect journal.tins == [] and journal.misses == 1
+  finish(edit journal, :ascent)
+  for _ in 0..2 { journal.cut(harrow, buried) }
+  expect journal.tins == [:ascent] and (journal.cuts, journal.misses) == (3, 1)
+  for _ in 0..2 { journal.cut(kestrel, buried) }
+  expect journal.tins == [:ascent, :station] and (journal.cuts, journal.misses) == (4, 0)
+}
+
+// Every place to which the four buttons can bring the chalk.
+fn within_steps(glacier: Glacier, start: Wall) -> List<Chalk> {
+  var walls: List<Wall> = [start], done = 0
+  while done < walls.size {
+    for (meters, layers) in [(1, 0), (-1, 0), (0, 1), (0, -1)] {
+      var wall = walls[done]
+      wall.move_chalk(glacier.ice, wall.chalk.meters + meters, wall.chalk.year + layers)
+      if not walls.has(wall) { walls.push(wall) }
+    }
+
+    done += 1
+  }
+
+  walls.map(wall => wall.chalk)
+}
+
+test "in every glacier, a page and the ledger give a place that can be chalked, and has the tin" {
+  glacier = Glacier(each(1..=glacier_count))
+  buried = tins_in(glacier)
+  for tin in buried {
+    var journal = Journal {}
+    finish(edit journal, tin.expedition)
+    line =
+      ledger.lines(glacier, journal.entries).max_by(line => line.lost) else panic("it has four")
+    worked_out = Chalk { meters: tin.meters_from_head() + line.carried, year: line.lost }
+    lookout = glacier.tunnels.stations[glacier.tunnels.nearest(tin.at)].at
+    expect within_steps(glacier, Wall(glacier.ice, lookout)).has(worked_out)
+    journal.cut(worked_out, buried)
+    expect journal.tins == [tin.expedition]
+  }
 }

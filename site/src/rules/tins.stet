@@ -7,6 +7,7 @@ import ./glacier { Glacier }
 import ./point { Point, meter }
 import ./snow { Year, present }
 import ./track { trace_back }
+import ./wall { Chalk }
 import ./column
 
 // A tin lies short of this today, and between these distances from the nearest tunnel.
@@ -14,11 +15,20 @@ const end_of_tins = 600 * meter
 const least_cover = 3500
 const most_cover = 5000
 
+// A cut reaches this far along its layer, to each side.
+const cut_reach = 2 * meter
+
 // As for a find, `origin` is where it was left, and `parcel` and `at` are where it lies today.
 pub data Tin { key expedition: Expedition, origin: Origin, parcel: Parcel, at: Point }
 
 // This is the figure on its page of the diary.
 pub fn Tin.meters_from_head(self) -> Int { @origin.along / meter }
+
+pub fn Tin.is_struck_by(self, chalk: Chalk) -> Bool {
+  claim result == (chalk.year == @origin.year and -2000 <= chalk.meters * 1000 - @at.x <= 2000)
+
+  chalk.year == @origin.year and (chalk.meters * meter - @at.x).abs() <= cut_reach
+}
 
 // Something that a party lost in its last summer.
 pub fn last_find(glacier: Glacier, expedition: Expedition) -> Find {
