@@ -165,6 +165,14 @@ blockquote {
 @media (min-width: 700px) { .calendar { inset: 1.75rem 400px auto 0 } }
 .companions { display: grid; gap: 0.6rem }
 
+/* A page of a party's diary */
+
+.diary { display: grid; gap: 0.1rem; padding: 0.45rem 0.8rem 0.55rem; border-radius: 4px; background: #f3e7c9; color: #3a2a17 }
+.diary small { color: #6d5636 }
+.diary p { font: italic 1.05rem/1.3 var(--font-heading) }
+.diary .working { margin-top: 0.3rem; color: #9c2f1c; font-style: normal }
+.tin-score { display: block }
+
 /* The notebook */
 
 dialog.notebook { width: min(36rem, 100vw); max-width: none }

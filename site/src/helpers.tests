@@ -2,7 +2,7 @@
 // ash of 1989, and the teapot in 1868, eight layers below the ash of 1876.
 import json
 import test_tabs { BrowserTab, css, open_blank_tab, wait }
-import ./rules/expeditions { Relic }
+import ./rules/expeditions { Expedition, Relic }
 import ./rules/glacier { Glacier, GlacierNumber }
 import ./rules/journal { Entry, Save }
 
@@ -47,6 +47,11 @@ pub fn beside(relic: Relic, earlier: List<Entry> = [], number: GlacierNumber = 1
     entries: earlier + [Entry { relic }],
     station: glacier.tunnels.nearest(glacier.find(relic).at),
   }
+}
+
+// The entries of someone who has traced all of these parties' things.
+pub fn finished(parties: [Expedition]) -> List<Entry> {
+  parties.flat_map(party => party.relics()).map(relic => Entry { relic, is_traced: true })
 }
 
 pub fn depth(tab: BrowserTab) -> Int {

@@ -3,6 +3,7 @@ import icons { Icon }
 import extra/data_table
 import widgets/dialog
 import widgets/tabs
+import ./diary_page { DiaryPage, TinScore }
 import ./mode
 import ./overlook { MoveOn }
 import ./portrait { Portrait }
@@ -30,6 +31,7 @@ pub view Notebook(on.close) {
       <div>
         <h2>"Notebook"</h2>
         <small class="score">{ledger.summary(@lines)}</small>
+        <small><TinScore/></small>
       </div>
       <button class="ghost icon" aria-label="Close" on.click={on.close()}>
         <Icon name={icons.x}/>
@@ -103,6 +105,7 @@ view Chapter(expedition: Expedition) {
       </ul>
       if progress.journal.has_finished(expedition) {
         <blockquote>{expedition.ending()}</blockquote>
+        <DiaryPage expedition={expedition}/>
       }
     } else {
       <h3 class="muted">"An unknown party"</h3>

@@ -1,6 +1,7 @@
 // The view of the whole glacier with which a visit begins, and with which the search ends.
 import icons { Icon }
 import widgets/dialog
+import ./diary_page { TinScore }
 import ./mode
 import ./progress
 import ./rules/expeditions { Relic }
@@ -38,6 +39,7 @@ view Ending() {
   <p>
     "You've traced everything back to the summer that it was lost. "
     <span class="score">"{ledger.summary(@lines)}."</span>
+    <TinScore/>
   </p>
   <div class="row">
     <button class="primary" autofocus on.click={mode.open(:notebook)}>"Read the notebook"</button>

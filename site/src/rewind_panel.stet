@@ -1,6 +1,7 @@
 // What's said while a find is rewound, and its story once it has reached the surface.
 import icons { Icon }
 import ./clues
+import ./diary_page { DiaryPage }
 import ./mode
 import ./portrait { Portrait }
 import ./progress
@@ -86,6 +87,7 @@ view Companions(expedition: Expedition) {
       </p>
     }
   </div>
+  if progress.journal.has_finished(expedition) { <DiaryPage expedition={expedition}/> }
 }
 
 view Timeline() {
