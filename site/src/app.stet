@@ -24,7 +24,12 @@ claim before progress.record(_, change) { change != :move_on(true) or dialog.con
 
 // A rewind gives a find's year away, so it only begins once the journal has been told its guess.
 claim before mode.enter(next) {
-  if next is :rewinding(shown) { progress.trace(relic: shown) returned _ }
+  if next is :rewinding(:relic(shown)) { progress.trace(relic: shown) returned _ }
+}
+
+// A tin's rewind shows where it lies, so it only begins once the journal has that tin.
+claim before mode.enter(next) {
+  if next is :rewinding(:tin(party)) { progress.has_uncovered(party) returned true }
 }
 
 view Page() {
@@ -41,7 +46,7 @@ view Page() {
       :map => <MapCaption/>
       :dating(relic) => <DatingPanel find={world.glacier.find(relic)}/>
       :reading => <WallPanel/>
-      :rewinding(relic) => <RewindPanel find={world.glacier.find(relic)}/>
+      :rewinding(item) => <RewindPanel item={item}/>
     }
     if mode.sheet == :notebook { <Notebook on.close={mode.close_sheet()}/> }
     if mode.sheet == :help { <Help on.close={mode.close_sheet()}/> }

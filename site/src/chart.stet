@@ -49,6 +49,19 @@ pub view Chart() {
           fill={if entry.is_traced { entry.relic.expedition.color } else { "#fff" }}
         />
       }
+      for i, expedition in progress.journal.tins key i {
+        at = Vector.at(world.tin(expedition).at)
+        <rect
+          class="tin"
+          x={at.x - 5.0}
+          y={at.y - 5.0}
+          width="10"
+          height="10"
+          fill={expedition.color}
+          stroke="#fff"
+          stroke-width="1.5"
+        />
+      }
       <circle
         class="you"
         cx={@here.x}

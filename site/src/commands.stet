@@ -23,10 +23,10 @@ live all_commands: List<Command<Order>> = [
 
 table applies(order: Order, now: mode.Mode) -> Bool {
   :examine or :read_wall | :exploring         => true
-  :follow_water or :map | :exploring or :map => true
-  :notebook or :help    | _                  => true
-  :step_back            | _                  => true
-  _                     | _                  => false
+  :follow_water or :map  | :exploring or :map => true
+  :notebook or :help     | _                  => true
+  :step_back             | _                  => true
+  _                      | _                  => false
 }
 
 var listener = shortcuts.Listener()

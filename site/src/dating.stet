@@ -61,7 +61,7 @@ fn describe(counted: Tally) -> Text {
 pub view DatingPanel(find: Find) {
   <section class="panel side" aria-label="Dating a find">
     <header>
-      <Portrait relic={find.relic}/>
+      <Portrait item={:relic(find.relic)}/>
       <div>
         <small>"Frozen {world.glacier.ice.depth_at(find.at) / meter} m down"</small>
         <h2>{find.relic.heading()}</h2>

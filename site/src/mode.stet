@@ -1,10 +1,10 @@
 // What the person is doing, which decides where the camera looks and which panel is shown.
 import ./progress
-import ./rules/expeditions { Relic }
+import ./rules/expeditions { Item, Relic }
 import ./travel
 import ./world
 
-pub type Mode = overlook | exploring | map | dating(Relic) | reading | rewinding(Relic)
+pub type Mode = overlook | exploring | map | dating(Relic) | reading | rewinding(Item)
 
 pub var current = Mode.overlook
 

@@ -77,7 +77,7 @@ view Untraced(on.leave) {
       <ul>
         for entry in @waiting {
           <li>
-            <Portrait relic={entry.relic}/>
+            <Portrait item={:relic(entry.relic)}/>
             <b>{entry.relic.heading()}</b>
             <button
               class="small"
@@ -107,6 +107,7 @@ view Chapter(expedition: Expedition) {
         <blockquote>{expedition.ending()}</blockquote>
         <DiaryPage expedition={expedition}/>
       }
+      if progress.has_uncovered(expedition) { <UncoveredTin expedition={expedition}/> }
     } else {
       <h3 class="muted">"An unknown party"</h3>
       <p class="muted">"Somebody crossed the ice in the {expedition.about / 100}00s."</p>
@@ -123,7 +124,7 @@ view Belonging(relic: Relic) {
   }
 
   <li class.missing={not @is_traced}>
-    <Portrait relic={relic}/>
+    <Portrait item={:relic(relic)}/>
     <div>
       if @is_traced {
         <b>"{relic.heading()}, {world.glacier.find(relic).origin.year}"</b>
@@ -149,6 +150,30 @@ view Belonging(relic: Relic) {
       </button>
     }
   </li>
+}
+
+view UncoveredTin(expedition: Expedition) {
+  fn rewind_again() {
+    mode.close_sheet()
+    rewinding.start_tin(expedition)
+  }
+
+  <ul class="uncovered">
+    <li>
+      <Portrait item={:tin(expedition)}/>
+      <div>
+        <b>"Their tin, {world.tin(expedition).origin.year}"</b>
+        <p>{expedition.letter()}</p>
+      </div>
+      <button
+        class="ghost icon"
+        aria-label="Rewind the tin of {expedition.title} again"
+        on.click={rewind_again()}
+      >
+        <Icon name={icons.rewind}/>
+      </button>
+    </li>
+  </ul>
 }
 
 view Ledger(lines: List<ledger.Line>) {

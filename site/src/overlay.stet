@@ -14,7 +14,7 @@ import ./reading
 import ./rewinding
 import ./rules/ash
 import ./rules/companions { Companions }
-import ./rules/expeditions { Relic }
+import ./rules/expeditions { Item, Relic }
 import ./rules/finds { Find }
 import ./rules/point { to_meters }
 import ./rules/track
@@ -36,10 +36,11 @@ pub fn paint(stage: Stage) {
     }
     :dating(relic) => paint_chalk(stage, stage.glacier.find(relic))
     :reading => paint_wall(stage)
-    :rewinding(relic) => return paint_rewind(stage, relic)
+    :rewinding(item) => return paint_rewind(stage, item)
   }
 
   paint_finds(stage)
+  paint_tins(stage)
   marks.paint_beacon(stage, travel.position)
 }
 
@@ -48,10 +49,17 @@ fn paint_finds(stage: Stage) {
     at = Vector.at(find.at)
     if not stage.camera.shows(at, 3.0) { continue }
     if progress.journal.has_found(find.relic) {
-      relics.paint_relic(stage, find.relic, at)
+      relics.paint_item(stage, :relic(find.relic), at)
     } else {
       relics.paint_shadow(stage, find.relic, at)
     }
+  }
+}
+
+// A tin that's still buried has no shadow and no glint.
+fn paint_tins(stage: Stage) {
+  for expedition in progress.journal.tins {
+    relics.paint_item(stage, :tin(expedition), Vector.at(world.tin(expedition).at))
   }
 }
 
@@ -107,18 +115,18 @@ fn paint_wall(stage: Stage) {
   marks.paint_chalk_tip(stage, marks.layer_middle(stage, year, x))
 }
 
-fn paint_rewind(stage: Stage, relic: Relic) {
+fn paint_rewind(stage: Stage, item: Item) {
   nearness = 1.0 - ramp(rewinding.year - F64(rewinding.year_lost), 0.0, 1.0)
   at = rewinding.position()
   if nearness > 0.0 {
-    camps.paint_camp(stage, relic.expedition, to_meters(rewinding.parcels[0].along), nearness)
+    camps.paint_camp(stage, item.expedition(), to_meters(rewinding.parcels[0].along), nearness)
   }
 
-  if rewinding.has_surfaced { paint_companions(stage, relic) }
+  if rewinding.has_surfaced and item is :relic(relic) { paint_companions(stage, relic) }
   marks.paint_trail(stage, rewinding.trail())
 
   // On the surface, it rests on the snow and isn't half sunk in it.
-  relics.paint_relic(stage, relic, at - xy(0.0, 0.35 * nearness), least_size: 36.0)
+  relics.paint_item(stage, item, at - xy(0.0, 0.35 * nearness), least_size: 36.0)
 }
 
 // The ice carries the rest of the expedition's things too.
@@ -126,6 +134,6 @@ fn paint_companions(stage: Stage, relic: Relic) {
   shown = Companions(stage.glacier, progress.journal, relic, stage.time())
   paint_clues(stage, clues.along(shown.stretches))
   for thing in shown.things {
-    relics.paint_relic(stage, thing.relic, stage.section.place(thing.spot))
+    relics.paint_item(stage, :relic(thing.relic), stage.section.place(thing.spot))
   }
 }

@@ -2,11 +2,13 @@
 // use the gramophone record, whose red label marks its very middle.
 import json
 import test_tabs { BrowserTab, TestColor, css, wait }
-import ./helpers { beside, canvas, click_at, open_page }
+import ./helpers { beside, canvas, click_at, finished, open_page, reload }
 import ./paint/tools { whole }
+import ./rules/expeditions { Expedition }
 import ./rules/flow { Origin, Parcel }
 import ./rules/glacier { Glacier, GlacierNumber }
 import ./rules/journal { Entry, Save }
+import ./rules/tins
 
 with test_tabs
 
@@ -307,4 +309,52 @@ test "a rewind from the notebook shows a traced companion in its own summer, and
 
   slide_to(tab, 1996)
   expect drawn(tab, 1996.0) == [:cassette, :knight] and hinted(tab, 1996.0) == [:goggles]
+}
+
+const kestrel_sought = Save { entries: finished([:station]), station: 881 }
+const kestrel_uncovered = Save { ..kestrel_sought, tins: [:station], cuts: 1 }
+
+// The middle of a tin's label, which is in its party's color, is 4 of its 48 parts below its own.
+test "an uncovered tin is drawn in its place in the wall, on the map and on the chart" {
+  set_time_limit(120s)
+  tab = open_page(journal: kestrel_uncovered)
+  tab.set_reduced_motion(true)
+  glacier = Glacier(1)
+  (at, here) =
+    (Vector.at(tins.bury(glacier, :station).at), Vector.at(glacier.tunnels.stations[881].at))
+  expect ["x", "y"].map(name => tab.attribute(css(".chart .tin"), name)?.to_float())
+    == [some(at.x - 5.0), some(at.y - 5.0)]
+  wait(1s)
+  in_wall = (at - here) * 30.37 + xy(450.0, 303.0)
+  expect is_station_orange(tab.color_at(css(canvas), in_wall.x, in_wall.y))
+
+  // The explorer's dot would cover it on the map.
+  tab.store(:local, "journal", json.encode(Save { ..kestrel_uncovered, station: 9 }))
+  reload(tab)
+  tab.click("Map")
+  wait(1s)
+  on_map = (at - xy(0.0, 75.0)) * (900.0 / 660.0) + xy(0.0, 302.0)
+  expect is_station_orange(tab.color_at(css(canvas), on_map.x, on_map.y))
+}
+
+test "the notebook rewinds a tin again, through its layer to the meter on its page" {
+  set_time_limit(120s)
+  tab = open_page(journal: kestrel_uncovered)
+  tab.set_reduced_motion(true)
+  tab.click("Notebook")
+  expect tab.texts(css(".uncovered p")) == [Expedition.station.letter()]
+  tab.click("Rewind the tin of Station Kestrel again")
+  wait(1s)
+  expect tab.texts(css(".calendar")) == ["1995"]
+  expect tab.texts(css(".side blockquote")) == [Expedition.station.letter()]
+  expect tab.texts(css(".facts"))
+    == ["Buried in 1995, 224 m from the head. The ice has carried it 35 m."]
+  tab.resize(4060, 1560)
+  for year in [1996, 2015] {
+    slide_to(tab, year)
+    label = pixel_of(Origin { year: 1995, along: 224_000 }, F64(year), number: 1) + xy(-0.4, 3.0)
+    expect is_at(middle_of(tab, label, xy(18.0, 9.0), is_station_orange), label)
+  }
+
+  expect tab.stored(:local, "journal") == json.encode(kestrel_uncovered)
 }

@@ -1,8 +1,8 @@
 import ./paint/art
-import ./rules/expeditions { Relic }
+import ./rules/expeditions { Item }
 
-// A relic's drawing, for use beside its name.
-pub view Portrait(relic: Relic) {
+// An item's drawing, for use beside its name.
+pub view Portrait(item: Item) {
   <svg
     class="portrait"
     viewBox="0 0 48 48"
@@ -10,7 +10,7 @@ pub view Portrait(relic: Relic) {
     stroke-linecap="round"
     stroke-linejoin="round"
   >
-    for i, part in art.parts(relic) key i {
+    for i, part in art.parts(item) key i {
       if part.width == 0.0 {
         <path d={part.path} fill={part.color}/>
       } else {

@@ -1,6 +1,6 @@
 // Keeps the journal in the browser, so that a visit can carry on where the last one ended.
 import storage
-import ./rules/expeditions { Relic }
+import ./rules/expeditions { Expedition, Relic }
 import ./rules/glacier { GlacierNumber }
 import ./rules/journal { Change, Journal }
 
@@ -13,6 +13,8 @@ pub live is_finished = Relic.all.all(relic => @journal.has_traced(relic))
 // Whether this is a new journal in place of one that couldn't be read. A tab that had already read
 // its game keeps it. Either way, the next save moves the damaged text to "journal.unread".
 pub live is_replacement = @saved.is_unreadable and @saved.found is none
+
+pub fn has_uncovered(expedition: Expedition) -> Bool { @journal.tins.has(expedition) }
 
 // These say which glacier they mean, since another tab may have moved on to the next.
 pub fn reach(number: GlacierNumber, station: Int, in_sight: List<Relic>) {

@@ -45,7 +45,7 @@ view Sighting(relic: Relic) {
   live is_traced = progress.journal.has_traced(relic)
 
   <div class="panel sighting">
-    <Portrait relic={relic}/>
+    <Portrait item={:relic(relic)}/>
     <div>
       <small>
         if @is_traced {

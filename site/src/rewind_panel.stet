@@ -1,4 +1,4 @@
-// What's said while a find is rewound, and its story once it has reached the surface.
+// What's said while a find or a tin is rewound, and its story once it has reached the surface.
 import icons { Icon }
 import ./clues
 import ./diary_page { DiaryPage }
@@ -6,37 +6,38 @@ import ./mode
 import ./portrait { Portrait }
 import ./progress
 import ./rewinding
-import ./rules/expeditions { Expedition }
+import ./rules/expeditions { Expedition, Item }
 import ./rules/finds { Find }
 import ./rules/hints { Precision }
 import ./rules/ledger
 import ./rules/point { meter }
 import ./rules/snow { present }
+import ./rules/tins { Tin }
 import ./rules/track
 import ./world
 
-pub view RewindPanel(find: Find) {
+pub view RewindPanel(item: Item) {
   <p class="calendar" aria-hidden="true">"{rewinding.whole_year}"</p>
   <section class="panel side" aria-label="Rewinding a find">
     <header>
-      <Portrait relic={find.relic}/>
+      <Portrait item={item}/>
       <div>
         if rewinding.has_surfaced {
-          <small style.color={find.relic.expedition.color}>{find.relic.expedition.title}</small>
+          <small style.color={item.expedition().color}>{item.expedition().title}</small>
         } else {
           <small>"Rising through the years"</small>
         }
-        <h2>{find.relic.heading()}</h2>
+        <h2>{item.heading()}</h2>
       </div>
       <button class="ghost icon end" aria-label="Step back" on.click={mode.enter(:exploring)}>
         <Icon name={icons.x}/>
       </button>
     </header>
     if rewinding.has_surfaced {
-      if rewinding.is_at_surface {
-        <Story find={find}/>
-      } else {
-        <Companions expedition={find.relic.expedition}/>
+      match item {
+        :relic(relic) if rewinding.is_at_surface => <Story find={world.glacier.find(relic)}/>
+        :relic(relic) => <Companions expedition={relic.expedition}/>
+        :tin(expedition) => <Letter tin={world.tin(expedition)}/>
       }
       <Timeline/>
     } else {
@@ -57,6 +58,15 @@ view Story(find: Find) {
     <strong>"Lost in {@line.lost}. "</strong>
     "{track.verdict(@line.guess, @line.lost)} The ice has carried it {@line.carried} m, "
     "and buried it {@line.depth} m deep."
+  </p>
+}
+
+view Letter(tin: Tin) {
+  <p class="muted">"There's a letter inside."</p>
+  <blockquote>{tin.expedition.letter()}</blockquote>
+  <p class="facts" role="status">
+    <strong>"Buried in {tin.origin.year}, {tin.meters_from_head()} m from the head. "</strong>
+    "The ice has carried it {(tin.at.x - tin.origin.along) / meter} m."
   </p>
 }
 

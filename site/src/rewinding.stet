@@ -1,9 +1,9 @@
-// Runs the years backward until a find is on the surface, and then forward again.
+// Runs the years backward until a find or a tin is on the surface, and then forward again.
 import ./chimes
 import ./mode
 import ./paint/tools { whole }
 import ./progress
-import ./rules/expeditions { Relic }
+import ./rules/expeditions { Expedition, Relic }
 import ./rules/flow { Parcel, Spot }
 import ./rules/instant { Instant }
 import ./rules/snow { present }
@@ -32,9 +32,19 @@ pub fn start(relic: Relic, guess: Int?) {
   // Another tab may have saved over this find, and a guess can only be kept in an entry.
   progress.reach(world.number, travel.station, [relic])
   progress.trace(world.number, relic, guess)
-  @parcels = track.trace_back(world.glacier.ice.snow, world.glacier.find(relic).parcel)
+  run_back(world.glacier.find(relic).parcel)
+  mode.enter(:rewinding(:relic(relic)))
+}
+
+pub fn start_tin(expedition: Expedition) {
+  if not progress.has_uncovered(expedition) { return }
+  run_back(world.tin(expedition).parcel)
+  mode.enter(:rewinding(:tin(expedition)))
+}
+
+fn run_back(from: Parcel) {
+  @parcels = track.trace_back(world.glacier.ice.snow, from)
   (@year, @has_surfaced, @direction) = (today, false, :backward)
-  mode.enter(:rewinding(relic))
 }
 
 pub fn go_to(chosen: Int) {

@@ -1,5 +1,5 @@
-// A drawing of each relic, as SVG paths in a square of 48. The canvas and the notebook share them.
-import ../rules/expeditions { Relic }
+// A drawing of each item, as SVG paths in a square of 48. The canvas and the notebook share them.
+import ../rules/expeditions { Expedition, Item, Relic }
 
 // A part with a `width` is a line, and one without is filled.
 pub data Part { path: Text, color: Literal, width: F64 = 0.0 }
@@ -27,7 +27,25 @@ const leather: Literal = "#6d3f26"
 const red: Literal = "#d8402f"
 const glass: Literal = "#bfe6ee"
 
-pub fn parts(relic: Relic) -> List<Part> {
+pub fn parts(item: Item) -> List<Part> {
+  match item {
+    :relic(relic) => relic_parts(relic)
+    :tin(expedition) => tin_parts(expedition)
+  }
+}
+
+// Its label is in its party's color.
+fn tin_parts(expedition: Expedition) -> List<Part> {
+  [
+    shape("M7 16h34v21q0 4-4 4H11q-4 0-4-4z", steel),
+    shape("M7 21h34v14H7z", expedition.color),
+    shape("M8 9h32q3 0 3 3v5H5v-5q0-3 3-3z", iron),
+    line("M10 12h12", steel, 1.4),
+    line("M12 26h6M12 30h4M30 26h6M32 30h4", black, 1.2),
+  ]
+}
+
+fn relic_parts(relic: Relic) -> List<Part> {
   match relic {
     :mug => [
       line("M33 17c12-2 12 16 0 15", cream, 3.5),

@@ -7,7 +7,9 @@ import ../rules/point { to_meters }
 import ../rules/snow { Year, present }
 import ../rules/vector { Vector }
 import ./stage { Stage }
-import ./tools { add_circle, add_line, fill_circle, fill_with, ramp, rgb, stroke_line, stroke_with, xy }
+import ./tools {
+  add_circle, add_line, fill_circle, fill_with, ramp, rgb, stroke_line, stroke_with, xy,
+}
 
 const chalk = "#fffdf4"
 

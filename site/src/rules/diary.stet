@@ -16,7 +16,8 @@ pub fn page_for(journal: Journal, tin: Tin) -> Page? {
   claim (result is not none) == journal.has_finished(tin.expedition)
   claim if result is some(page) {
     page.meters_from_head == tin.meters_from_head()
-      and (page.working is not none) == (journal.misses >= 3 and not journal.tins.has(tin.expedition))
+      and (page.working is not none)
+        == (journal.misses >= 3 and not journal.tins.has(tin.expedition))
   }
 
   // The working never misleads.
@@ -26,7 +27,11 @@ pub fn page_for(journal: Journal, tin: Tin) -> Page? {
   is_stuck = journal.misses >= misses_before_working and journal.is_seeking_tin(tin.expedition)
   Page {
     meters_from_head: tin.meters_from_head(),
-    working: if is_stuck { Chalk { meters: tin.at.x / meter, year: tin.origin.year } } else { none },
+    working: if is_stuck {
+      Chalk { meters: tin.at.x / meter, year: tin.origin.year }
+    } else {
+      none
+    },
   }
 }
 
@@ -49,9 +54,9 @@ pub proof fn right_working_strikes_the_tin(
   spec tin = bury(glacier, relic.expedition)
   spec line = ledger.line_for(glacier, glacier.find(relic), guess)
   claim if page_for(journal, tin) is some(page)
-    and line.lost == last_find(glacier, relic.expedition).origin.year
-    and chalk.meters == page.meters_from_head + line.carried
-    and chalk.year == line.lost {
+      and line.lost == last_find(glacier, relic.expedition).origin.year
+      and chalk.meters == page.meters_from_head + line.carried
+      and chalk.year == line.lost {
     tin.is_struck_by(chalk)
   }
 }

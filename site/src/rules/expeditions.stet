@@ -30,6 +30,15 @@ pub table Expedition.ending(self) -> Str {
   :bell    => "The ice stopped at the chapel wall. The door has not been locked since."
 }
 
+// This is in the tin that it buried in its last summer.
+pub table Expedition.letter(self) -> Str {
+  :station => "The drill is stuck and the coffee is gone. If you meet Tomas, it's his move. Ines"
+  :film    => "To our audience: in the last reel, the queen thaws. We hope you liked it. The cast"
+  :ascent  => "To the next woman up: they'll say it can't be done. Start early. Edith Harrow"
+  :survey  => "Sirs, if you find this anywhere but where I left it, you owe me an apology. Aldous"
+  :bell    => "To the ice: take the barley if you must, but leave us the chapel. All the village"
+}
+
 // `summer` counts from the first of its expedition's summers. They're listed in the story's order.
 pub table Relic | expedition: Expedition | summer: u8 | title: Str {
   mug           | :station               | 0          | "enamel mug"
@@ -80,6 +89,20 @@ pub table Relic.note(self) -> Str {
 }
 
 pub fn Relic.heading(self) -> Text { @title[..1].upper_ascii() + @title[1..] }
+
+// Anything that can be drawn and rewound. A tin isn't one of the twenty relics.
+pub type Item = relic(Relic) | tin(Expedition)
+
+pub fn Item.expedition(self) -> Expedition {
+  match self {
+    :relic(relic) => relic.expedition
+    :tin(expedition) => expedition
+  }
+}
+
+pub fn Item.heading(self) -> Text {
+  if self is :relic(relic) { relic.heading() } else { "Buried tin" }
+}
 
 pub fn Expedition.relics(self) -> List<Relic> {
   claim result.size == 4
