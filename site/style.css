@@ -133,8 +133,8 @@ small { color: var(--haze) }
 
 .counter { display: flex; align-items: center; gap: 0.5rem }
 .counter p { margin-inline-start: 0.4rem; color: var(--haze) }
-
 .side header .count { margin-top: 0.2rem; color: var(--lamp) }
+.miss span { display: block; animation: rise 0.35s ease-out }
 
 .guess { display: grid; grid-template-columns: 1fr auto; align-items: end; gap: 0.4rem 0.6rem }
 .guess button { align-self: end }
@@ -222,4 +222,4 @@ dialog h2 { font-size: 1.7rem }
 .help b { color: var(--lamp) }
 @media (pointer: coarse) { .help .shortcuts { display: none } }
 
-@media (prefers-reduced-motion: reduce) { .panel { animation: none } }
+@media (prefers-reduced-motion: reduce) { .panel, .miss span { animation: none } }

@@ -3,6 +3,8 @@ import storage
 import ./rules/expeditions { Expedition, Relic }
 import ./rules/glacier { GlacierNumber }
 import ./rules/journal { Change, Journal }
+import ./rules/tins { Tin }
+import ./rules/wall { Chalk }
 
 live saved = storage.slot("journal", Journal())
 
@@ -23,6 +25,11 @@ pub fn reach(number: GlacierNumber, station: Int, in_sight: List<Relic>) {
 
 pub fn trace(number: GlacierNumber, relic: Relic, guess: Int?) {
   _ = record(number, :trace(relic, guess))
+}
+
+// It returns false if the journal has left that glacier, so that no cut was made.
+pub fn cut(number: GlacierNumber, chalk: Chalk, buried: List<Tin>) -> Bool {
+  not record(number, :cut(chalk, buried))
 }
 
 pub fn move_on(number: GlacierNumber, is_agreed: Bool = false) -> Bool {

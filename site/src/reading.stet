@@ -1,21 +1,28 @@
-// Reading the wall anywhere in the tunnels, with a chalk that tells its meter and its layer.
+// Reading the wall anywhere in the tunnels, with a chalk that tells its meter and its layer, and
+// cutting it for a tin.
 import icons { Icon }
 import ./chimes
 import ./mode
+import ./paint/tools { whole }
+import ./progress
+import ./rewinding
 import ./rules/ash
 import ./rules/vector { Vector }
 import ./rules/wall { Wall }
-import ./paint/tools { whole }
 import ./travel
 import ./world
 
 pub var wall: Wall? = none
+
+// Whether a cut has missed since the chalk last moved.
+var has_missed = false
 
 pub live chalk_place = @wall.map(it => Vector.at(it.chalk.place(world.glacier.ice)))
 
 // A step that has been started is finished, so the wall is read from where the explorer stops.
 pub fn begin() {
   @wall = Wall(world.glacier.ice, world.glacier.tunnels.stations[travel.explorer.next_stop()].at)
+  @has_missed = false
   mode.enter(:reading)
 }
 
@@ -24,7 +31,7 @@ fn chalk_to(meters: Int, year: Int) {
   var moved = before
   moved.move_chalk(world.glacier.ice, meters, year)
   if moved == before { return }
-  @wall = moved
+  (@wall, @has_missed) = (moved, false)
   travel.look_at(Vector.at(moved.chalk.place(world.glacier.ice)))
   chimes.chalked(moved.chalk.year - ash.nearest(world.glacier.ash, moved.chalk.year).year)
 }
@@ -36,6 +43,20 @@ pub fn chalk_at(place: Vector) {
 pub fn step(meters: Int, layers_up: Int) {
   if @wall is some(wall) {
     chalk_to(wall.chalk.meters + meters, wall.chalk.year + layers_up)
+  }
+}
+
+// The journal judges the cut, since another tab may have changed what there is to find.
+fn cut() {
+  chalk = @wall?.chalk else return
+  buried = world.tins.filter(tin => not progress.has_uncovered(tin.expedition))
+  if not progress.cut(world.number, chalk, world.tins) { return }
+  struck =
+    buried.first_where(tin => tin.is_struck_by(chalk) and progress.has_uncovered(tin.expedition))
+  @has_missed = struck is none
+  if struck is some(tin) {
+    chimes.found()
+    rewinding.start_tin(tin.expedition)
   }
 }
 
@@ -69,5 +90,16 @@ pub view WallPanel() {
     <p class="muted">
       "Each stripe is one year, and higher ones are later. Tap the ice to chalk it."
     </p>
+    if progress.journal.can_cut() {
+      <footer>
+        <button class="primary" on.click={cut()}><Icon name={icons.pickaxe}/>"Cut here"</button>
+        // Each miss gets a new element, so that a second in the same place is noticed too.
+        <p class="miss" role="status">
+          if @has_missed {
+            <span key={progress.journal.cuts}>"You find nothing."</span>
+          }
+        </p>
+      </footer>
+    }
   </section>
 }

@@ -1,8 +1,12 @@
 import json
 import test_tabs { BrowserTab, css, wait }
-import ./helpers { canvas, chalk_reading, click_at, open_page, pinch, press_times }
+import ./helpers {
+  canvas, chalk_reading, click_at, finished, open_overlook, open_page, pinch, press_times, reload,
+  visit_with,
+}
+import ./rules/expeditions { Expedition, Relic }
 import ./rules/glacier { Glacier }
-import ./rules/journal { Save }
+import ./rules/journal { Entry, Save }
 import ./rules/wall { Chalk }
 
 with test_tabs
@@ -27,6 +31,7 @@ test "the chalk counts from whichever ash is nearest, and stops where it's out o
   expect chalk_reading(tab) == "259 m along, 6 layers above the ash of 1989"
   press_times(tab, "down", 10)
   expect chalk_reading(tab) == "259 m along, 1 layer above the ash of 1989"
+  expect not tab.is_visible("Cut here")
 }
 
 test "each button and each arrow moves the chalk its own way, and leaves the explorer standing" {
@@ -106,4 +111,165 @@ test "the chalk stays in view, and above the panel, while the camera is still ca
   // It's held at 359 pixels across, and the next frame brings it in to 352.
   above_panel = List.filled_by(108, i => tab.color_at(css(canvas), 355.0, 4.0 * F64(i)))
   expect above_panel.any(color => (color.r, color.g, color.b) == (255, 213, 126))
+}
+
+fn saved(tab: BrowserTab) -> Save {
+  json.try_decode<Save>(tab.stored(:local, "journal") else "") else panic("the save can be read")
+}
+
+// Spares a test the walk.
+fn go_to(tab: BrowserTab, station: Int) {
+  tab.store(:local, "journal", json.encode(Save { ..saved(tab), station }))
+  tab.reload()
+  tab.press("escape")
+}
+
+// Opens the wall, steps the chalk this far on and down from where it starts, and cuts.
+fn cut_at(tab: BrowserTab, meters_on: Int, layers_down: Int, expected: Str) {
+  tab.press("escape")
+  tab.press("r")
+  press_times(tab, if meters_on < 0 { "left" } else { "right" }, meters_on.abs())
+  press_times(tab, if layers_down < 0 { "up" } else { "down" }, layers_down.abs())
+  expect chalk_reading(tab) == expected
+  tab.click("Cut here")
+}
+
+fn miss(tab: BrowserTab) {
+  tab.press("escape")
+  tab.press("r")
+  expect not tab.is_visible("You find nothing.")
+  tab.click("Cut here")
+  expect tab.is_visible("You find nothing.")
+}
+
+// The notebook's score of tins, and then each page's working.
+fn noted(tab: BrowserTab) -> List<Text> {
+  tab.press("n")
+  texts = tab.texts(css(".notebook .tin-score, .notebook .working"))
+  tab.click("Close")
+  texts
+}
+
+const kestrel_sought = Save { entries: finished([:station]), station: 881 }
+
+test "there's no cutting until a party's fourth thing has been traced" {
+  entries = finished([:station])[..3] + [Entry { relic: :knight }]
+  tab = open_page(journal: Save { ..kestrel_sought, entries })
+  tab.press("r")
+  expect not tab.is_visible("Cut here")
+  tab.store(:local, "journal", json.encode(kestrel_sought))
+  expect tab.is_visible("Cut here")
+}
+
+test "three misses earn the working, even across a reload, and then a cut uncovers the tin" {
+  set_time_limit(5m)
+  tab = open_page(journal: kestrel_sought)
+  tab.set_reduced_motion(true)
+  cut_at(tab, 0, 12, "259 m along, 5 layers above the ash of 1989")
+  expect tab.texts(css(".miss")) == ["You find nothing."]
+  press_times(tab, "up", 2)
+  expect tab.texts(css(".miss")).join("") == ""
+  tab.click("Cut here")
+  expect noted(tab) == ["0 of 5 tins, in 2 cuts"]
+
+  reload(tab)
+  cut_at(tab, -2, 11, "257 m along, 6 layers above the ash of 1989")
+  expect noted(tab) == ["0 of 5 tins, in 3 cuts", "Try 259 m along, in the layer of 1995."]
+  tab.press("right")
+  tab.click("Cut here")
+  expect tab.texts(css(".side h2")) == ["Buried tin"]
+  wait(1s)
+  expect tab.texts(css(".calendar")) == ["1995"] and tab.has_text(css(".facts"), "224 m from")
+  expect noted(tab) == ["1 of 5 tins, in 4 cuts"]
+
+  reload(tab)
+  expect noted(tab) == ["1 of 5 tins, in 4 cuts"]
+  tab.press("r")
+  expect tab.is_visible("One layer up") and not tab.is_visible("Cut here")
+}
+
+test "a first cut that's 1.4 m past the tin uncovers it" {
+  set_time_limit(120s)
+  tab = open_page(journal: kestrel_sought)
+  cut_at(tab, 2, 11, "261 m along, 6 layers above the ash of 1989")
+  expect noted(tab) == ["1 of 5 tins, in 1 cut"]
+}
+
+// Each tin's station, the steps from there to its page's meters plus its carried meters, and what
+// the panel then says.
+table way_to(party: Expedition) -> (Int, Int, Int, Str) {
+  :station => (881, 0, 11, "259 m along, 6 layers above the ash of 1989")
+  :film    => (147, 2, -12, "276 m along, 4 layers above the ash of 1920")
+  :ascent  => (251, 1, 10, "398 m along, 6 layers below the ash of 1876")
+  :survey  => (423, 2, -15, "599 m along, 1 layer above the ash of 1805")
+  :bell    => (816, 3, 11, "517 m along, 9 layers above the ash of 1732")
+}
+
+fn cut_for(tab: BrowserTab, party: Expedition) {
+  (station, meters_on, layers_down, expected) = way_to(party)
+  if saved(tab).station != station { go_to(tab, station) }
+  cut_at(tab, meters_on, layers_down, expected)
+}
+
+test "a cut at a tin whose page hasn't been earned is a miss like any other" {
+  set_time_limit(120s)
+  tab = open_page(journal: Save { ..kestrel_sought, station: 251 })
+  cut_for(tab, :ascent)
+  expect tab.texts(css(".miss")) == ["You find nothing."] and saved(tab).misses == 1
+  both = Save { ..saved(tab), entries: finished([:station, :ascent]) }
+  tab.store(:local, "journal", json.encode(both))
+  tab.click("Cut here")
+  expect noted(tab) == ["1 of 5 tins, in 2 cuts"] and saved(tab).tins == [:ascent]
+}
+
+test "a finished game from before there were tins has all five to find, until it moves on" {
+  set_time_limit(5m)
+  entries = Relic.all.map(relic => Entry { relic, is_traced: true, guess: 1806 })
+  tab = visit_with(`{"glacier":1,"entries":` + json.encode(entries) + `,"station":9,"walked":[9]}`)
+  expect tab.texts(css(".score")) == ["20 of 20 traced, and 2 dated exactly."]
+  expect tab.texts(css(".tin-score")) == ["0 of 5 tins, in 0 cuts"]
+  tab.click("Back to the tunnels")
+  expect tab.is_disabled("Follow the water")
+
+  for party in Expedition.all { cut_for(tab, party) }
+  tab.reload()
+  expect tab.texts(css(".tin-score")) == ["5 of 5 tins, in 5 cuts"]
+    and saved(tab).entries == entries
+  tab.click("Read the notebook")
+  expect tab.count(css(".diary")) == 5 and tab.count(css(".uncovered")) == 5
+  tab.click("Ledger")
+  expect tab.count(css("tbody tr")) == 20
+
+  tab.click(css(".notebook footer button"))
+  tab.click("Leave")
+  wait(1s)
+  tab.press("n")
+  expect saved(tab) == Save { glacier: 2 } and tab.is_visible("Glacier 2 of 100")
+  expect tab.count(css(".diary, .uncovered, .tin-score")) == 0
+}
+
+test "each tin ends the run of misses, and takes the working off every page" {
+  set_time_limit(5m)
+  tab = open_overlook(journal: Save { entries: finished(Expedition.all), station: 881 })
+  for _ in 0..2 { miss(tab) }
+  cut_for(tab, :station)
+  for _ in 0..2 { miss(tab) }
+  expect noted(tab) == ["1 of 5 tins, in 5 cuts"]
+  miss(tab)
+  expect noted(tab) == [
+    "1 of 5 tins, in 6 cuts",
+    "Try 276 m along, in the layer of 1924.",
+    "Try 398 m along, in the layer of 1870.",
+    "Try 599 m along, in the layer of 1806.",
+    "Try 517 m along, in the layer of 1741.",
+  ]
+  cut_for(tab, :film)
+  expect noted(tab) == ["2 of 5 tins, in 7 cuts"]
+}
+
+test "a tin can lie in the ash itself" {
+  set_time_limit(120s)
+  tab = open_page(journal: Save { glacier: 100, entries: finished([:bell]), station: 743 })
+  cut_at(tab, -2, 21, "383 m along, On the ash of 1738")
+  expect noted(tab) == ["1 of 5 tins, in 1 cut"]
 }
