@@ -358,3 +358,33 @@ test "the notebook rewinds a tin again, through its layer to the meter on its pa
 
   expect tab.stored(:local, "journal") == json.encode(kestrel_uncovered)
 }
+
+// Ice is blue, even in the lamplight, and ash is dark. A glint, and this party's hint or tin, are
+// bright and warm. In the wall's view, a meter is 59.4 pixels.
+test "a buried tin shows nowhere, with or without its page, and nothing stops the explorer for it" {
+  set_time_limit(5m)
+  save = each(Save { station: 881 }, kestrel_sought, kestrel_uncovered)
+  tab = open_page(journal: Save { ..save, station: 878 })
+  tab.set_reduced_motion(true)
+  tab.key_down("right")
+  wait(2s)
+  tab.key_up("right")
+  expect json.try_decode<Save>(tab.stored(:local, "journal") else "")?.walked.has(884) == true
+
+  tab.store(:local, "journal", json.encode(save))
+  reload(tab)
+  is_uncovered = not save.tins.is_empty()
+  expect tab.count(css(".chart .tin")) == save.tins.size and tab.count(css(".chart .clue")) == 0
+  at = Vector.at(tins.bury(Glacier(1), :station).at)
+  here = Vector.at(Glacier(1).tunnels.stations[881].at)
+  for (key, pixel) in [
+    ("escape", (at - here) * 30.37 + xy(450.0, 300.0)),
+    ("r", (at - here) * 59.4 + xy(250.0, 300.0)),
+    ("m", (at - xy(0.0, 75.0)) * (900.0 / 660.0) + xy(0.0, 308.0)),
+  ] {
+    for pressed in ["escape", key] { tab.press(pressed) }
+    wait(1s)
+    warm = middle_of(tab, pixel, xy(8.0, 3.0), color => color.r > max(200, color.b))
+    expect (key, warm is not none) == (key, is_uncovered)
+  }
+}

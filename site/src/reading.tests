@@ -273,3 +273,82 @@ test "a tin can lie in the ash itself" {
   cut_at(tab, -2, 21, "383 m along, On the ash of 1738")
   expect noted(tab) == ["1 of 5 tins, in 1 cut"]
 }
+
+// Where the chalk rests on a phone that's zoomed right in, from station 816. The view slides all
+// but 1/7.6 of the way to it, and 432 pixels of height are left for it.
+fn is_chalk_shown(tab: BrowserTab, chalk: Chalk) -> Bool {
+  glacier = Glacier(1)
+  away = Vector.at(chalk.place(glacier.ice)) - Vector.at(glacier.tunnels.stations[816].at)
+  pixel = away * (390.0 / 16.0) + Vector { x: 195.0, y: 216.0 }
+  wait(500ms)
+  tip = tab.color_at(css(canvas), pixel.x, pixel.y)
+  (tip.r, tip.g, tip.b) == (255, 213, 126) and pixel.y + 7.0 < tab.bounding_box(css(".side")).y
+}
+
+fn tap_at(tab: BrowserTab, x: F64, y: F64) {
+  tab.finger_down(css(canvas), x, y)
+  tab.finger_up()
+}
+
+test "on a phone, by touch alone, the wall zooms until it can be read, and a tin is uncovered" {
+  set_time_limit(5m)
+  tab = open_page(
+    journal: Save { entries: finished([:bell]), station: 816 },
+    has_touch_screen: true,
+  )
+  tab.resize(390, 800)
+  tab.set_reduced_motion(true)
+  tab.tap("Read the wall")
+  expect is_chalk_shown(tab, Chalk { meters: 514, year: 1752 })
+  pinch(tab, 4.0)
+  expect chalk_reading(tab) == "514 m along, 7 layers below the ash of 1759"
+  expect is_chalk_shown(tab, Chalk { meters: 514, year: 1752 })
+  for meters in 515..=517 {
+    tab.tap("One meter on")
+    expect is_chalk_shown(tab, Chalk { meters, year: 1752 })
+  }
+
+  for year in reverse 1741..1752 {
+    tab.tap("One layer down")
+    expect is_chalk_shown(tab, Chalk { meters: 517, year })
+  }
+
+  // The chalk is now 262 pixels across and 302 down, and its layer goes 10 above and below that.
+  for down in [-10.0, 10.0] {
+    tap_at(tab, 262.0, 302.0 + down)
+    expect chalk_reading(tab) == "517 m along, 9 layers above the ash of 1732"
+  }
+
+  expect not tab.overflows_horizontally(css(".side"))
+  tab.tap("Cut here")
+  expect tab.texts(css(".side h2")) == ["Buried tin"] and saved(tab).tins == [:bell]
+}
+
+test "a cut is judged by the newest save, whatever this tab has heard" {
+  set_time_limit(120s)
+  tab = open_page(journal: kestrel_sought)
+  cut_at(tab, 0, 0, "259 m along, 4 layers below the ash of 2010")
+  press_times(tab, "down", 11)
+  two_pages = Save { ..kestrel_sought, entries: finished([:station, :film]), cuts: 6, misses: 2 }
+  (newest, expected) = each(
+    (two_pages, Save { ..two_pages, tins: [:station], cuts: 7, misses: 0 }),
+    (
+      Save { ..kestrel_sought, tins: [:station], cuts: 2 },
+      Save { ..kestrel_sought, tins: [:station], cuts: 2 },
+    ),
+    (Save { ..two_pages, glacier: 2 }, Save { ..two_pages, glacier: 2 }),
+  )
+
+  tab.store(:local, "journal", json.encode(newest), is_heard: false)
+  tab.click("Cut here")
+  expect saved(tab) == expected and tab.is_visible("Buried tin") == (newest.glacier == 1)
+}
+
+test "two tabs that cut by turns share one count, and one run of misses" {
+  set_time_limit(120s)
+  tabs = List.filled_by(2, _ => open_page(journal: kestrel_sought))
+  for i in 0..3 { miss(tabs[i % 2]) }
+  expect noted(tabs[1]) == ["0 of 5 tins, in 3 cuts", "Try 259 m along, in the layer of 1995."]
+  cut_for(tabs[1], :station)
+  expect not tabs[0].is_visible("Cut here") and noted(tabs[0]) == ["1 of 5 tins, in 4 cuts"]
+}
