@@ -58,7 +58,7 @@ pub view Help(on.close) {
       <li>
         <b>"Walk. "</b>
         "Click or tap a tunnel, drag, or hold the arrow keys or WASD. The lamp follows the "
-        "pointer, and the wheel, a pinch, or + and − zoom."
+        "pointer, and the wheel, a pinch, or + and − zoom, as they do while you count."
       </li>
       <li>
         <b>"Count. "</b>
@@ -72,6 +72,17 @@ pub view Help(on.close) {
       <li>
         <b>"Search. "</b>
         "Their other things went the same way. The map shows the stretch of ice that holds each."
+      </li>
+      <li>
+        <b>"Work out where. "</b>
+        "Trace all four of a party's things, and their diary says where they buried a tin in their "
+        "last summer. Things lost in one summer share a layer, and are carried equally far. So find "
+        "that summer in the ledger, and add its “Carried” to the diary's meters."
+      </li>
+      <li>
+        <b>"Cut. "</b>
+        "Walk to that place, read the wall, and bring the chalk to that meter in that summer's "
+        "layer. After three misses in a row, the notebook shows the working."
       </li>
     </ol>
     <shortcuts.Sheet commands={@all_commands}/>

@@ -39,6 +39,13 @@ test "opening the help lets go of a held key" {
   expect depth(tab) == 6
 }
 
+test "the help explains how to work out where a tin is, and lists the key for the wall" {
+  tab = open_page()
+  tab.press("?")
+  method = "Things lost in one summer share a layer, and are carried equally far."
+  expect tab.has_text(css(".help"), method) and tab.has_text(css(".shortcuts"), "Read the wall")
+}
+
 fn sample_picture(tab: BrowserTab) -> List<TestColor> {
   wait(2s)
   List.filled_by(30, i => tab.color_at(css(canvas), 300.0, 10.0 + 15.0 * F64(i)))
