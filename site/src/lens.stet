@@ -1,4 +1,5 @@
 // Points the camera at whatever matters now.
+import browser
 import ./dating
 import ./mode
 import ./paint/camera { Camera }
@@ -26,6 +27,9 @@ const toolbar_width = 75.0
 // These are in meters. No find lies further downhill than `farthest_find`, or lower.
 const map_width = 660.0
 const farthest_find = xy(600.0, 185.0)
+
+// This level is half way from the surface at the head to the bed at the cliff.
+const ice_middle = 95.0
 
 pub var camera: Camera? = none
 
@@ -137,13 +141,19 @@ fn keeping_in_view(shown: Camera, chalk: Vector) -> Camera {
 // The view keeps both the find and the sky in it, so it closes in as the find rises. When the years
 // go forward again, it stands back to show the whole glacier.
 fn on_rewind(size: Vector) -> Camera {
-  if rewinding.has_surfaced and not rewinding.is_at_surface {
-    return beside_panel(size, xy(335.0, 60.0), xy(610.0, 260.0))
-  }
-
+  if rewinding.has_surfaced and not rewinding.is_at_surface { return on_whole_glacier(size) }
   at = rewinding.position()
   depth = at.y - world.section.level(at.x, 0)
   beside_panel(size, at - xy(0.0, 2.0 + 0.55 * depth), xy(21.0, 17.0 + 2.0 * depth))
+}
+
+// A panel at the foot is as tall as its words, so it's measured, and the ice is centered above it.
+fn on_whole_glacier(size: Vector) -> Camera {
+  fitted = beside_panel(size, xy(335.0, 60.0), xy(610.0, 260.0))
+  if size.x >= wide_window { return fitted }
+  panel = document.query_selector("section.side") else return fitted
+  covered = size.y - F64(panel.offset_top)
+  Camera { ..fitted, center: xy(fitted.center.x, ice_middle + covered / (2.0 * fitted.scale)) }
 }
 
 // Fits `extent` meters round a place into the part of the window that the panel leaves free.

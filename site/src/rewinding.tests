@@ -1,5 +1,5 @@
 import test_tabs { BrowserTab, becomes_true, css, role, wait }
-import ./helpers { beside, canvas, open_page, reload }
+import ./helpers { beside, canvas, finished, open_page, reload }
 import ./rules/expeditions { Relic }
 import ./rules/journal { Entry, Save }
 
@@ -127,4 +127,28 @@ test "the first guess counts even for a find that has gone missing from the save
   expect tab.has_text(css(".facts"), "You said 1990")
   tab.click("Step back")
   expect tab.is_visible("Rewind again")
+}
+
+// The sky and the mountains have more red in them than the ice does, and the rock is dark.
+fn ice_rows(tab: BrowserTab, x: F64, end: F64) -> List<F64> {
+  List.filled_by(whole(end / 3.0), i => 3.0 * F64(i)).filter(y => {
+    color = tab.color_at(css(canvas), x, y)
+    color.b > 150 and color.b > color.r + 100
+  })
+}
+
+test "on a phone, the whole glacier is centered above the panel, however tall that is" {
+  set_time_limit(120s)
+  earlier = each(List<Entry>(), finished([:station])[1..])
+  tab = open_page(journal: beside(:mug, earlier: earlier))
+  tab.resize(390, 800)
+  tab.set_reduced_motion(true)
+  rewind_with(tab, "")
+  wait(1s)
+  tab.click("Let the years pass")
+  wait(1s)
+  panel_top = tab.bounding_box(css(".side")).y
+  above = ice_rows(tab, 20.0, panel_top).first() else panic("the head is in view")
+  below = panel_top - (ice_rows(tab, 370.0, panel_top).last() else panic("the foot is in view"))
+  expect (above - below).abs() < 20.0
 }
