@@ -35,13 +35,16 @@ pub fn paint(stage: Stage) {
       paint_clues(stage, clues.today)
     }
     :dating(relic) => paint_chalk(stage, stage.glacier.find(relic))
-    :reading => paint_wall(stage)
+    :reading => {}
     :rewinding(item) => return paint_rewind(stage, item)
   }
 
   paint_finds(stage)
   paint_tins(stage)
   marks.paint_beacon(stage, travel.position)
+
+  // This chalk can go over a find or a tin, which mustn't hide it.
+  if mode.current == :reading { paint_wall(stage) }
 }
 
 fn paint_finds(stage: Stage) {

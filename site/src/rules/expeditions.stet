@@ -32,11 +32,11 @@ pub table Expedition.ending(self) -> Str {
 
 // This is in the tin that it buried in its last summer.
 pub table Expedition.letter(self) -> Str {
-  :station => "The drill is stuck and the coffee is gone. If you meet Tomas, it's his move. Ines"
-  :film    => "To our audience: in the last reel, the queen thaws. We hope you liked it. The cast"
-  :ascent  => "To the next woman up: they'll say it can't be done. Start early. Edith Harrow"
-  :survey  => "Sirs, if you find this anywhere but where I left it, you owe me an apology. Aldous"
-  :bell    => "To the ice: take the barley if you must, but leave us the chapel. All the village"
+  :station => "The drill is stuck and the coffee is gone. If you meet Tomas, it's his move. —Ines"
+  :film    => "To our audience: in the last reel, the queen thaws. We hope you liked it. —The cast"
+  :ascent  => "To the next woman up: they'll say it can't be done. Start early. —Edith Harrow"
+  :survey  => "Sirs, if you find this anywhere but where I left it, you owe me an apology. —Aldous"
+  :bell    => "To the ice: take the barley if you must, but leave us the chapel. —The village"
 }
 
 // `summer` counts from the first of its expedition's summers. They're listed in the story's order.
