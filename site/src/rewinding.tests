@@ -1,6 +1,6 @@
 import test_tabs { BrowserTab, becomes_true, css, role, wait }
 import ./helpers { beside, canvas, finished, open_page, reload }
-import ./rules/expeditions { Relic }
+import ./rules/expeditions { Expedition, Relic }
 import ./rules/journal { Entry, Save }
 
 with test_tabs
@@ -116,6 +116,28 @@ test "the find is drawn lying on the snow, under the sky and beside its party" {
   expect sky.b > sky.r + 40 and snow.r > 170 and snow.b > 220
   coats = List.filled_by(30, i => tab.color_at(css(canvas), 305.0, 320.0 + F64(i)))
   expect coats.any(color => (color.r, color.g, color.b) == (63, 111, 74))
+}
+
+// The last of each party stands 305 pixels across, in a bobble hat, a cloche, a straw hat, a
+// bicorne or a linen cap.
+test "each party wears a hat of its own" {
+  set_time_limit(120s)
+  tab = open_page(journal: Save { entries: finished(Expedition.all) })
+  tab.set_reduced_motion(true)
+  for (relic, hat) in [
+    (Relic.mug, (25, 181, 176)),
+    (:crown, (227, 176, 75)),
+    (:mitten, (236, 211, 140)),
+    (:ink, (43, 38, 56)),
+    (:clog, (247, 240, 220)),
+  ] {
+    tab.press("n")
+    tab.click("Rewind the {relic.title} again")
+    wait(1s)
+    heads =
+      List.filled_by(90, i => tab.color_at(css(canvas), 303.5 + F64(i % 3), 303.0 + F64(i / 3)))
+    expect (relic, heads.any(color => (color.r, color.g, color.b) == hat)) == (relic, true)
+  }
 }
 
 // If two tabs save at the same moment, one's find can be lost while it's still in sight.

@@ -2,18 +2,11 @@
 import browser
 import ../rules/expeditions { Expedition }
 import ../rules/vector { Vector }
+import ./costumes
 import ./stage { Stage }
 import ./tools { fill_circle, fill_shape, jitter, stroke_line, xy }
 
 const dark = "#2b2638"
-
-table coat(expedition: Expedition) -> Str {
-  :station => "#e8642c"
-  :film    => "#a8456e"
-  :ascent  => "#3f6f4a"
-  :survey  => "#b5352f"
-  :bell    => "#6d5642"
-}
 
 table party_size(expedition: Expedition) -> Int {
   :station => 2
@@ -38,12 +31,12 @@ pub fn paint_camp(stage: Stage, expedition: Expedition, x: F64, opacity: F64) {
   for i in 0..party_size(expedition) {
     feet = ground(stage, x + 2.3 + 1.15 * F64(i))
     is_child = expedition == :bell and i == 0
-    paint_walker(
-      stage,
-      feet,
-      if is_child { 0.62 } else { 0.92 + 0.16 * jitter(i, 80) },
-      coat(expedition),
-    )
+    size = if is_child { 0.62 } else { 0.92 + 0.16 * jitter(i, 80) }
+    stage.pen.save()
+    stage.pen.translate(feet.x, feet.y)
+    stage.pen.scale(size, size)
+    costumes.paint_member(stage.pen, expedition, i)
+    stage.pen.restore()
   }
 
   stage.pen.restore()
@@ -54,22 +47,6 @@ fn ground(stage: Stage, x: F64) -> Vector { xy(x, stage.section.level(x, 0)) }
 // Shapes are given as steps to the right and up from a place on the ground.
 fn from(base: Vector, steps: [(F64, F64)]) -> List<Vector> {
   steps.map(((right, up)) => base + xy(right, -up))
-}
-
-fn paint_walker(stage: Stage, feet: Vector, size: F64, color: Str) {
-  pen = stage.pen
-  pen.save()
-  pen.translate(feet.x, feet.y)
-  pen.scale(size, size)
-  base = Vector {}
-  stroke_line(pen, from(base, [(-0.2, 0.08), (0.0, 0.8), (0.22, 0.08)]), dark, 0.16)
-  fill_shape(pen, from(base, [(-0.3, 0.5), (-0.14, 1.45), (0.2, 1.45), (0.28, 0.5)]), color)
-  stroke_line(pen, from(base, [(0.05, 1.3), (0.2, 1.02), (0.45, 1.05)]), color, 0.14)
-  stroke_line(pen, from(base, [(0.45, 1.35), (0.52, 0.0)]), dark, 0.04)
-  fill_circle(pen, xy(0.06, -1.58), 0.14, "#f0bf9b")
-  stroke_line(pen, from(base, [(-0.17, 1.68), (0.29, 1.68)]), dark, 0.05)
-  stroke_line(pen, from(base, [(0.02, 1.75), (0.1, 1.75)]), dark, 0.17)
-  pen.restore()
 }
 
 fn paint_hut_and_drill(stage: Stage, base: Vector) {
