@@ -4,7 +4,7 @@ import ./glacier { Glacier }
 import ./journal { Journal }
 import ./ledger
 import ./point { meter }
-import ./tins { Tin, bury, last_find }
+import ./tins { Tin, has_flowed_from_a_meter }
 import ./wall { Chalk }
 
 const misses_before_working = 3
@@ -42,21 +42,14 @@ pub fn score(journal: Journal) -> Text? {
   "{uncovered} of {Expedition.all.size} tins, in {journal.cuts.with_noun("cut", "cuts")}"
 }
 
-// Right working never fails. A page's meters, plus the ledger's "Carried" for anything that its
-// party lost in its last summer, in that summer's layer, is a cut that strikes the tin.
-pub proof fn right_working_strikes_the_tin(
-  glacier: Glacier,
-  journal: Journal,
-  relic: Relic,
-  guess: Int?,
-  chalk: Chalk,
-) {
-  spec tin = bury(glacier, relic.expedition)
-  spec line = ledger.line_for(glacier, glacier.find(relic), guess)
-  claim if page_for(journal, tin) is some(page)
-      and line.lost == last_find(glacier, relic.expedition).origin.year
-      and chalk.meters == page.meters_from_head + line.carried
-      and chalk.year == line.lost {
-    tin.is_struck_by(chalk)
-  }
+// Right working never fails. Take a tin such as `bury` gives, and the ledger's line for anything
+// that was lost in its summer. A cut at the page's meters plus that line's "Carried", in that
+// year's layer, strikes the tin.
+pub proof fn right_working_strikes_the_tin(glacier: Glacier, tin: Tin, relic: Relic, chalk: Chalk) {
+  require has_flowed_from_a_meter(glacier.ice, tin)
+
+  spec line = ledger.line_for(glacier, glacier.find(relic), none)
+  spec is_right = chalk.year == line.lost == tin.origin.year
+    and chalk.meters == tin.meters_from_head() + line.carried
+  claim if is_right { tin.is_struck_by(chalk) }
 }

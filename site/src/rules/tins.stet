@@ -4,6 +4,7 @@ import ./expeditions { Expedition }
 import ./finds { Find, top_of_trails }
 import ./flow { Origin, Parcel, came_from, carry }
 import ./glacier { Glacier }
+import ./ice { Ice }
 import ./point { Point, meter }
 import ./snow { Year, present }
 import ./track { trace_back }
@@ -41,16 +42,22 @@ pub fn last_find(glacier: Glacier, expedition: Expedition) -> Find {
   theirs.max_by(find => find.origin.year) else panic("every party lost something")
 }
 
+pub spec fn has_flowed_from_a_meter(ice: Ice, tin: Tin) -> Bool {
+  tin.origin.along % 1000 == 0
+    and tin.origin.along >= 70_000
+    and tin.parcel.year == present
+    and came_from(ice.snow, tin.parcel, tin.origin)
+    and tin.at.x == tin.parcel.along < 600_000
+    and tin.at.y == ice.column(tin.at.x).level(tin.parcel.burial)
+}
+
 pub fn bury(glacier: Glacier, expedition: Expedition) -> Tin {
   // It was left in the party's last summer, at a whole meter, and has flowed like anything else.
   claim result.expedition == expedition
   claim result.origin.year == last_find(glacier, expedition).origin.year
-  claim result.origin.along % 1000 == 0 and result.origin.along >= 70_000
-  claim result.parcel.year == present and came_from(glacier.ice.snow, result.parcel, result.origin)
-  claim result.at == glacier.ice.place(result.parcel)
+  claim has_flowed_from_a_meter(glacier.ice, result)
 
   // A tunnel passes near it, and none melts it out.
-  claim result.at.x < 600_000
   claim any station in glacier.tunnels.stations { station.at.is_within(5000, result.at) }
   claim every station in glacier.tunnels.stations {
     station.at.squared_distance(result.at) >= 3500 * 3500
@@ -66,6 +73,12 @@ pub fn bury(glacier: Glacier, expedition: Expedition) -> Tin {
 // The tin as it would lie if it had been left at each whole meter. They run downhill, and `max_by`
 // takes the first of its equals, so a tie goes uphill.
 fn every_start(glacier: Glacier, expedition: Expedition, year: Year) -> List<Tin> {
+  claim every tin in result {
+    tin.expedition == expedition
+      and tin.origin.year == year
+      and has_flowed_from_a_meter(glacier.ice, tin)
+  }
+
   // A summer's things are all carried equally far, so the flow is only worked out once.
   from_head = carry(glacier.ice.snow, Origin { year, along: 0 }, present)
   var starts = List<Tin>()
@@ -87,14 +100,12 @@ fn squared_distance_to_finds(glacier: Glacier, at: Point) -> Int {
   glacier.finds.map(find => find.at.squared_distance(at)).min() else panic("a glacier has finds")
 }
 
-// A tin is in its summer's layer, and rewinds to the meter on its page.
-pub proof fn each_tin_keeps_the_rules(glacier: Glacier, expedition: Expedition) {
-  spec tin = bury(glacier, expedition)
-  spec summer = last_find(glacier, expedition).origin.year
-  claim glacier.ice.year_at(tin.at) == summer
-  claim trace_back(glacier.ice.snow, tin.parcel)[0]
-    == Parcel { year: summer, along: tin.meters_from_head() * 1000, burial: 0 }
+// A tin such as `bury` gives is in its summer's layer, and rewinds to the meter on its page.
+pub proof fn each_tin_keeps_the_rules(ice: Ice, tin: Tin) {
+  require has_flowed_from_a_meter(ice, tin)
+  claim ice.year_at(tin.at) == tin.origin.year
+  claim trace_back(ice.snow, tin.parcel)[0]
+    == Parcel { year: tin.origin.year, along: tin.meters_from_head() * 1000, burial: 0 }
 
-  spec wall = glacier.ice.column(tin.at.x)
-  column.the_wall_gives_the_true_year(wall, glacier.ice.snow, tin.parcel, tin.origin)
+  column.the_wall_gives_the_true_year(ice.column(tin.at.x), ice.snow, tin.parcel, tin.origin)
 }
