@@ -67,12 +67,13 @@ small { color: var(--haze) }
   position: absolute;
   top: 1rem;
   left: 1rem;
+  max-width: calc(100% - 6rem);
   padding: 0.5rem 1rem 0.6rem;
   pointer-events: none;
 }
-.distances { display: flex; align-items: baseline; gap: 0.7rem }
+.distances { display: flex; flex-wrap: wrap; align-items: baseline; gap: 0 0.55rem }
 .depth { font: 1.5rem/1.2 var(--font-heading) }
-.distances .along { font: 1.05rem/1.2 var(--font-heading) }
+.distances .along { font: 0.95rem/1.2 var(--font-heading) }
 .age { color: var(--haze); font-size: 0.9rem }
 .whereabouts button { margin-block: 0.45rem 0.2rem; pointer-events: auto }
 
@@ -135,6 +136,13 @@ small { color: var(--haze) }
 .counter p { margin-inline-start: 0.4rem; color: var(--haze) }
 .side header .count { margin-top: 0.2rem; color: var(--lamp) }
 .miss span { display: block; animation: rise 0.35s ease-out }
+
+/* A low window has no room under the arrows for "Cut here", so it goes beside them. */
+@media (max-width: 699px) and (max-height: 600px) { .side.wall > .muted { display: none } }
+@media (min-width: 480px) and (max-width: 699px) and (max-height: 600px) {
+  .side.wall { grid-template-columns: auto 1fr }
+  .side.wall header { grid-column: 1 / -1 }
+}
 
 .guess { display: grid; grid-template-columns: 1fr auto; align-items: end; gap: 0.4rem 0.6rem }
 .guess button { align-self: end }

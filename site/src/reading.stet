@@ -63,7 +63,7 @@ fn cut() {
 pub view WallPanel() {
   chalk = @wall?.chalk else return
 
-  <section class="panel side" aria-label="Reading the wall">
+  <section class="panel side wall" aria-label="Reading the wall">
     <header>
       <div role="status">
         <h2 class="along">"{chalk.meters} m along"</h2>

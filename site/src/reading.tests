@@ -352,3 +352,17 @@ test "two tabs that cut by turns share one count, and one run of misses" {
   cut_for(tabs[1], :station)
   expect not tabs[0].is_visible("Cut here") and noted(tabs[0]) == ["1 of 5 tins, in 4 cuts"]
 }
+
+test "on a phone held either way, nothing covers the distances, and the cut needs no scrolling" {
+  set_time_limit(120s)
+  tab = open_page(journal: Save { ..kestrel_sought, station: 423 }, has_touch_screen: true)
+  for (width, height) in [(320, 480), (390, 800), (568, 320), (844, 340)] {
+    tab.resize(width, height)
+    tab.press("escape")
+    expect not tab.bounding_box(css(".toolbar")).overlaps(tab.bounding_box(css(".whereabouts")))
+    tab.press("r")
+    (panel, button) = (tab.bounding_box(css(".side")), tab.bounding_box("Cut here"))
+    expect button.y + button.height <= panel.y + panel.height
+    expect not tab.overflows_horizontally(css(".side"))
+  }
+}
