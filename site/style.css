@@ -207,7 +207,7 @@ dialog h2 { font-size: 1.7rem }
   display: grid;
   align-content: space-between;
   justify-items: center;
-  padding: 7vh 1.25rem 5vh;
+  padding: 4vh 1.25rem 5vh;
   background: linear-gradient(transparent 70%, rgb(9 13 28 / 0.8) 84%);
   text-align: center;
 }
@@ -219,6 +219,12 @@ dialog h2 { font-size: 1.7rem }
   line-height: 1.05;
   text-shadow: 0 2px 30px rgb(8 16 46 / 0.6);
   text-wrap: balance;
+}
+.overlook hgroup p {
+  margin: 0;
+  color: var(--frost);
+  font: clamp(1rem, 2.6vh, 1.25rem)/1.2 var(--font-heading);
+  text-shadow: 0 1px 12px rgb(8 16 46 / 0.8);
 }
 .invitation { display: grid; gap: 1.1rem; max-width: 40rem }
 .invitation p { font: clamp(1rem, 2.6vh, 1.25rem)/1.45 var(--font-heading); text-wrap: balance }

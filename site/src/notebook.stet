@@ -5,12 +5,11 @@ import widgets/dialog
 import widgets/tabs
 import ./diary_page { DiaryPage, TinScore }
 import ./mode
-import ./overlook { MoveOn }
+import ./overlook { MoveOn, WhichGlacier }
 import ./portrait { Portrait }
 import ./progress
 import ./rewinding
 import ./rules/expeditions { Expedition, Relic }
-import ./rules/glacier { glacier_count }
 import ./rules/ledger
 import ./rules/vector { Vector }
 import ./travel
@@ -56,7 +55,7 @@ pub view Notebook(on.close) {
       }
     </tabs.Panel>
     <footer>
-      <small>"Glacier {world.number} of {glacier_count}"</small>
+      <small><WhichGlacier/></small>
       <MoveOn/>
     </footer>
   </dialog.Sheet>

@@ -5,12 +5,16 @@ import ./diary_page { TinScore }
 import ./mode
 import ./progress
 import ./rules/expeditions { Relic }
+import ./rules/glacier { glacier_count }
 import ./rules/ledger
 import ./world
 
 pub view Overlook() {
   <div class="overlook">
-    <h1>"What the Glacier Kept"</h1>
+    <hgroup>
+      <p><WhichGlacier/></p>
+      <h1>"What the Glacier Kept"</h1>
+    </hgroup>
     <div class="invitation">
       if progress.is_finished { <Ending/> } else { <Beginning/> }
     </div>
@@ -47,6 +51,8 @@ view Ending() {
     <MoveOn/>
   </div>
 }
+
+pub view WhichGlacier() { "Glacier {world.number} of {glacier_count}" }
 
 pub view MoveOn() {
   <button on.click={await move_on()}>"Try another glacier"</button>

@@ -1,7 +1,7 @@
 import json
 import test_tabs { BrowserTab, TestColor, becomes_true, css, wait }
-import ./helpers { beside, canvas, open_overlook, open_page }
-import ./rules/expeditions { Relic }
+import ./helpers { beside, canvas, finished, open_overlook, open_page }
+import ./rules/expeditions { Expedition, Relic }
 import ./rules/journal { Entry, Save }
 
 with test_tabs
@@ -11,6 +11,13 @@ test "a first visit offers the lamp, and a later one carries on" {
   tab = open_overlook(journal: beside(:mug))
   tab.click("Carry on")
   expect tab.is_visible("Examine")
+}
+
+test "the first screen and the ending say which glacier this is" {
+  (entries, button) =
+    each((finished([]), "Light the lamp"), (finished(Expedition.all), "Read the notebook"))
+  tab = open_overlook(journal: Save { glacier: 58, entries })
+  expect tab.is_visible("Glacier 58 of 100") and tab.is_visible(button)
 }
 
 test "tracing the last find ends at the overlook, with the score" {
