@@ -62,7 +62,7 @@ fn move_on() {
   number = world.number
 
   // This tab's notebook may be out of date, so only the save can say that there's nothing to lose.
-  if progress.move_on(number) { return }
+  if progress.move_on(number, :next) { return }
   is_sure = await dialog.confirm(
     "Leave this glacier?",
     detail: "The next has new folds, tunnels and dates, and your notebook will start empty.",
@@ -71,5 +71,5 @@ fn move_on() {
     is_destructive: true,
   )
 
-  if is_sure { _ = progress.move_on(number, is_agreed: true) }
+  if is_sure { _ = progress.move_on(number, :next, is_agreed: true) }
 }

@@ -2,7 +2,7 @@
 import storage
 import ./rules/expeditions { Expedition, Relic }
 import ./rules/glacier { GlacierNumber }
-import ./rules/journal { Change, Journal }
+import ./rules/journal { Change, Destination, Journal }
 import ./rules/tins { Tin }
 import ./rules/wall { Chalk }
 
@@ -32,8 +32,8 @@ pub fn cut(number: GlacierNumber, chalk: Chalk, buried: List<Tin>) -> Bool {
   not record(number, :cut(chalk, buried))
 }
 
-pub fn move_on(number: GlacierNumber, is_agreed: Bool = false) -> Bool {
-  record(number, :move_on(is_agreed))
+pub fn move_on(number: GlacierNumber, to: Destination, is_agreed: Bool = false) -> Bool {
+  record(number, :move_on(to, is_agreed))
 }
 
 // A claim in app.stet makes this the only way to change the save.

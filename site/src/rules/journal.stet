@@ -151,20 +151,35 @@ spec fn uncovers(journal: Journal, chalk: Chalk, buried: [Tin], party: Expeditio
     and any tin in buried { tin.expedition == party and tin.is_struck_by(chalk) }
 }
 
-// Leaves a glacier for the next, with an empty journal. It returns false, and stays, if there are
-// finds to lose and the person hasn't agreed to that.
-pub fn move_on(edit journal: Journal, from: GlacierNumber, is_agreed: Bool) -> Bool {
+pub type Destination = next | linked(GlacierNumber)
+
+// Leaves a glacier for another, with an empty journal. It returns false, and stays, if there are
+// finds to lose and the person hasn't agreed to that, or if a link leads to this very glacier.
+pub fn move_on(
+  edit journal: Journal,
+  from: GlacierNumber,
+  to: Destination,
+  is_agreed: Bool,
+) -> Bool {
   claim is_agreed or journal.entries == old journal.entries
   claim result == (journal.glacier != from)
-  claim if old journal.glacier == from and (is_agreed or old journal.entries.is_empty()) {
-    journal == Journal(glacier: if from == glacier_count { 1 } else { from + 1 })
-  } else {
-    journal == old journal
+  spec may_leave = old journal.glacier == from and (is_agreed or old journal.entries.is_empty())
+  claim journal == match to {
+    :next if may_leave => Journal(glacier: if from == glacier_count { 1 } else { from + 1 })
+    :linked(number) if may_leave and number != from => Journal(glacier: number)
+    else => old journal
   }
 
+  // Nobody's game starts over in the glacier that they're in, even with a yes.
+  claim if journal.glacier == old journal.glacier { journal == old journal }
+
   if journal.glacier != from { return true }
-  if not is_agreed and not journal.entries.is_empty() { return false }
-  journal = Journal(glacier: from % glacier_count + 1)
+  if to == :linked(from) or (not is_agreed and not journal.entries.is_empty()) { return false }
+  journal = match to {
+    :next => Journal(glacier: from % glacier_count + 1)
+    :linked(number) => Journal(glacier: number)
+  }
+
   true
 }
 
@@ -172,7 +187,7 @@ pub type Change =
   | reach(station: Int, in_sight: List<Relic>)
   | trace(relic: Relic, guess: Int?)
   | cut(chalk: Chalk, buried: List<Tin>)
-  | move_on(is_agreed: Bool)
+  | move_on(to: Destination, is_agreed: Bool)
 
 // Makes a change that was asked for in one glacier, unless the journal is another's. It returns
 // whether the journal has left that glacier.
@@ -181,9 +196,10 @@ pub fn apply(edit journal: Journal, from: GlacierNumber, change: Change) -> Bool
   claim if old journal.glacier != from { journal == old journal }
 
   // Only moving on replaces a journal, and only with a yes if it has any finds.
-  claim change is :move_on(_) or keeps_its_finds(old journal, journal)
-  claim change is :move_on(_) or every station in old journal.walked { journal.walked.has(station) }
-  claim if change == :move_on(false) { journal.entries == old journal.entries }
+  claim change is :move_on(_, _) or keeps_its_finds(old journal, journal)
+  claim change is :move_on(_, _)
+    or every station in old journal.walked { journal.walked.has(station) }
+  claim if change is :move_on(_, false) { journal.entries == old journal.entries }
   claim result == (journal.glacier != from)
 
   // Nothing but a cut uncovers a tin, and nothing but moving on takes one away.
@@ -192,7 +208,7 @@ pub fn apply(edit journal: Journal, from: GlacierNumber, change: Change) -> Bool
       or (change is :cut(chalk, buried) and uncovers(old journal, chalk, buried, party))
   }
 
-  claim change is :move_on(_) or every party in old journal.tins { journal.tins.has(party) }
+  claim change is :move_on(_, _) or every party in old journal.tins { journal.tins.has(party) }
   claim if change is :reach(_, _) | :trace(_, _) {
     journal.cuts == old journal.cuts and journal.misses == old journal.misses
   }
@@ -202,7 +218,7 @@ pub fn apply(edit journal: Journal, from: GlacierNumber, change: Change) -> Bool
     :reach(station, in_sight) => journal.reach(station, in_sight)
     :trace(relic, guess) => journal.trace(relic, guess)
     :cut(chalk, buried) => journal.cut(chalk, buried)
-    :move_on(is_agreed) => return move_on(edit journal, from, is_agreed)
+    :move_on(to, is_agreed) => return move_on(edit journal, from, to, is_agreed)
   }
 
   false

@@ -41,6 +41,27 @@ test "a journal is written as the first release wrote it, and then come its tins
   expect json.try_decode<Journal>(as_released + "}") == journal
 }
 
+test "a link gives the journal that moving on in order does" {
+  var in_order = Journal()
+  for number in 2..=glacier_count {
+    var linked = Journal()
+    linked.reach(5, [])
+    expect move_on(edit in_order, number - 1, :next, false)
+    expect move_on(edit linked, 1, :linked(number), false)
+    expect linked == in_order and linked.glacier == number
+  }
+}
+
+test "a link only takes finds away with a yes, and never for the glacier that they're in" {
+  var played = Journal(glacier: 42)
+  played.reach(5, [:mug])
+  var journal = copy played
+  expect not move_on(edit journal, 42, :linked(58), false) and journal == played
+  expect not move_on(edit journal, 42, :linked(42), true) and journal == played
+  expect move_on(edit journal, 41, :linked(58), true) and journal == played
+  expect move_on(edit journal, 42, :linked(58), true) and journal == Journal(glacier: 58)
+}
+
 // With only three relics, a save often lists one twice.
 type FewRelics = Int where 0 <= it < 3
 
