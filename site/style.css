@@ -228,7 +228,7 @@ dialog h2 { font-size: 1.7rem }
 }
 .invitation { display: grid; gap: 1.1rem; max-width: 40rem }
 .invitation p { font: clamp(1rem, 2.6vh, 1.25rem)/1.45 var(--font-heading); text-wrap: balance }
-.invitation .unread { color: var(--lamp) }
+.invitation :is(.unread, .bad-link) { color: var(--lamp) }
 .invitation .row { justify-content: center }
 .invitation button { min-height: 2.75rem; padding-inline: 1.25rem; font-size: 1rem }
 

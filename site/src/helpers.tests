@@ -9,13 +9,13 @@ import ./rules/journal { Entry, Save }
 pub const canvas = "#glacier"
 
 // Frames are slow to paint without a GPU, so these tests ask for few of them.
-pub fn visit_with(saved: Str?, has_touch_screen: Bool = false) -> BrowserTab {
+pub fn visit_with(saved: Str?, has_touch_screen: Bool = false, address: Str = "/") -> BrowserTab {
   tab = open_blank_tab()
   if has_touch_screen { tab.add_touch_screen() }
   tab.resize(900, 600)
   tab.set_frame_rate(2)
   tab.store(:local, "journal", saved)
-  tab.visit("/")
+  tab.visit(address)
   tab
 }
 
@@ -29,7 +29,7 @@ pub fn open_page(journal: Save = Save {}, has_touch_screen: Bool = false) -> Bro
   tab
 }
 
-fn go_in(tab: BrowserTab) {
+pub fn go_in(tab: BrowserTab) {
   tab.click(css(".invitation .primary"))
   wait(3s)
 }
