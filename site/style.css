@@ -197,7 +197,16 @@ dialog h2 { font-size: 1.7rem }
 .notebook .missing { color: var(--haze) }
 .notebook .missing .portrait { background: #142c55 }
 .notebook .missing path { filter: brightness(0); opacity: 0.5 }
-.notebook > footer { display: flex; align-items: center; justify-content: space-between; margin-top: 1rem }
+.notebook > footer { display: flex; flex-wrap: wrap; align-items: center; justify-content: start; margin-top: 1rem }
+.notebook > footer small { flex: 1 }
+@media (max-width: 420px) { .notebook > footer small { flex-basis: 100% } }
+
+/* What came of "Copy link". It takes no room while it's empty, but a screen reader still has it. */
+
+.copy-outcome { flex-basis: 100%; grid-column: 1 / -1; min-width: 0; color: var(--lamp) }
+.copy-outcome:empty { position: absolute }
+.copy-outcome p { scroll-margin-block: 1rem }
+.shown-link { display: block; color: var(--frost); font: 0.9rem/1.3 var(--font-sans); overflow-wrap: anywhere; user-select: all }
 
 /* The overlook */
 
@@ -226,11 +235,15 @@ dialog h2 { font-size: 1.7rem }
   font: clamp(1rem, 2.6vh, 1.25rem)/1.2 var(--font-heading);
   text-shadow: 0 1px 12px rgb(8 16 46 / 0.8);
 }
-.invitation { display: grid; gap: 1.1rem; max-width: 40rem }
+.invitation { display: grid; gap: 1.1rem; max-width: 42rem }
 .invitation p { font: clamp(1rem, 2.6vh, 1.25rem)/1.45 var(--font-heading); text-wrap: balance }
 .invitation :is(.unread, .bad-link) { color: var(--lamp) }
 .invitation .row { justify-content: center }
 .invitation button { min-height: 2.75rem; padding-inline: 1.25rem; font-size: 1rem }
+@media (max-width: 699px) {
+  .invitation .choices { display: grid; grid-template-columns: 1fr 1fr }
+  .invitation .choices button { padding-inline: 0.25rem; font-size: 0.95rem }
+}
 
 .help ol { display: grid; gap: 0.5rem; margin: 0 0 1rem; padding-inline-start: 1.25rem }
 .help b { color: var(--lamp) }

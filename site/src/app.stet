@@ -13,8 +13,11 @@ import ./prompt { Prompt, Whereabouts }
 import ./reading { WallPanel }
 import ./rewind_panel { RewindPanel }
 import ./scene { Scene }
+import ./sharing { BrowserCopier, Copier }
 import ./toolbar { Toolbar }
 import ./world
+
+with Copier = BrowserCopier {}
 
 // Every change to the save goes through the one function that applies the journal's rules.
 claim never uses Storage.set except [progress.record, chimes.toggle]

@@ -12,6 +12,7 @@ import ./rewinding
 import ./rules/expeditions { Expedition, Relic }
 import ./rules/ledger
 import ./rules/vector { Vector }
+import ./sharing { CopyLink }
 import ./travel
 import ./world
 
@@ -57,6 +58,7 @@ pub view Notebook(on.close) {
     <footer>
       <small><WhichGlacier/></small>
       <MoveOn/>
+      <CopyLink/>
     </footer>
   </dialog.Sheet>
 }

@@ -10,6 +10,7 @@ import ./rules/glacier { GlacierNumber, glacier_count }
 import ./rules/journal { Destination }
 import ./rules/ledger
 import ./rules/links
+import ./sharing { CopyLink }
 import ./world
 
 pub view Overlook() {
@@ -67,10 +68,11 @@ view Ending() {
     <span class="score">"{ledger.summary(@lines)}."</span>
     <TinScore/>
   </p>
-  <div class="row">
+  <div class="row choices">
     <button class="primary" autofocus on.click={mode.open(:notebook)}>"Read the notebook"</button>
     <button on.click={mode.enter(:exploring)}>"Back to the tunnels"</button>
     <MoveOn/>
+    <CopyLink key={world.number}/>
   </div>
 }
 

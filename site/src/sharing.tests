@@ -1,0 +1,88 @@
+import json
+import test_tabs { BrowserTab, css, open_blank_tab, wait }
+import ./helpers { beside, finished, go_in, open_overlook, open_page, visit_with }
+import ./rules/expeditions { Expedition, Relic }
+import ./rules/journal { Save }
+
+with test_tabs
+
+const site = "https://page.test"
+const ended = Save { glacier: 100, entries: finished(Expedition.all) }
+
+type Refuser {}
+
+Refuser is Copier {
+  fn write(self, _text: Str) -> Copier.write { :refused }
+}
+
+// Puts the explorer beside a thing, in the game that's saved, and has them rewind it. It gives the
+// year in which the rewind ends.
+fn trace_thing(tab: BrowserTab, relic: Relic) -> Text {
+  save = json.try_decode<Save>(tab.stored(:local, "journal") else "") else panic("it was saved")
+  tab.store(
+    :local,
+    "journal",
+    json.encode(beside(relic, earlier: save.entries, number: save.glacier)),
+  )
+  tab.reload()
+  go_in(tab)
+  tab.click("Examine")
+  tab.click("Just rewind")
+  tab.click("Skip to the surface")
+  year = copy tab.texts(css(".calendar"))[0]
+  tab.click("Step back")
+  year
+}
+
+test "a copied link takes a friend to the same glacier and tins, with none of the sender's game" {
+  set_time_limit(120s)
+  sender = visit_with(none, address: "/?glacier=58&from=chat")
+  expect trace_thing(sender, :mug) == "1992"
+  sender.click("Notebook")
+  expect not sender.is_visible("Link copied.")
+  sender.click("Copy link")
+  expect sender.is_visible("Link copied.") and sender.copied() == "{site}/?glacier=58"
+  expect sender.count(css(".shown-link")) == 0
+
+  friend = open_blank_tab(browser: "friend")
+  friend.resize(900, 600)
+  friend.set_frame_rate(2)
+  friend.visit(sender.copied()?.strip_prefix(site) else panic("it's this site's"))
+  sender.close()
+  go_in(friend)
+  friend.click("Notebook")
+  expect friend.is_visible("Glacier 58 of 100")
+  expect friend.texts(css(".score")) == ["0 of 20 traced, and 0 dated exactly"]
+  for relic in Expedition.station.relics() { _ = trace_thing(friend, relic) }
+  friend.click("Notebook")
+  expect friend.texts(css(".diary p"))
+    == ["In our last summer we buried a tin, 202 m from the head of the glacier."]
+}
+
+test "a copied link has the page's path, and none of its query or fragment" {
+  path = each("/", "/games/ice/")
+  tab = visit_with(json.encode(ended), address: "{path}?from=chat#top")
+  tab.click("Copy link")
+  expect tab.is_visible("Link copied.") and tab.copied() == "{site}{path}?glacier=100"
+  tab.visit("{path}?glacier=100")
+  expect tab.address() == path
+}
+
+test "a link that the browser won't copy is shown instead" with Copier = Refuser {} {
+  tab = open_overlook(journal: ended)
+  if each(false, true) { tab.click("Read the notebook") }
+  tab.click("Copy link")
+  expect tab.texts(css(".shown-link")) == ["{site}/?glacier=100"]
+  expect not tab.is_visible("Link copied.") and tab.copied() is none
+}
+
+test "what was said of one glacier's link isn't said of another's" {
+  tab = open_overlook(journal: ended)
+  tab.click("Copy link")
+  expect tab.is_visible("Link copied.")
+  tab.store(:local, "journal", json.encode(Save { ..ended, glacier: 7 }))
+  wait(1s)
+  expect not tab.is_visible("Link copied.")
+  tab.click("Copy link")
+  expect tab.copied() == "{site}/?glacier=7"
+}
