@@ -217,6 +217,7 @@ dialog h2 { font-size: 1.7rem }
   align-content: space-between;
   justify-items: center;
   padding: 4vh 1.25rem 5vh;
+  overflow: hidden auto;
   background: linear-gradient(transparent 70%, rgb(9 13 28 / 0.8) 84%);
   text-align: center;
 }
@@ -229,6 +230,7 @@ dialog h2 { font-size: 1.7rem }
   text-shadow: 0 2px 30px rgb(8 16 46 / 0.6);
   text-wrap: balance;
 }
+.overlook hgroup { position: relative }
 .overlook hgroup p {
   margin: 0;
   color: var(--frost);
@@ -241,9 +243,14 @@ dialog h2 { font-size: 1.7rem }
 .invitation .row { justify-content: center }
 .invitation button { min-height: 2.75rem; padding-inline: 1.25rem; font-size: 1rem }
 @media (max-width: 699px) {
-  .invitation .choices { display: grid; grid-template-columns: 1fr 1fr }
-  .invitation .choices button { padding-inline: 0.25rem; font-size: 0.95rem }
+  .invitation .choices { display: grid; grid-template-columns: repeat(2, minmax(0, 1fr)) }
+  .invitation .choices button { padding-inline: 0.25rem; font-size: 0.9rem; white-space: normal }
 }
+
+/* Words that are pushed up over the bright ice bring some dark with them. */
+.invitation { border-radius: 1rem; background: var(--shade, none); box-shadow: 0 0 1.25rem 1rem var(--shade, transparent) }
+.invitation:has(.bad-link, .copy-outcome p) { --shade: rgb(9 13 28 / 0.75) }
+@media (max-width: 699px) and (max-height: 700px) { .invitation:has(.choices) { --shade: rgb(9 13 28 / 0.75) } }
 
 .help ol { display: grid; gap: 0.5rem; margin: 0 0 1rem; padding-inline-start: 1.25rem }
 .help b { color: var(--lamp) }

@@ -86,3 +86,70 @@ test "what was said of one glacier's link isn't said of another's" {
   tab.click("Copy link")
   expect tab.copied() == "{site}/?glacier=7"
 }
+
+// Each of these has to be whole, within the window, and clear of the others.
+fn expect_to_fit(tab: BrowserTab, parts: Str, width: Int, height: Int) {
+  boxes = tab.bounding_boxes(css(parts))
+  expect not boxes.is_empty()
+  for i, box in boxes {
+    expect box.x >= 0.0 and box.x + box.width <= F64(width)
+    expect box.y >= 0.0 and box.y + box.height <= F64(height)
+    expect not boxes[..i].any(other => other.overlaps(box))
+  }
+}
+
+const overlook_parts = ".overlook :is(h1, p, button)"
+const footer_parts = ".notebook > footer :is(small, p, button)"
+
+fn open_on_phone(saved: Str, address: Str, width: Int, height: Int) -> BrowserTab {
+  tab = visit_with(saved, has_touch_screen: true, address: address)
+  tab.set_reduced_motion(true)
+  tab.resize(width, height)
+  tab
+}
+
+test "on a phone, the ending says its glacier, and each of its buttons can be tapped" {
+  set_time_limit(120s)
+  (width, height) = each((390, 800), (320, 480))
+  tab = open_on_phone(json.encode(ended), "/", width, height)
+  expect tab.is_visible("Glacier 100 of 100")
+  expect_to_fit(tab, overlook_parts, width, height)
+  tab.tap("Copy link")
+  expect tab.is_visible("Link copied.") and tab.copied() == "{site}/?glacier=100"
+  expect_to_fit(tab, overlook_parts, width, height)
+  tab.tap("Try another glacier")
+  tab.tap("Stay")
+  tab.tap("Read the notebook")
+  tab.tap("Close")
+  tab.tap("Back to the tunnels")
+  expect tab.is_visible("Read the wall")
+}
+
+test "on a phone, a link that wasn't copied is shown whole, with no sideways scrolling"
+    with Copier = Refuser {} {
+  set_time_limit(120s)
+  (width, height) = each((390, 800), (320, 480))
+  path = each("/", "/somebody/games/whattheglacierkeptandwhereitkeptit/")
+  tab = open_on_phone(json.encode(ended), path, width, height)
+  tab.tap("Copy link")
+  expect tab.texts(css(".shown-link")) == ["{site}{path}?glacier=100"]
+  expect not tab.is_visible("Link copied.")
+  expect_to_fit(tab, overlook_parts, width, height)
+  for part in ["html", ".overlook", ".shown-link"] {
+    expect not tab.overflows_horizontally(css(part))
+  }
+
+  tab.tap("Read the notebook")
+  tab.tap("Copy link")
+  expect_to_fit(tab, footer_parts, width, height)
+  for part in [".notebook", ".notebook .shown-link"] {
+    expect not tab.overflows_horizontally(css(part))
+  }
+}
+
+test "a bad link's sentence fits a small phone, with a damaged save's or with the ending" {
+  set_time_limit(120s)
+  tab = open_on_phone(each("damaged", json.encode(ended)), "/?glacier=0", 320, 480)
+  expect tab.is_visible("That link doesn't name a glacier.")
+  expect_to_fit(tab, overlook_parts, 320, 480)
+}
