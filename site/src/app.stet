@@ -1,5 +1,6 @@
 import widgets/dialog
 import widgets/tooltips
+import ./address
 import ./chart { Chart }
 import ./chimes
 import ./commands { Help }
@@ -12,6 +13,7 @@ import ./progress
 import ./prompt { Prompt, Whereabouts }
 import ./reading { WallPanel }
 import ./rewind_panel { RewindPanel }
+import ./rules/links
 import ./scene { Scene }
 import ./sharing { BrowserCopier, Copier }
 import ./toolbar { Toolbar }
@@ -35,6 +37,16 @@ claim before mode.enter(next) {
 // A tin's rewind shows where it lies, so it only begins once the journal has that tin.
 claim before mode.enter(next) {
   if next is :rewinding(:tin(party)) { progress.has_uncovered(party) returned true }
+}
+
+// The save only follows a link that names a glacier, and only to that glacier.
+claim before progress.record(_, change) {
+  if change is :move_on(:linked(number), _) { links.named_by(_) returned some(number) }
+}
+
+// All that's copied is the page's address with a glacier's number.
+claim before Copier.write(text) {
+  any address.of_page() returned page { links.link_to(page, _) returned text }
 }
 
 view Page() {

@@ -84,8 +84,6 @@ pub view MoveOn() {
 
 // It returns whether the link names a glacier.
 fn follow_link(value: Str) -> Bool {
-  claim if links.named_by(value) is none { progress.record never called }
-
   linked = links.named_by(value) else return false
   if linked != world.number { await move_on(:linked(linked)) }
   true
