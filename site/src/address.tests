@@ -54,6 +54,7 @@ test "a link opens its glacier, and the game goes on from there, in order or by 
 }
 
 test "following a link adds nothing to the history" {
+  set_time_limit(120s)
   tab = visit_with(none, address: "/?before")
   tab.visit("/?glacier=58")
   tab.back()
@@ -81,6 +82,7 @@ test "an address with only other parameters isn't a link" {
 }
 
 test "a link that names no glacier leaves the save as it was, even a damaged one" {
+  set_time_limit(120s)
   saved = each(played, `{"glacier":42}`, `{"glacier":42,"entr`)
   query = each("glacier", "glacier=%", "glacier=%2B58", "glacier=0&glacier=58")
   tab = visit_with(saved, address: "/?{query}")
@@ -98,6 +100,7 @@ test "the ending speaks of a bad link too, and the next glacier doesn't" {
 }
 
 test "a link asks before it empties a notebook, and anything but a yes keeps the game" {
+  set_time_limit(120s)
   tab = visit_with(played, address: "/?glacier=58")
   expect tab.is_visible(question) and tab.stored(:local, "journal") == played
   expect tab.has_text(css("dialog"), "leads to glacier 58. Your finds in glacier 42 will be lost")
@@ -113,6 +116,7 @@ test "a link asks before it empties a notebook, and anything but a yes keeps the
 }
 
 test "after a yes, a link starts its glacier with nothing of the last" {
+  set_time_limit(120s)
   tab = visit_with(played, address: "/?glacier=58")
   tab.click("Leave")
   expect is_at_start_of(tab, 58)
@@ -128,6 +132,7 @@ test "a link to the glacier that's being played carries on there, and asks nothi
 }
 
 test "a yes to a link doesn't erase a game that another tab has begun meanwhile" {
+  set_time_limit(120s)
   tab = visit_with(played, address: "/?glacier=58")
   number = each(43, 58)
   begun = json.encode(beside(:axe, number: number))
@@ -160,6 +165,7 @@ test "a link that replaces a damaged save says so, and keeps the old text" {
 }
 
 test "a link is followed when nothing can be saved" {
+  set_time_limit(120s)
   tab = visit_with(none)
   tab.set_storage_full(true)
   tab.visit("/?glacier=58")

@@ -240,7 +240,7 @@ test "a finished game from before there were tins has all five to find, until it
   tab.click("Ledger")
   expect tab.count(css("tbody tr")) == 20
 
-  tab.click(css(".notebook footer button"))
+  tab.click(css(".notebook footer button", text: "Try another glacier"))
   tab.click("Leave")
   wait(1s)
   tab.press("n")
