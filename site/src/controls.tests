@@ -1,7 +1,7 @@
 import json
 import test_tabs { BrowserTab, becomes_true, css, wait }
-import ./helpers { beside, canvas, click_at, open_page }
-import ./rules/journal { Save }
+import ./helpers { beside, canvas, click_at, go_in, open_overlook, open_page, tap_at, visit_with }
+import ./rules/journal { Entry, Save }
 
 with test_tabs
 
@@ -96,4 +96,48 @@ test "wherever a click on the picture does something, a right click does nothing
   click_at(tab, 60.0, 150.0)
   wait(2s)
   expect (tab.screen(), saved(tab)) != before
+}
+
+fn open_touch_screen(journal: Save, width: Int, height: Int) -> BrowserTab {
+  tab = open_overlook(journal: journal, has_touch_screen: true)
+  tab.resize(width, height)
+  go_in(tab)
+  tab
+}
+
+test "a tap on a find doesn't press the button that rewinds it, and a second tap does" {
+  set_time_limit(120s)
+  found = Save { glacier: 62, station: 615, entries: [Entry { relic: :record }] }
+  tab = open_touch_screen(found, 712, 1138)
+  tap_at(tab, 540.0, 699.0)
+  wait(1s)
+  expect tab.is_visible("Just rewind") and saved(tab) == json.encode(found)
+  tab.type("The year it was lost", "1924")
+  tab.tap("Rewind to check")
+  tab.tap("Skip to the surface")
+  expect tab.has_text(css(".facts"), "Lost in 1924. You dated it exactly.")
+}
+
+test "a tap on a find doesn't press the button that closes it" {
+  set_time_limit(120s)
+  tab = visit_with(none, has_touch_screen: true, address: "/?glacier=72")
+  tab.resize(375, 667)
+  go_in(tab)
+  tab.tap("Follow the water")
+  expect becomes_true(30s, () => tab.is_visible("Examine"))
+  wait(3s)
+  expect tab.texts(css(".along")) == ["134 m along"]
+  tap_at(tab, 320.0, 406.0)
+  wait(1s)
+  expect tab.is_visible("Just rewind")
+}
+
+test "a tap on the map walks there, and doesn't read the wall" {
+  set_time_limit(120s)
+  tab = open_touch_screen(Save {}, 844, 390)
+  tab.tap("Map")
+  wait(3s)
+  tap_at(tab, 98.0, 100.0)
+  wait(3s)
+  expect tab.is_visible("Read the wall") and station(tab) is not none
 }

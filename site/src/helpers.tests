@@ -65,6 +65,11 @@ pub fn click_at(tab: BrowserTab, x: F64, y: F64) {
   tab.pointer_up()
 }
 
+pub fn tap_at(tab: BrowserTab, x: F64, y: F64) {
+  tab.finger_down(css(canvas), x, y)
+  tab.finger_up()
+}
+
 // What the panel says of the chalk while the wall is being read.
 pub fn chalk_reading(tab: BrowserTab) -> Text {
   tab.texts(css(".side .along, .side .count")).join(", ")

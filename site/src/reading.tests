@@ -2,7 +2,7 @@ import json
 import test_tabs { BrowserTab, css, wait }
 import ./helpers {
   canvas, chalk_reading, click_at, finished, open_overlook, open_page, pinch, press_times, reload,
-  visit_with,
+  tap_at, visit_with,
 }
 import ./rules/expeditions { Expedition, Relic }
 import ./rules/glacier { Glacier }
@@ -283,11 +283,6 @@ fn is_chalk_shown(tab: BrowserTab, chalk: Chalk) -> Bool {
   wait(500ms)
   tip = tab.color_at(css(canvas), pixel.x, pixel.y)
   (tip.r, tip.g, tip.b) == (255, 213, 126) and pixel.y + 7.0 < tab.bounding_box(css(".side")).y
-}
-
-fn tap_at(tab: BrowserTab, x: F64, y: F64) {
-  tab.finger_down(css(canvas), x, y)
-  tab.finger_up()
 }
 
 test "on a phone, by touch alone, the wall zooms until it can be read, and a tin is uncovered" {
