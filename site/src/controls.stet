@@ -1,4 +1,5 @@
 // Turns held keys, taps, drags and pinches into orders for the explorer.
+import browser
 import extra/gestures
 import ./dating
 import ./lens
@@ -94,6 +95,29 @@ task release_under_sheet {
   release_all()
 }
 
+// Where the latest touch began, if that was on the picture, or on the first screen that lies over
+// it.
+var touch_target: Element? = none
+
+task watch_touches {
+  window.on_touchstart(start => @touch_target = picture_under(start))
+}
+
+fn picture_under(start: TouchEvent) -> Element? {
+  target = try start.target?.as<Element>()
+  is_control = target.closest("button, .shown-link") is not none
+  if is_control or target.closest("#glacier, .overlook") is none { none } else { target }
+}
+
+// A browser follows a tap with a click on whatever is under the finger by then, which may be a
+// button that has only just appeared. So a touch that begins on the picture sends no click. This
+// listens on the element itself, since nothing else hears the touch end if that has been removed.
+task withhold_click {
+  restart on @touch_target
+
+  @touch_target?.on_touchend(end => if end.cancelable { end.prevent_default() })
+}
+
 fn place_under(event: PointerEvent) -> Vector? {
   lens.camera?.to_world(Vector { x: event.x, y: event.y })
 }
@@ -128,7 +152,12 @@ pub fn move_pointer(event: PointerEvent) {
 pub fn lift_pointer(event: PointerEvent) {
   is_tap = @pointers.lift(event)
   travel.let_go()
-  if is_tap and place_under(event) is some(place) { tap(place) }
+  if not is_tap { return }
+
+  // The browser only does this for a click, which a finger doesn't send. It puts a phone's keyboard
+  // away.
+  if event.touch or event.pen { document.active_element?.as<HTMLElement>()?.blur() }
+  if place_under(event) is some(place) { tap(place) }
 }
 
 fn tap(place: Vector) {
