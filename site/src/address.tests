@@ -1,5 +1,5 @@
 import json
-import test_tabs { BrowserTab, css, wait }
+import test_tabs { BrowserTab, becomes_true, css, wait }
 import ./helpers { beside, finished, go_in, visit_with }
 import ./rules/expeditions { Expedition }
 import ./rules/journal { Entry, Save }
@@ -171,4 +171,47 @@ test "a link is followed when nothing can be saved" {
   tab.visit("/?glacier=58")
   expect is_at_start_of(tab, 58)
   expect place_once_lit(tab) == "6 m down, 155 m along"
+}
+
+fn saved(tab: BrowserTab) -> Save {
+  json.try_decode<Save>(tab.stored(:local, "journal") else "") else panic("the save can be read")
+}
+
+fn find_the_mug(tab: BrowserTab) {
+  go_in(tab)
+  tab.click("Follow the water")
+  expect becomes_true(60s, () => tab.is_visible("Enamel mug"))
+}
+
+const with_clog = `{"glacier":42,"entries":[{"relic":"clog"}]}`
+
+test "a yes doesn't erase a game that another tab has begun meanwhile in the same glacier" {
+  set_time_limit(5m)
+  is_link = each(true, false)
+  asking = visit_with(with_clog, address: if is_link { "/?glacier=58" } else { "/" })
+  if not is_link {
+    go_in(asking)
+    try_another(asking)
+  }
+
+  asking.hide()
+  other = visit_with(with_clog, address: "/?glacier=43")
+  other.click("Leave")
+  other.visit("/?glacier=42")
+  find_the_mug(other)
+  begun = saved(other)
+  asking.show()
+  asking.click("Leave")
+  wait(1s)
+  expect saved(other) == begun and (begun.glacier, begun.entries) == (42, [Entry { relic: :mug }])
+}
+
+test "a yes still leaves a game that another tab has only played on in" {
+  set_time_limit(5m)
+  asking = visit_with(with_clog, address: "/?glacier=58")
+  asking.hide()
+  find_the_mug(visit_with(with_clog))
+  asking.show()
+  asking.click("Leave")
+  expect saved(asking) == Save { glacier: 58 } and is_at_start_of(asking, 58)
 }
