@@ -65,6 +65,53 @@ test "a link only takes finds away with a yes, and never for the glacier that th
 // With only three relics, a save often lists one twice.
 type FewRelics = Int where 0 <= it < 3
 
+// With only two glaciers, a link often leads back to one that was left.
+type FewGlaciers = Int where 1 <= it <= 2
+
+// What any tab may do to the save. The browser's own settings can clear it.
+type Deed = find(FewRelics) | rewind(FewRelics) | walk | link(FewGlaciers) | next | clear | reload
+
+// It returns whether that ended the game.
+fn play(edit journal: Journal, deed: Deed) -> Bool {
+  change: Change = match deed {
+    :find(i) => :reach(i, [Relic.all[i]])
+    :rewind(i) => :trace(Relic.all[i], none)
+    :walk => :reach(9, [])
+    :link(number) => :move_on(:linked(number), true)
+    :next => :move_on(:next, true)
+    :clear => {
+      journal = Journal()
+      return true
+    }
+    :reload => {
+      journal = json.try_decode<Journal>(json.encode(journal)) else panic("it was just saved")
+      return false
+    }
+  }
+
+  apply(edit journal, journal.glacier, change)
+}
+
+test "a yes leaves the game that it was asked about and no other, whatever is done meanwhile" (
+  earlier: List<Deed>,
+  meanwhile: List<Deed>,
+  is_link: Bool,
+) {
+  var journal = from_save(Save { entries: [Entry { relic: :clog }] })
+  for deed in earlier + [:find(0)] { _ = play(edit journal, deed) }
+  from = journal.glacier
+  yes = Change.move_on(if is_link { :linked(100) } else { :next }, true)
+  destination = if is_link { 100 } else { from + 1 }
+
+  var has_ended = false
+  for deed in meanwhile {
+    if play(edit journal, deed) { has_ended = true }
+    var answered = copy journal
+    _ = apply(edit answered, from, yes)
+    expect answered == if has_ended { journal } else { Journal(glacier: destination) }
+  }
+}
+
 test "a save that repeats a find keeps it once, with its first guess" (
   listed: List<(FewRelics, Bool, u8)>,
 ) {
