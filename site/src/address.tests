@@ -206,6 +206,33 @@ test "a yes doesn't erase a game that another tab has begun meanwhile in the sam
   expect saved(other) == begun and (begun.glacier, begun.entries) == (42, [Entry { relic: :mug }])
 }
 
+test "a yes tells apart two games in one glacier that have gone just the same way" {
+  set_time_limit(5m)
+  asking = visit_with(none, address: "/?glacier=42")
+  find_the_mug(asking)
+  asked_about = saved(asking)
+  try_another(asking)
+  asking.hide()
+  other = visit_with(none, address: "/?glacier=42")
+  find_the_mug(other)
+  begun = saved(other)
+  expect Save { ..begun, mark: asked_about.mark } == asked_about
+  asking.show()
+  asking.click("Leave")
+  wait(1s)
+  expect saved(other) == begun
+}
+
+test "a yes leaves a game that couldn't be saved" {
+  set_time_limit(5m)
+  tab = visit_with(`{"glacier":42}`)
+  tab.set_storage_full(true)
+  find_the_mug(tab)
+  try_another(tab)
+  tab.click("Leave")
+  expect is_at_start_of(tab, 43)
+}
+
 test "a yes still leaves a game that another tab has only played on in" {
   set_time_limit(5m)
   asking = visit_with(with_clog, address: "/?glacier=58")

@@ -26,7 +26,7 @@ claim never uses Storage.set except [progress.record, chimes.toggle]
 
 // A notebook that has anything in it is only emptied after a yes.
 claim before progress.record(_, change) {
-  if change is :move_on(_, true) { dialog.confirm returned true }
+  if change is :move_on(_, some(_)) { dialog.confirm returned true }
 }
 
 // A rewind gives a find's year away, so it only begins once the journal has been told its guess.

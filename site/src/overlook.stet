@@ -94,6 +94,9 @@ fn move_on(to: Destination) {
 
   // This tab's notebook may be out of date, so only the save can say that there's nothing to lose.
   if progress.move_on(number, to) { return }
+
+  // Another tab may begin a new game while the question is open.
+  asked_about = progress.journal.game()
   is_sure = await dialog.confirm(
     "Leave this glacier?",
     detail: match to {
@@ -105,5 +108,5 @@ fn move_on(to: Destination) {
     is_destructive: true,
   )
 
-  if is_sure { _ = progress.move_on(number, to, is_agreed: true) }
+  if is_sure { _ = progress.move_on(number, to, given_up: asked_about) }
 }

@@ -2,9 +2,12 @@
 import storage
 import ./rules/expeditions { Expedition, Relic }
 import ./rules/glacier { GlacierNumber }
-import ./rules/journal { Change, Destination, Journal }
+import ./rules/journal { Change, Destination, Game, Journal }
 import ./rules/tins { Tin }
 import ./rules/wall { Chalk }
+
+// There are so many that two games won't draw the same one.
+const mark_count = 1_000_000_000_000_000
 
 live saved = storage.slot("journal", Journal())
 
@@ -20,7 +23,7 @@ pub fn has_uncovered(expedition: Expedition) -> Bool { @journal.tins.has(expedit
 
 // These say which glacier they mean, since another tab may have moved on to the next.
 pub fn reach(number: GlacierNumber, station: Int, in_sight: List<Relic>) {
-  _ = record(number, :reach(station, in_sight))
+  _ = record(number, :reach(station, in_sight, Random.below(mark_count)))
 }
 
 pub fn trace(number: GlacierNumber, relic: Relic, guess: Int?) {
@@ -32,8 +35,8 @@ pub fn cut(number: GlacierNumber, chalk: Chalk, buried: List<Tin>) -> Bool {
   not record(number, :cut(chalk, buried))
 }
 
-pub fn move_on(number: GlacierNumber, to: Destination, is_agreed: Bool = false) -> Bool {
-  record(number, :move_on(to, is_agreed))
+pub fn move_on(number: GlacierNumber, to: Destination, given_up: Game? = none) -> Bool {
+  record(number, :move_on(to, given_up))
 }
 
 // A claim in app.stet makes this the only way to change the save.

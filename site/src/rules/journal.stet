@@ -11,7 +11,8 @@ pub Entry is Json
 
 // `entries` are in the order of finding, and `walked` has each station that has been stood on.
 // `tins` has the parties whose tins have been uncovered, and `misses` counts the cuts since the
-// last.
+// last. `mark` is drawn at random with the first find. A game from before there were marks has
+// none.
 pub type Journal {
   pub readonly glacier: GlacierNumber = 1,
   pub readonly entries: List<Entry> = [],
@@ -20,6 +21,7 @@ pub type Journal {
   pub readonly tins: List<Expedition> = [],
   pub readonly cuts: Size = 0,
   pub readonly misses: Size = 0,
+  pub readonly mark: Int? = none,
 }
   claim lists_each_once(@entries)
   // Only the first guess counts, whatever is done to a journal.
@@ -43,6 +45,17 @@ spec fn keeps_its_finds(before: Journal, after: Journal) -> Bool {
 }
 
 pub fn Journal.new(glacier: GlacierNumber = 1) -> Journal { Journal { glacier } }
+
+// Tells one game from another, even in the same glacier.
+pub data Game { glacier: GlacierNumber, mark: Int? }
+
+// The game that moving on would give up. There's none until it has a find to lose.
+pub fn Journal.game(self) -> Game? {
+  claim (result is none) == @entries.is_empty()
+  claim if result is some(game) { game.glacier == @glacier and game.mark == @mark }
+
+  if @entries.is_empty() { none } else { Game { glacier: @glacier, mark: @mark } }
+}
 
 pub fn Journal.entry(self, relic: Relic) -> Entry? {
   claim if result is some(entry) { entry.relic == relic and @entries.has(entry) }
@@ -153,17 +166,18 @@ spec fn uncovers(journal: Journal, chalk: Chalk, buried: [Tin], party: Expeditio
 
 pub type Destination = next | linked(GlacierNumber)
 
-// Leaves a glacier for another, with an empty journal. It returns false, and stays, if there are
-// finds to lose and the person hasn't agreed to that, or if a link leads to this very glacier.
+// Leaves a glacier for another, with an empty journal. `given_up` is the game that the person has
+// agreed to lose, if they've been asked. It returns false, and stays, if that isn't just what would
+// be lost, or if a link leads to this very glacier.
 pub fn move_on(
   edit journal: Journal,
   from: GlacierNumber,
   to: Destination,
-  is_agreed: Bool,
+  given_up: Game?,
 ) -> Bool {
-  claim is_agreed or journal.entries == old journal.entries
+  claim given_up is not none or journal.entries == old journal.entries
   claim result == (journal.glacier != from)
-  spec may_leave = old journal.glacier == from and (is_agreed or old journal.entries.is_empty())
+  spec may_leave = old journal.glacier == from and old journal.game() == given_up
   claim journal == match to {
     :next if may_leave => Journal(glacier: if from == glacier_count { 1 } else { from + 1 })
     :linked(number) if may_leave and number != from => Journal(glacier: number)
@@ -174,7 +188,7 @@ pub fn move_on(
   claim if journal.glacier == old journal.glacier { journal == old journal }
 
   if journal.glacier != from { return true }
-  if to == :linked(from) or (not is_agreed and not journal.entries.is_empty()) { return false }
+  if to == :linked(from) or journal.game() != given_up { return false }
   journal = match to {
     :next => Journal(glacier: from % glacier_count + 1)
     :linked(number) => Journal(glacier: number)
@@ -184,10 +198,10 @@ pub fn move_on(
 }
 
 pub type Change =
-  | reach(station: Int, in_sight: List<Relic>)
+  | reach(station: Int, in_sight: List<Relic>, new_mark: Int)
   | trace(relic: Relic, guess: Int?)
   | cut(chalk: Chalk, buried: List<Tin>)
-  | move_on(to: Destination, is_agreed: Bool)
+  | move_on(to: Destination, given_up: Game?)
 
 // Makes a change that was asked for in one glacier, unless the journal is another's. It returns
 // whether the journal has left that glacier.
@@ -199,8 +213,21 @@ pub fn apply(edit journal: Journal, from: GlacierNumber, change: Change) -> Bool
   claim change is :move_on(_, _) or keeps_its_finds(old journal, journal)
   claim change is :move_on(_, _)
     or every station in old journal.walked { journal.walked.has(station) }
-  claim if change is :move_on(_, false) { journal.entries == old journal.entries }
+  claim if change is :move_on(_, none) { journal.entries == old journal.entries }
   claim result == (journal.glacier != from)
+
+  // A yes changes nothing but the game that it was given for, and that game stays the same one
+  // however it's played on. No other game turns into it, unless the very same mark is drawn again.
+  claim if change is :move_on(_, some(asked)) and old journal.game() != asked {
+    journal == old journal
+  }
+
+  claim change is :move_on(_, _)
+    or old journal.game() is none
+    or journal.game() == old journal.game()
+  claim if journal.game() is some(game) and old journal.game() != game {
+    change is :reach(_, _, new_mark) and game.mark == new_mark
+  }
 
   // Nothing but a cut uncovers a tin, and nothing but moving on takes one away.
   claim every party in journal.tins {
@@ -209,16 +236,19 @@ pub fn apply(edit journal: Journal, from: GlacierNumber, change: Change) -> Bool
   }
 
   claim change is :move_on(_, _) or every party in old journal.tins { journal.tins.has(party) }
-  claim if change is :reach(_, _) | :trace(_, _) {
+  claim if change is :reach(_, _, _) | :trace(_, _) {
     journal.cuts == old journal.cuts and journal.misses == old journal.misses
   }
 
   if journal.glacier != from { return true }
   match change {
-    :reach(station, in_sight) => journal.reach(station, in_sight)
+    :reach(station, in_sight, new_mark) => {
+      if journal.entries.is_empty() and not in_sight.is_empty() { journal.mark = new_mark }
+      journal.reach(station, in_sight)
+    }
     :trace(relic, guess) => journal.trace(relic, guess)
     :cut(chalk, buried) => journal.cut(chalk, buried)
-    :move_on(to, is_agreed) => return move_on(edit journal, from, to, is_agreed)
+    :move_on(to, given_up) => return move_on(edit journal, from, to, given_up)
   }
 
   false
@@ -233,6 +263,7 @@ pub data Save {
   tins: List<Expedition> = [],
   cuts: Size = 0,
   misses: Size = 0,
+  mark: Int? = none,
 }
 
 pub Save is Json
@@ -240,7 +271,7 @@ pub Save is Json
 // A find that's listed twice is kept once, with its first guess. Refusing such a save would throw
 // the whole game away.
 fn from_save(save: Save) -> Journal {
-  claim result.glacier == save.glacier
+  claim result.glacier == save.glacier and result.mark == save.mark
   claim result.station == save.station and result.walked == save.walked
   claim result.tins == save.tins and result.cuts == save.cuts and result.misses == save.misses
   claim if lists_each_once(save.entries) { result.entries == save.entries }
@@ -252,6 +283,7 @@ fn from_save(save: Save) -> Journal {
     tins: save.tins,
     cuts: save.cuts,
     misses: save.misses,
+    mark: save.mark,
   }
 
   for i, entry in save.entries {
@@ -277,6 +309,7 @@ pub Journal is StandIn {
       tins: @tins,
       cuts: @cuts,
       misses: @misses,
+      mark: @mark,
     }
   }
 

@@ -46,8 +46,8 @@ test "a link gives the journal that moving on in order does" {
   for number in 2..=glacier_count {
     var linked = Journal()
     linked.reach(5, [])
-    expect move_on(edit in_order, number - 1, :next, false)
-    expect move_on(edit linked, 1, :linked(number), false)
+    expect move_on(edit in_order, number - 1, :next, none)
+    expect move_on(edit linked, 1, :linked(number), none)
     expect linked == in_order and linked.glacier == number
   }
 }
@@ -56,10 +56,10 @@ test "a link only takes finds away with a yes, and never for the glacier that th
   var played = Journal(glacier: 42)
   played.reach(5, [:mug])
   var journal = copy played
-  expect not move_on(edit journal, 42, :linked(58), false) and journal == played
-  expect not move_on(edit journal, 42, :linked(42), true) and journal == played
-  expect move_on(edit journal, 41, :linked(58), true) and journal == played
-  expect move_on(edit journal, 42, :linked(58), true) and journal == Journal(glacier: 58)
+  expect not move_on(edit journal, 42, :linked(58), none) and journal == played
+  expect not move_on(edit journal, 42, :linked(42), played.game()) and journal == played
+  expect move_on(edit journal, 41, :linked(58), played.game()) and journal == played
+  expect move_on(edit journal, 42, :linked(58), played.game()) and journal == Journal(glacier: 58)
 }
 
 // With only three relics, a save often lists one twice.
@@ -72,13 +72,13 @@ type FewGlaciers = Int where 1 <= it <= 2
 type Deed = find(FewRelics) | rewind(FewRelics) | walk | link(FewGlaciers) | next | clear | reload
 
 // It returns whether that ended the game.
-fn play(edit journal: Journal, deed: Deed) -> Bool {
+fn play(edit journal: Journal, deed: Deed, new_mark: Int) -> Bool {
   change: Change = match deed {
-    :find(i) => :reach(i, [Relic.all[i]])
+    :find(i) => :reach(i, [Relic.all[i]], new_mark)
     :rewind(i) => :trace(Relic.all[i], none)
-    :walk => :reach(9, [])
-    :link(number) => :move_on(:linked(number), true)
-    :next => :move_on(:next, true)
+    :walk => :reach(9, [], new_mark)
+    :link(number) => :move_on(:linked(number), journal.game())
+    :next => :move_on(:next, journal.game())
     :clear => {
       journal = Journal()
       return true
@@ -98,14 +98,14 @@ test "a yes leaves the game that it was asked about and no other, whatever is do
   is_link: Bool,
 ) {
   var journal = from_save(Save { entries: [Entry { relic: :clog }] })
-  for deed in earlier + [:find(0)] { _ = play(edit journal, deed) }
+  for i, deed in earlier + [:find(0)] { _ = play(edit journal, deed, -1 - i) }
   from = journal.glacier
-  yes = Change.move_on(if is_link { :linked(100) } else { :next }, true)
+  yes = Change.move_on(if is_link { :linked(100) } else { :next }, journal.game())
   destination = if is_link { 100 } else { from + 1 }
 
   var has_ended = false
-  for deed in meanwhile {
-    if play(edit journal, deed) { has_ended = true }
+  for i, deed in meanwhile {
+    if play(edit journal, deed, i) { has_ended = true }
     var answered = copy journal
     _ = apply(edit answered, from, yes)
     expect answered == if has_ended { journal } else { Journal(glacier: destination) }
