@@ -234,3 +234,17 @@ test "a tap on the picture takes the focus from the year, as a click does, and a
   if each(true, false) { tap_at(tab, 60.0, 150.0) } else { click_at(tab, 60.0, 150.0) }
   expect not tab.is_focused("The year it was lost")
 }
+
+test "a finger that was down when another window changed the glacier doesn't spoil the next tap" {
+  set_time_limit(120s)
+  tab = open_touch_screen(Save {}, 800, 600)
+  tab.finger_down(css(canvas), 400.0, 400.0)
+  visit_with(saved(tab), address: "/?glacier=5").close()
+  expect tab.is_visible("Glacier 5 of 100")
+  tab.finger_up()
+  go_in(tab)
+  expect tab.texts(css(".along")) == ["103 m along"]
+  tap_at(tab, 600.0, 450.0)
+  wait(3s)
+  expect tab.texts(css(".along")) == ["111 m along"]
+}
