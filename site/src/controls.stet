@@ -125,6 +125,10 @@ fn place_under(event: PointerEvent) -> Vector? {
 // Any button but the main one is left to the browser, whose menu may swallow its release.
 pub fn press_pointer(event: PointerEvent) {
   if event.button != 0 { return }
+
+  // The first finger to come down has no others with it, even if their lifting went unheard.
+  is_first = browser.event_of(event.handle)?.as<browser.PointerEvent>()?.is_primary else false
+  if is_first { forget_pointers() }
   @pointers.press(event)
   @finds_at_press = progress.entries.size
   @is_pinch = @pointers.count() > 1
@@ -182,6 +186,9 @@ pub fn cancel_pointer(event: PointerEvent) {
   @pointers.cancel(event)
   travel.let_go()
 }
+
+// A new canvas doesn't hear the lifting of a finger that came down on the last.
+pub fn forget_pointers() { @pointers = gestures.Pointers.new() }
 
 pub fn turn_wheel(event: PointerEvent) {
   event.prevent_default()

@@ -24,7 +24,7 @@ pub view Scene() {
     id="glacier"
     role="img"
     aria-label="A slice through the glacier"
-    on.mount={await animate(element)}
+    on.mount={controls.forget_pointers(); await animate(element)}
     on.pointerdown={controls.press_pointer(event)}
     on.pointermove={controls.move_pointer(event)}
     on.pointerup={controls.lift_pointer(event)}
