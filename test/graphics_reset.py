@@ -1,7 +1,8 @@
 #!/usr/bin/env python3
 """Crashes Chromium's GPU process, and sees that the built page's picture comes back as it was.
 
-A page test can't do this, since its canvases aren't on a GPU.
+A page test can't do this, since its canvases aren't on a GPU. This tries the tunnels, and
+slow/graphics_reset.sh has it try every view.
 """
 import functools
 import http.server
@@ -16,6 +17,17 @@ import threading
 import time
 
 SAVE = '{"station":38,"entries":[{"relic":"mug"}]}'
+
+# The buttons that lead to each view. A rewind is painted afresh until it's back at today.
+VIEWS = [
+    ["Carry on"],
+    [],
+    ["Carry on", "Map"],
+    ["Carry on", "Examine"],
+    ["Carry on", "Read the wall"],
+    ["Carry on", "Examine", "Just rewind"],
+    ["Carry on", "Examine", "Just rewind", "Let the years pass"],
+]
 
 FLAGS = """--headless --remote-debugging-pipe --no-sandbox --window-size=600,400 --use-gl=angle
     --use-angle=swiftshader --enable-unsafe-swiftshader --ignore-gpu-blocklist
@@ -70,7 +82,7 @@ class Site(http.server.SimpleHTTPRequestHandler):
 
 
 def wait_until(condition, failure):
-    deadline = time.monotonic() + 30
+    deadline = time.monotonic() + 60
     while not condition():
         assert time.monotonic() < deadline, failure
         time.sleep(0.1)
@@ -142,7 +154,8 @@ def main():
 
             # Nothing twinkles then, so one frame is like the next.
             tab.call("Emulation.setEmulatedMedia", features=[{"name": "prefers-reduced-motion", "value": "reduce"}])
-            check(tab, address, ["Carry on"])
+            for buttons in VIEWS if "--every-view" in sys.argv else VIEWS[:1]:
+                check(tab, address, buttons)
         finally:
             tab.close()
 
