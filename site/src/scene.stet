@@ -24,7 +24,7 @@ pub view Scene() {
     id="glacier"
     role="img"
     aria-label="A slice through the glacier"
-    on.mount={controls.forget_pointers(); await animate(element)}
+    on.mount={await animate(element)}
     on.pointerdown={controls.press_pointer(event)}
     on.pointermove={controls.move_pointer(event)}
     on.pointerup={controls.lift_pointer(event)}
@@ -34,6 +34,7 @@ pub view Scene() {
 }
 
 fn animate(canvas: HTMLCanvasElement) {
+  controls.forget_pointers()
   pen = canvas.get_context("2d") else return
   light_pen = document.create_element("canvas").get_context("2d") else return
   var cache = Tiles(), pace = Pace {}

@@ -11,6 +11,11 @@ const side = 512.0
 
 data Tile { column: Int, row: Int, pen: Pen }
 
+// A browser may wipe any canvas, as it does when its graphics are reset. It resets the pen too, so
+// a painted tile's pen is left with a cap that isn't the default. Unlike `is_context_lost`, that
+// still tells afterward, which matters to a hidden tab, since it has no frames in which to ask.
+fn Tile.is_wiped(self) -> Bool { @pen.line_cap != :round }
+
 // `density` is the tiles' pixels to a meter, and `last_density` is the screen's at the last frame.
 pub type Tiles {
   painted: List<Tile> = [],
@@ -28,6 +33,7 @@ fn Tiles.discard(edit self, is_unwanted: fn(Tile) -> Bool) {
 
 // Covers the screen with tiles, and calls `paint` for each one that's missing.
 pub fn Tiles.cover(edit self, stage: Stage, paint: fn(Stage)) {
+  @discard(tile => tile.is_wiped())
   @follow_zoom(stage.camera.scale * stage.pixel_ratio)
   (camera, span) = (stage.camera, side / @density)
   (left, right) = (whole(camera.left() / span), whole(camera.right() / span))
@@ -78,6 +84,7 @@ fn Tiles.tile(edit self, stage: Stage, column: Int, row: Int, paint: fn(Stage)) 
   }
 
   paint(Stage { ..stage, pen, camera })
+  pen.line_cap = :round  // This is what `is_wiped` looks for.
   @painted.push(Tile { column, row, pen })
   Tile { column, row, pen }
 }
