@@ -81,6 +81,21 @@ test "a tap takes the chalk to that layer and the nearest meter, and it's drawn 
   expect chalk_reading(tab) == "262 m along, 10 layers above the ash of 1989"
 }
 
+test "a click in the sky, outside the ring, leaves the chalk where it is" {
+  set_time_limit(120s)
+  tab = read_wall_at(0)
+  press_times(tab, "down", 3)
+  press_times(tab, "-", 4)
+  wait(1s)
+  expect chalk_reading(tab) == "118 m along, 13 layers above the ash of 2010"
+  if each(true, false) { click_at(tab, 250.0, 20.0) } else { tap_at(tab, 250.0, 20.0) }
+  expect chalk_reading(tab) == "118 m along, 13 layers above the ash of 2010"
+
+  // This is sky too, but it's inside the ring.
+  click_at(tab, 250.0, 200.0)
+  expect chalk_reading(tab) == "118 m along, 16 layers above the ash of 2010"
+}
+
 test "a wall that's opened in the middle of a step is read from where that step ends" {
   set_time_limit(120s)
   tab = open_page(journal: Save { station: 875 })
