@@ -3,7 +3,6 @@
 import icons { Icon }
 import ./chimes
 import ./mode
-import ./paint/tools { whole }
 import ./progress
 import ./rewinding
 import ./rules/ash
@@ -26,10 +25,10 @@ pub fn begin() {
   mode.enter(:reading)
 }
 
-fn chalk_to(meters: Int, year: Int) {
+fn move_chalk(make_move: fn(edit Wall)) {
   before = @wall else return
   var moved = before
-  moved.move_chalk(world.glacier.ice, meters, year)
+  make_move(edit moved)
   if moved == before { return }
   (@wall, @has_missed) = (moved, false)
   travel.look_at(Vector.at(moved.chalk.place(world.glacier.ice)))
@@ -37,13 +36,17 @@ fn chalk_to(meters: Int, year: Int) {
 }
 
 pub fn chalk_at(place: Vector) {
-  chalk_to(whole(place.x.round()), world.glacier.ice.year_at(place.point()))
+  move_chalk(wall => wall.tap(world.glacier.ice, place.point()))
 }
 
 pub fn step(meters: Int, layers_up: Int) {
-  if @wall is some(wall) {
-    chalk_to(wall.chalk.meters + meters, wall.chalk.year + layers_up)
-  }
+  move_chalk(
+    wall => wall.move_chalk(
+      world.glacier.ice,
+      wall.chalk.meters + meters,
+      wall.chalk.year + layers_up,
+    )
+  )
 }
 
 // The journal judges the cut, since another tab may have changed what there is to find.

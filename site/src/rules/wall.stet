@@ -45,3 +45,19 @@ pub fn Wall.move_chalk(edit self, ice: Ice, meters: Int, year: Int) {
   wanted = Chalk { meters: WholeMeters.of(meters) else return, year: Year.of(year) else return }
   if can_reach(ice, @explorer, wanted) { @chalk = wanted }
 }
+
+// A tap asks for the layer that it's in, at the nearest meter. The sky counts as this year's layer.
+pub fn Wall.tap(edit self, ice: Ice, at: Point) {
+  // The chalk never moves for a tap outside its ring.
+  claim old @explorer.is_within(6500, at) or self == old self
+  claim every wanted: Chalk {
+    is_tapped = -500 <= at.x - wanted.meters * 1000 < 500 and wanted.year == ice.year_at(at)
+    if is_tapped and @explorer.is_within(6500, at) and can_reach(ice, @explorer, wanted) {
+      @chalk == wanted
+    }
+  }
+
+  claim @explorer == old @explorer and (@chalk == old @chalk or can_reach(ice, @explorer, @chalk))
+
+  @move_chalk(ice, (at.x + meter / 2).floor_div(meter), ice.year_at(at))
+}
