@@ -96,6 +96,36 @@ test "a click in the sky, outside the ring, leaves the chalk where it is" {
   expect chalk_reading(tab) == "118 m along, 16 layers above the ash of 2010"
 }
 
+// Zoomed right out, a meter is 26.72 pixels, and the explorer is in the middle of the view.
+test "all round the ring, a click just outside it does nothing, and one well inside moves the chalk" {
+  set_time_limit(120s)
+  tab = read_wall_at(each(0, 881))
+  press_times(tab, "-", 4)
+  wait(1s)
+  (middle, radius) = (Vector { x: 250.0, y: 300.0 }, 6.5 * 26.72)
+  ways = List.filled_by(16, i => Vector { x: (0.39 * F64(i)).cos(), y: (0.39 * F64(i)).sin() })
+  start = chalk_reading(tab)
+  for way in ways {
+    outside = middle + way * (radius + 2.0)
+    click_at(tab, outside.x, outside.y)
+    expect chalk_reading(tab) == start
+  }
+
+  inside = middle + ways[2] * (radius - 20.0)
+  click_at(tab, inside.x, inside.y)
+  expect chalk_reading(tab) != start
+
+  // The ring's dashes are paler than the ice just beyond them.
+  wait(1s)
+  dashes = List.filled_by(40, i => {
+    way = Vector { x: (1.0 + 0.02 * F64(i)).cos(), y: (1.0 + 0.02 * F64(i)).sin() }
+    (on, beyond) = (middle + way * radius, middle + way * (radius + 4.0))
+    tab.color_at(css(canvas), on.x, on.y).r - tab.color_at(css(canvas), beyond.x, beyond.y).r
+  })
+
+  expect dashes.count(paler => paler > 30) >= 10
+}
+
 test "a wall that's opened in the middle of a step is read from where that step ends" {
   set_time_limit(120s)
   tab = open_page(journal: Save { station: 875 })

@@ -59,5 +59,6 @@ pub fn Wall.tap(edit self, ice: Ice, at: Point) {
 
   claim @explorer == old @explorer and (@chalk == old @chalk or can_reach(ice, @explorer, @chalk))
 
+  if not @explorer.is_within(lamp_reach, at) { return }
   @move_chalk(ice, (at.x + meter / 2).floor_div(meter), ice.year_at(at))
 }
