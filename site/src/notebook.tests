@@ -1,6 +1,6 @@
 import json
 import test_tabs { becomes_true, css }
-import ./helpers { beside, open_overlook, open_page }
+import ./helpers { beside, open_overlook, open_page, visit_with }
 import ./rules/expeditions { Relic }
 import ./rules/journal { Entry, Save }
 
@@ -52,6 +52,24 @@ test "the ledger has each traced find's figures, and can be sorted by year" {
     "Enamel mug 1993 1993 37 m 21 m",
     "Chess knight 1995 – 35 m 17 m",
   ]
+}
+
+test "the ledger shows a guess that's no year as a blank, and the find stays traced" {
+  set_time_limit(120s)
+  (guess, shown) = each(
+    ("-9007199254740991", "–"),
+    ("1349", "–"),
+    ("2027", "–"),
+    ("1350", "1350"),
+    ("2026", "2026"),
+  )
+
+  saved = `{"station":38,"entries":[{"relic":"mug","is_traced":true,"guess":` + guess + "}]}"
+  tab = visit_with(saved)
+  tab.press("n")
+  tab.click("Ledger")
+  expect tab.texts(css("tbody tr")) == ["Enamel mug 1993 {shown} 37 m 21 m"]
+  expect tab.stored(:local, "journal") == saved
 }
 
 test "the notebook leads back to a find that was passed by" {
