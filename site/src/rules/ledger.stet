@@ -5,9 +5,10 @@ import ./finds { Find }
 import ./glacier { Glacier }
 import ./journal { Entry }
 import ./point { meter }
+import ./snow { Year }
 
 // `carried` and `depth` are in whole meters.
-pub data Line { find: Text, lost: Int, guess: Int?, carried: Int, depth: Int }
+pub data Line { find: Text, lost: Int, guess: Year?, carried: Int, depth: Int }
 pub Line is fields.Fields
 
 pub fn line_for(glacier: Glacier, find: Find, guess: Int?) -> Line {
