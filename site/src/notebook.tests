@@ -58,6 +58,7 @@ test "the ledger shows a guess that's no year as a blank, and the find stays tra
   set_time_limit(120s)
   (guess, shown) = each(
     ("-9007199254740991", "–"),
+    ("-9223372036854775808", "–"),
     ("1349", "–"),
     ("2027", "–"),
     ("1350", "1350"),

@@ -11,11 +11,21 @@ import ./snow { Year }
 pub data Line { find: Text, lost: Int, guess: Year?, carried: Int, depth: Int }
 pub Line is fields.Fields
 
+// A save that has been edited may hold any number as a guess, and one that's no year doesn't count.
+fn year_guessed(guess: Int?) -> Year? {
+  claim result == if guess is some(year) and 1350 <= year <= 2026 { guess } else { none }
+  claim never panics
+
+  Year.of(try guess)
+}
+
+expect year_guessed(Int.min_value()) is none
+
 pub fn line_for(glacier: Glacier, find: Find, guess: Int?) -> Line {
   Line {
     find: find.relic.heading(),
     lost: find.origin.year,
-    guess,
+    guess: year_guessed(guess),
     carried: (find.at.x - find.origin.along) / meter,
     depth: glacier.ice.depth_at(find.at) / meter,
   }

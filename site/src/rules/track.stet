@@ -38,11 +38,10 @@ pub proof fn a_rewind_retraces_the_flow(snow: Snow, today: Parcel, origin: Origi
 // Reads a year that someone has typed. Spaces round it don't matter.
 pub fn read_year(typed: Str) -> Year? { Year.of(try typed.trim().to_int()) }
 
-// A save that has been edited may hold any number as a guess, and one that's no year doesn't count.
-pub fn verdict(guess: Int?, truth: Year) -> Text {
+pub fn verdict(guess: Year?, truth: Year) -> Text {
   claim never panics
 
-  year = Year.of(guess else 0) else return "You didn't date it."
+  year = guess else return "You didn't date it."
   if year == truth { return "You dated it exactly." }
   error = (year - truth).abs().with_noun("year", "years")
   "You said {year}, which is {error} too {if year < truth { "early" } else { "late" }}."

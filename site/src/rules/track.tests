@@ -13,4 +13,3 @@ expect verdict(1993, 1993) == "You dated it exactly."
 expect verdict(1985, 1993) == "You said 1985, which is 8 years too early."
 expect verdict(1994, 1993) == "You said 1994, which is 1 year too late."
 expect verdict(none, 1993) == "You didn't date it."
-expect verdict(Int.min_value(), 1993) == "You didn't date it."
