@@ -3,7 +3,7 @@ import browser
 import url
 import ./rules/links
 
-// This has no query or fragment. It has the path, since the site may be served from a folder.
+// This has the path, and no query or fragment.
 pub fn of_page() -> Text { "{window.origin}{window.location.pathname}" }
 
 // Gives what the address has for a glacier's number, if anything. That's taken out of the address,
