@@ -95,8 +95,7 @@ task release_under_sheet {
   release_all()
 }
 
-// Where the latest touch began, if that was on the picture, or on the first screen that lies over
-// it.
+// Where the latest touch began, if that was on the picture. The first screen counts as part of it.
 var touch_target: Element? = none
 
 task watch_touches {
@@ -158,8 +157,7 @@ pub fn lift_pointer(event: PointerEvent) {
   travel.let_go()
   if not is_tap { return }
 
-  // The browser only does this for a click, which a finger doesn't send. It puts a phone's keyboard
-  // away.
+  // The click that was withheld would have moved the focus, which puts a phone's keyboard away.
   if event.touch or event.pen { document.active_element?.as<HTMLElement>()?.blur() }
   if place_under(event) is some(place) { tap(place) }
 }

@@ -11,9 +11,9 @@ const side = 512.0
 
 data Tile { column: Int, row: Int, pen: Pen }
 
-// A browser may wipe any canvas, as it does when its graphics are reset. It resets the pen too, so
-// a painted tile's pen is left with a cap that isn't the default. Unlike `is_context_lost`, that
-// still tells afterward, which matters to a hidden tab, since it has no frames in which to ask.
+// A browser may wipe any canvas, as it does when its graphics are reset. That resets the pen too,
+// so a painted tile's pen is left with a cap that isn't the default. Unlike `is_context_lost`, this
+// still tells once the canvas is back, which a hidden tab needs, since it has no frames meanwhile.
 fn Tile.is_wiped(self) -> Bool { @pen.line_cap != :round }
 
 // `density` is the tiles' pixels to a meter, and `last_density` is the screen's at the last frame.
