@@ -1,6 +1,8 @@
 import json
 import test_tabs { BrowserTab, becomes_true, css, wait }
-import ./helpers { beside, finished, go_in, visit_with }
+import ./helpers {
+  beside, finished, go_in, save_key, saved, saved_text, store_text, unread_text, visit_with,
+}
 import ./rules/expeditions { Expedition }
 import ./rules/journal { Entry, Save }
 
@@ -68,7 +70,7 @@ test "a first visit by a link that names no glacier says so, until a reload, and
   value = each("0", "101", "-1", "058", "5.5", "abc", "", "999999999999999999999999999999")
   tab = visit_with(none, address: "/?glacier={value}")
   expect tab.is_visible(bad_link) and is_at_start_of(tab, 1)
-  expect tab.stored(:local, "journal") is none
+  expect saved_text(tab) is none
   tab.click("Light the lamp")
   expect tab.is_visible("Read the wall")
   tab.reload()
@@ -83,11 +85,11 @@ test "an address with only other parameters isn't a link" {
 
 test "a link that names no glacier leaves the save as it was, even a damaged one" {
   set_time_limit(120s)
-  saved = each(played, `{"glacier":42}`, `{"glacier":42,"entr`)
+  text = each(played, `{"glacier":42}`, `{"glacier":42,"entr`)
   query = each("glacier", "glacier=%", "glacier=%2B58", "glacier=0&glacier=58")
-  tab = visit_with(saved, address: "/?{query}")
+  tab = visit_with(text, address: "/?{query}")
   expect tab.is_visible(bad_link) and not tab.is_visible(question) and tab.address() == "/"
-  expect tab.stored(:local, "journal") == saved and tab.stored_keys(:local) == ["journal"]
+  expect saved_text(tab) == text and tab.stored_keys(:local) == [save_key]
 }
 
 test "the ending speaks of a bad link too, and the next glacier doesn't" {
@@ -102,7 +104,7 @@ test "the ending speaks of a bad link too, and the next glacier doesn't" {
 test "a link asks before it empties a notebook, and anything but a yes keeps the game" {
   set_time_limit(120s)
   tab = visit_with(played, address: "/?glacier=58")
-  expect tab.is_visible(question) and tab.stored(:local, "journal") == played
+  expect tab.is_visible(question) and saved_text(tab) == played
   expect tab.has_text(css("dialog"), "leads to glacier 58. Your finds in glacier 42 will be lost")
   match each("stay", "escape", "enter", "reload") {
     "stay" => tab.click("Stay")
@@ -112,7 +114,7 @@ test "a link asks before it empties a notebook, and anything but a yes keeps the
 
   expect not tab.is_visible(question) and not tab.is_visible(bad_link) and tab.address() == "/"
   expect tab.is_visible("Glacier 42 of 100") and tab.is_focused("Carry on")
-  expect tab.stored(:local, "journal") == played
+  expect saved_text(tab) == played
 }
 
 test "after a yes, a link starts its glacier with nothing of the last" {
@@ -120,15 +122,15 @@ test "after a yes, a link starts its glacier with nothing of the last" {
   tab = visit_with(played, address: "/?glacier=58")
   tab.click("Leave")
   expect is_at_start_of(tab, 58)
-  expect tab.stored(:local, "journal") == json.encode(Save { glacier: 58 })
+  expect saved_text(tab) == json.encode(Save { glacier: 58 })
   expect place_once_lit(tab) == "6 m down, 155 m along"
 }
 
 test "a link to the glacier that's being played carries on there, and asks nothing" {
-  (saved, button) = each((played, "Carry on"), (`{"glacier":42,"station":30}`, "Light the lamp"))
-  tab = visit_with(saved, address: "/?glacier=42")
+  (text, button) = each((played, "Carry on"), (`{"glacier":42,"station":30}`, "Light the lamp"))
+  tab = visit_with(text, address: "/?glacier=42")
   expect tab.is_visible(button) and not tab.is_visible(question) and tab.address() == "/"
-  expect tab.stored(:local, "journal") == saved
+  expect saved_text(tab) == text
 }
 
 test "a yes to a link doesn't erase a game that another tab has begun meanwhile" {
@@ -136,11 +138,11 @@ test "a yes to a link doesn't erase a game that another tab has begun meanwhile"
   tab = visit_with(played, address: "/?glacier=58")
   number = each(43, 58)
   begun = json.encode(beside(:axe, number: number))
-  tab.store(:local, "journal", begun, is_heard: each(true, false))
+  store_text(tab, begun, is_heard: each(true, false))
   wait(1s)
   tab.click("Leave")
   wait(1s)
-  expect tab.stored(:local, "journal") == begun
+  expect saved_text(tab) == begun
   expect tab.is_visible("Glacier {number} of 100") and tab.is_visible("Carry on")
 }
 
@@ -149,17 +151,17 @@ test "a tab that's exploring follows a link that's opened in another" {
   first = visit_with(none)
   go_in(first)
   first.key_down("right")
-  second = visit_with(first.stored(:local, "journal"), address: "/?glacier=58")
+  second = visit_with(saved_text(first), address: "/?glacier=58")
   wait(2s)
   expect is_at_start_of(first, 58) and is_at_start_of(second, 58)
-  expect first.stored(:local, "journal") == json.encode(Save { glacier: 58 })
+  expect saved_text(first) == json.encode(Save { glacier: 58 })
 }
 
 test "a link that replaces a damaged save says so, and keeps the old text" {
   damaged = `{"glacier":42,"entr`
   tab = visit_with(damaged, address: "/?glacier=58")
   expect is_at_start_of(tab, 58) and tab.is_visible(apology)
-  expect tab.stored(:local, "journal.unread") == damaged
+  expect unread_text(tab) == damaged
   tab.reload()
   expect is_at_start_of(tab, 58) and not tab.is_visible(apology)
 }
@@ -171,10 +173,6 @@ test "a link is followed when nothing can be saved" {
   tab.visit("/?glacier=58")
   expect is_at_start_of(tab, 58)
   expect place_once_lit(tab) == "6 m down, 155 m along"
-}
-
-fn saved(tab: BrowserTab) -> Save {
-  json.try_decode<Save>(tab.stored(:local, "journal") else "") else panic("the save can be read")
 }
 
 fn find_the_mug(tab: BrowserTab) {

@@ -1,5 +1,5 @@
 import test_tabs { css, wait }
-import ./helpers { beside, canvas, click_at, depth, open_page, reload }
+import ./helpers { beside, canvas, click_at, depth, open_page, reload, store_text }
 import ./rules/journal { Save }
 
 with test_tabs
@@ -71,7 +71,7 @@ test "the explorer stops at the first find, and is still there after a reload" {
 test "a saved place that isn't in the tunnels gives way to the entrance" {
   set_time_limit(120s)
   tab = open_page()
-  tab.store(:local, "journal", `{"glacier":1,"entries":[],"station":99999,"walked":[-4,99999]}`)
+  store_text(tab, `{"glacier":1,"entries":[],"station":99999,"walked":[-4,99999]}`)
   reload(tab)
   expect tab.is_visible("Ice from after 2010")
 }

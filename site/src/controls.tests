@@ -1,7 +1,8 @@
 import json
 import test_tabs { BoundingBox, BrowserTab, becomes_true, css, open_tab, wait }
 import ./helpers {
-  beside, canvas, click_at, finished, go_in, open_overlook, open_page, pinch, tap_at, visit_with,
+  beside, canvas, click_at, finished, go_in, open_overlook, open_page, pinch, saved, saved_text,
+  store, store_text, tap_at, visit_with,
 }
 import ./rules/expeditions { Expedition }
 import ./rules/journal { Entry, Save }
@@ -22,8 +23,6 @@ test "letting go of one of two held keys doesn't carry the explorer past a find"
   expect tab.is_visible("Examine")
 }
 
-fn saved(tab: BrowserTab) -> Text? { tab.stored(:local, "journal") }
-
 type Interruption = find | escape | map | help
 
 test "whatever stopped the explorer, it takes a new press of a key to set them off again" {
@@ -42,17 +41,17 @@ test "whatever stopped the explorer, it takes a new press of a key to set them o
   }
 
   wait(1s)
-  stopped_at = saved(tab)
+  stopped_at = saved_text(tab)
   for key in [first, second] {
     tab.key_repeat(key)
     tab.key_up(key)
     wait(1s)
-    expect saved(tab) == stopped_at
+    expect saved_text(tab) == stopped_at
   }
 
   tab.key_down("right")
   wait(1s)
-  expect saved(tab) != stopped_at
+  expect saved_text(tab) != stopped_at
 }
 
 test "letting go of one of two held keys steers by the other" {
@@ -63,7 +62,7 @@ test "letting go of one of two held keys steers by the other" {
   expect becomes_true(5s, () => tab.is_visible("Examine"))
 }
 
-fn station(tab: BrowserTab) -> Int? { json.try_decode<Save>(try saved(tab))?.station }
+fn station(tab: BrowserTab) -> Int? { saved(tab).station }
 
 test "Down and Left take the short branches to the spectacles and the camera, and stop there" {
   set_time_limit(120s)
@@ -92,13 +91,13 @@ test "wherever a click on the picture does something, a right click does nothing
   tab = open_page(journal: beside(:mug))
   if each(none, some("Map"), some("Examine")) is some(button) { tab.click(button) }
   wait(3s)
-  before = (tab.screen(), saved(tab))
+  before = (tab.screen(), saved_text(tab))
   right_click_at(tab, 60.0, 150.0)
   wait(2s)
-  expect (tab.screen(), saved(tab)) == before
+  expect (tab.screen(), saved_text(tab)) == before
   click_at(tab, 60.0, 150.0)
   wait(2s)
-  expect (tab.screen(), saved(tab)) != before
+  expect (tab.screen(), saved_text(tab)) != before
 }
 
 fn open_touch_screen(journal: Save, width: Int, height: Int) -> BrowserTab {
@@ -114,7 +113,7 @@ test "a tap on a find doesn't press the button that rewinds it, and a second tap
   tab = open_touch_screen(found, 712, 1138)
   tap_at(tab, 540.0, 699.0)
   wait(1s)
-  expect tab.is_visible("Just rewind") and saved(tab) == json.encode(found)
+  expect tab.is_visible("Just rewind") and saved_text(tab) == json.encode(found)
   tab.type("The year it was lost", "1924")
   tab.tap("Rewind to check")
   tab.tap("Skip to the surface")
@@ -158,7 +157,7 @@ table Arrival  | from: Str  | by: Str {
 }
 
 fn begin_before(tab: BrowserTab, arrival: Arrival) {
-  tab.store(:local, "journal", json.encode(beside(:mug)))
+  store(tab, beside(:mug))
   tab.reload()
   for key in arrival.from.split(' ') {
     if key != "" { tab.press(key) }
@@ -169,7 +168,7 @@ fn begin_before(tab: BrowserTab, arrival: Arrival) {
 
 fn bring(tab: BrowserTab, arrival: Arrival) {
   if arrival.by != "save" { return tab.press(arrival.by) }
-  tab.store(:local, "journal", json.encode(Save { glacier: 5, entries: finished(Expedition.all) }))
+  store(tab, Save { glacier: 5, entries: finished(Expedition.all) })
 }
 
 // The middle of each control that the arrival puts where there was only the picture.
@@ -207,7 +206,7 @@ fn after_press(
   bring(tab, arrival)
   if is_finger { tab.finger_up() } else { tab.pointer_up() }
   wait(500ms)
-  (tab.screen(), saved(tab), tab.count(css("input:focus")))
+  (tab.screen(), saved_text(tab), tab.count(css("input:focus")))
 }
 
 test "whatever control appears under a finger, its tap does just what a mouse's click does" {
@@ -270,7 +269,7 @@ fn walks_after(upset: Upset, fingers: Int) -> List<Int?> {
   }
 
   match upset {
-    :new_glacier | :new_glacier_and_thumb => tab.store(:local, "journal", `{"glacier":5}`)
+    :new_glacier | :new_glacier_and_thumb => store_text(tab, `{"glacier":5}`)
     :notebook | :question => tab.press("n")
     :wall => tab.press("r")
     :hidden => {

@@ -7,14 +7,34 @@ import ./rules/glacier { Glacier, GlacierNumber }
 import ./rules/journal { Entry, Save }
 
 pub const canvas = "#glacier"
+pub const save_key = "journal"
+
+// The save just as the browser has it, which may be missing or damaged.
+pub fn saved_text(tab: BrowserTab) -> Text? { tab.stored(:local, save_key) }
+
+pub fn saved(tab: BrowserTab) -> Save {
+  json.try_decode<Save>(saved_text(tab) else "") else panic("the save can be read")
+}
+
+// What has been kept of a save that couldn't be read.
+pub fn unread_text(tab: BrowserTab) -> Text? { tab.stored(:local, "{save_key}.unread") }
+
+// The page takes these for another tab's saves. One that's frozen in the background doesn't hear.
+pub fn store_text(tab: BrowserTab, text: Str?, is_heard: Bool = true) {
+  tab.store(:local, save_key, text, is_heard: is_heard)
+}
+
+pub fn store(tab: BrowserTab, save: Save, is_heard: Bool = true) {
+  store_text(tab, json.encode(save), is_heard: is_heard)
+}
 
 // Frames are slow to paint without a GPU, so these tests ask for few of them.
-pub fn visit_with(saved: Str?, has_touch_screen: Bool = false, address: Str = "/") -> BrowserTab {
+pub fn visit_with(text: Str?, has_touch_screen: Bool = false, address: Str = "/") -> BrowserTab {
   tab = open_blank_tab()
   if has_touch_screen { tab.add_touch_screen() }
   tab.resize(900, 600)
   tab.set_frame_rate(2)
-  tab.store(:local, "journal", saved)
+  store_text(tab, text)
   tab.visit(address)
   tab
 }

@@ -1,6 +1,5 @@
-import json
 import test_tabs { becomes_true, css }
-import ./helpers { beside, open_overlook, open_page, visit_with }
+import ./helpers { beside, open_overlook, open_page, saved, saved_text, visit_with }
 import ./rules/expeditions { Relic }
 import ./rules/journal { Entry, Save }
 
@@ -65,12 +64,12 @@ test "the ledger shows a guess that's no year as a blank, and the find stays tra
     ("2026", "2026"),
   )
 
-  saved = `{"station":38,"entries":[{"relic":"mug","is_traced":true,"guess":` + guess + "}]}"
-  tab = visit_with(saved)
+  text = `{"station":38,"entries":[{"relic":"mug","is_traced":true,"guess":` + guess + "}]}"
+  tab = visit_with(text)
   tab.press("n")
   tab.click("Ledger")
   expect tab.texts(css("tbody tr")) == ["Enamel mug 1993 {shown} 37 m 21 m"]
-  expect tab.stored(:local, "journal") == saved
+  expect saved_text(tab) == text
 }
 
 test "the notebook leads back to a find that was passed by" {
@@ -105,7 +104,7 @@ test "the notebook rewinds each traced find again, from anywhere, and changes no
     expect becomes_true(2s, () => tab.is_visible("Let the years pass"))
   }
 
-  expect json.try_decode<Save>(tab.stored(:local, "journal") else "")?.entries == all_traced
+  expect saved(tab).entries == all_traced
 }
 
 test "the notebook doesn't offer to rewind what hasn't been dated" {

@@ -2,7 +2,7 @@
 // use the gramophone record, whose red label marks its very middle.
 import json
 import test_tabs { BrowserTab, TestColor, css, wait }
-import ./helpers { beside, canvas, click_at, finished, open_page, reload }
+import ./helpers { beside, canvas, click_at, finished, open_page, reload, saved, saved_text, store }
 import ./paint/tools { whole }
 import ./rules/expeditions { Expedition }
 import ./rules/flow { Origin, Parcel }
@@ -108,12 +108,12 @@ test "in the tunnels, a thing glints in its place, then has a hint through it, a
 
   bare = reds_round(tab, aside)
   camera_traced = Save { ..found, entries: [Entry { relic: :camera, is_traced: true }] }
-  tab.store(:local, "journal", json.encode(camera_traced))
+  store(tab, camera_traced)
   wait(1s)
   hinted = reds_round(tab, aside)
   expect hinted[1] > bare[1] + 20 and (hinted[0], hinted[2]) == (bare[0], bare[2])
 
-  tab.store(:local, "journal", json.encode(found))
+  store(tab, found)
   wait(1s)
   expect is_at(middle_of(tab, place, xy(8.0, 8.0), is_label), place)
 }
@@ -257,7 +257,7 @@ test "they appear no sooner when the years pass by themselves" {
 // The colors at the place of each of a find's companions, with these entries for them.
 fn colors_with(tab: BrowserTab, rewound: Relic, others: List<Entry>, year: Int) -> List<TestColor> {
   entries = others + [Entry { relic: rewound, is_traced: true }]
-  tab.store(:local, "journal", json.encode(Save { entries }))
+  store(tab, Save { entries })
   slide_to(tab, year)
   rewound.expedition.relics().filter(relic => relic != rewound).map(relic => {
     place = pixel_in_first(relic, F64(year))
@@ -329,7 +329,7 @@ test "an uncovered tin is drawn in its place in the wall, on the map and on the 
   expect is_station_orange(tab.color_at(css(canvas), in_wall.x, in_wall.y))
 
   // The explorer's dot would cover it on the map.
-  tab.store(:local, "journal", json.encode(Save { ..kestrel_uncovered, station: 9 }))
+  store(tab, Save { ..kestrel_uncovered, station: 9 })
   reload(tab)
   tab.click("Map")
   wait(1s)
@@ -356,7 +356,7 @@ test "the notebook rewinds a tin again, through its layer to the meter on its pa
     expect is_at(middle_of(tab, label, xy(18.0, 9.0), is_station_orange), label)
   }
 
-  expect tab.stored(:local, "journal") == json.encode(kestrel_uncovered)
+  expect saved_text(tab) == json.encode(kestrel_uncovered)
 }
 
 // Ice is blue, even in the lamplight, and ash is dark. A glint, and this party's hint or tin, are
@@ -369,9 +369,9 @@ test "a buried tin shows nowhere, with or without its page, and nothing stops th
   tab.key_down("right")
   wait(2s)
   tab.key_up("right")
-  expect json.try_decode<Save>(tab.stored(:local, "journal") else "")?.walked.has(884) == true
+  expect saved(tab).walked.has(884)
 
-  tab.store(:local, "journal", json.encode(save))
+  store(tab, save)
   reload(tab)
   is_uncovered = not save.tins.is_empty()
   expect tab.count(css(".chart .tin")) == save.tins.size and tab.count(css(".chart .clue")) == 0

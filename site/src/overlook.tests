@@ -1,6 +1,8 @@
 import json
 import test_tabs { BrowserTab, TestColor, becomes_true, css, wait }
-import ./helpers { beside, canvas, finished, open_overlook, open_page }
+import ./helpers {
+  beside, canvas, finished, open_overlook, open_page, saved_text, store, store_text,
+}
 import ./rules/expeditions { Expedition, Relic }
 import ./rules/journal { Entry, Save }
 
@@ -66,10 +68,10 @@ test "a tab that's walking follows another tab to a new glacier, and takes nothi
   set_time_limit(120s)
   tab = open_page(journal: Save { ..beside(:mug), station: 890 })
   tab.click("Follow the water")
-  tab.store(:local, "journal", json.encode(Save { glacier: 21 }), is_heard: each(true, false))
+  store(tab, Save { glacier: 21 }, is_heard: each(true, false))
   expect becomes_true(5s, () => tab.is_visible("Light the lamp"))
   wait(2s)
-  expect tab.stored(:local, "journal") == json.encode(Save { glacier: 21 })
+  expect saved_text(tab) == json.encode(Save { glacier: 21 })
 }
 
 test "two tabs that explore at once keep each other's finds" {
@@ -89,11 +91,11 @@ test "agreeing to leave one glacier doesn't erase the next, which another tab ha
   tab.click("Notebook")
   tab.click("Try another glacier")
   begun = json.encode(Save { glacier: 2, entries: [Entry { relic: :axe }] })
-  tab.store(:local, "journal", begun, is_heard: each(true, false))
+  store_text(tab, begun, is_heard: each(true, false))
   wait(1s)
   tab.click("Leave")
   wait(1s)
-  expect tab.stored(:local, "journal") == begun and tab.is_visible("Carry on")
+  expect saved_text(tab) == begun and tab.is_visible("Carry on")
 }
 
 // A tab that has been frozen in the background misses what the others save.
@@ -102,11 +104,11 @@ test "a tab whose notebook looks empty still asks before it erases another tab's
   tab = open_page()
   tab.click("Notebook")
   played = json.encode(Save { entries: [Entry { relic: :mug, is_traced: true, guess: 1993 }] })
-  tab.store(:local, "journal", played, is_heard: false)
+  store_text(tab, played, is_heard: false)
   tab.click("Try another glacier")
-  expect tab.stored(:local, "journal") == played
+  expect saved_text(tab) == played
   tab.click("Stay")
-  expect tab.stored(:local, "journal") == played
+  expect saved_text(tab) == played
   expect tab.texts(css(".score")) == ["1 of 20 traced, and 1 dated exactly"]
 }
 
@@ -119,7 +121,7 @@ test "none of the last glacier's ice is left in the picture of the next" {
   set_time_limit(120s)
   tab = open_overlook()
   first = sample_ice(tab)
-  tab.store(:local, "journal", json.encode(Save { glacier: 2 }))
+  store(tab, Save { glacier: 2 })
   second = sample_ice(tab)
   tab.reload()
   expect second != first and second == sample_ice(tab)

@@ -1,13 +1,16 @@
 import json
 import test_tabs { BrowserTab, css, wait }
-import ./helpers { beside, depth, open_overlook, open_page, reload, visit_with }
+import ./helpers {
+  beside, depth, open_overlook, open_page, reload, saved_text, store, store_text, unread_text,
+  visit_with,
+}
 import ./rules/journal { Entry, Save }
 
 with test_tabs
 
 fn open_save(text: Str) -> BrowserTab {
   tab = open_page()
-  tab.store(:local, "journal", text)
+  store_text(tab, text)
   reload(tab)
   tab
 }
@@ -59,7 +62,7 @@ test "whatever is wrong with a save, each visit says so until the new game is sa
   tab.click("Notebook")
   expect tab.is_visible("Glacier 1 of 100")
   tab.reload()
-  expect tab.is_visible(apology) and tab.stored(:local, "journal") == text
+  expect tab.is_visible(apology) and saved_text(tab) == text
 
   tab.click("Light the lamp")
   tab.key_down("right")
@@ -67,7 +70,7 @@ test "whatever is wrong with a save, each visit says so until the new game is sa
   tab.key_up("right")
   tab.reload()
   expect tab.is_visible("Light the lamp") and not tab.is_visible(apology)
-  expect tab.stored(:local, "journal.unread") == text
+  expect unread_text(tab) == text
 }
 
 test "nothing is said when there's no save, or when it loads" {
@@ -90,7 +93,7 @@ test "it's said again if the new game couldn't be saved" {
   wait(1s)
   tab.key_up("right")
   tab.reload()
-  expect tab.is_visible(apology) and tab.stored(:local, "journal") == cut_short
+  expect tab.is_visible(apology) and saved_text(tab) == cut_short
 }
 
 test "the sentence is whole, and clear of the rest, on a phone held either way" {
@@ -110,16 +113,16 @@ test "the sentence is whole, and clear of the rest, on a phone held either way" 
 test "a tab whose save is damaged as it plays keeps its game, and saves that again" {
   set_time_limit(120s)
   tab = open_page(journal: Save { glacier: 42 })
-  tab.store(:local, "journal", cut_short, is_heard: each(true, false))
+  store_text(tab, cut_short, is_heard: each(true, false))
   tab.key_down("right")
   wait(1s)
-  expect tab.stored(:local, "journal")?.starts_with(`{"glacier":42,"entries":`) == true
-  expect tab.stored(:local, "journal.unread") == cut_short
+  expect saved_text(tab)?.starts_with(`{"glacier":42,"entries":`) == true
+  expect unread_text(tab) == cut_short
 }
 
 test "a first screen that still has its game doesn't call it a new one" {
   tab = open_overlook(journal: beside(:mug))
-  tab.store(:local, "journal", cut_short)
+  store_text(tab, cut_short)
   wait(1s)
   expect tab.is_visible("Carry on") and not tab.is_visible(apology)
 }
@@ -146,7 +149,7 @@ test "nothing that's done in an earlier or a later glacier changes the save of a
     :walk => {}
   }
 
-  tab.store(:local, "journal", json.encode(elsewhere), is_heard: false)
+  store(tab, elsewhere, is_heard: false)
   match deed {
     :guess => tab.press("enter")
     :rewind_again => tab.click("Rewind the teapot again")
@@ -155,5 +158,5 @@ test "nothing that's done in an earlier or a later glacier changes the save of a
   }
 
   wait(1s)
-  expect tab.stored(:local, "journal") == json.encode(elsewhere) and tab.is_visible("Carry on")
+  expect saved_text(tab) == json.encode(elsewhere) and tab.is_visible("Carry on")
 }

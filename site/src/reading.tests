@@ -2,7 +2,7 @@ import json
 import test_tabs { BrowserTab, css, wait }
 import ./helpers {
   canvas, chalk_reading, click_at, finished, open_overlook, open_page, pinch, press_times, reload,
-  tap_at, visit_with,
+  saved, saved_text, store, tap_at, visit_with,
 }
 import ./rules/expeditions { Expedition, Relic }
 import ./rules/glacier { Glacier }
@@ -51,7 +51,7 @@ test "each button and each arrow moves the chalk its own way, and leaves the exp
 
   wait(1s)
   tab.press("escape")
-  expect tab.stored(:local, "journal") == json.encode(Save { station: 881 })
+  expect saved_text(tab) == json.encode(Save { station: 881 })
   expect tab.is_visible("Read the wall")
 }
 
@@ -158,13 +158,9 @@ test "the chalk stays in view, and above the panel, while the camera is still ca
   expect above_panel.any(color => (color.r, color.g, color.b) == (255, 213, 126))
 }
 
-fn saved(tab: BrowserTab) -> Save {
-  json.try_decode<Save>(tab.stored(:local, "journal") else "") else panic("the save can be read")
-}
-
 // Spares a test the walk.
 fn go_to(tab: BrowserTab, station: Int) {
-  tab.store(:local, "journal", json.encode(Save { ..saved(tab), station }))
+  store(tab, Save { ..saved(tab), station })
   tab.reload()
   tab.press("escape")
 }
@@ -202,7 +198,7 @@ test "there's no cutting until a party's fourth thing has been traced" {
   tab = open_page(journal: Save { ..kestrel_sought, entries })
   tab.press("r")
   expect not tab.is_visible("Cut here")
-  tab.store(:local, "journal", json.encode(kestrel_sought))
+  store(tab, kestrel_sought)
   expect tab.is_visible("Cut here")
 }
 
@@ -262,7 +258,7 @@ test "a cut at a tin whose page hasn't been earned is a miss like any other" {
   cut_for(tab, :ascent)
   expect tab.texts(css(".miss")) == ["You find nothing."] and saved(tab).misses == 1
   both = Save { ..saved(tab), entries: finished([:station, :ascent]) }
-  tab.store(:local, "journal", json.encode(both))
+  store(tab, both)
   tab.click("Cut here")
   expect noted(tab) == ["1 of 5 tins, in 2 cuts"] and saved(tab).tins == [:ascent]
 }
@@ -379,7 +375,7 @@ test "a cut is judged by the newest save, whatever this tab has heard" {
     (Save { ..two_pages, glacier: 2 }, Save { ..two_pages, glacier: 2 }),
   )
 
-  tab.store(:local, "journal", json.encode(newest), is_heard: false)
+  store(tab, newest, is_heard: false)
   tab.click("Cut here")
   expect saved(tab) == expected and tab.is_visible("Buried tin") == (newest.glacier == 1)
 }

@@ -1,6 +1,6 @@
 import json
 import test_tabs { BrowserTab, css, open_blank_tab, wait }
-import ./helpers { beside, finished, go_in, open_overlook, open_page, visit_with }
+import ./helpers { beside, finished, go_in, open_overlook, saved, store, visit_with }
 import ./rules/expeditions { Expedition, Relic }
 import ./rules/journal { Save }
 
@@ -18,12 +18,8 @@ Refuser is Copier {
 // Puts the explorer beside a thing, in the game that's saved, and has them rewind it. It gives the
 // year in which the rewind ends.
 fn trace_thing(tab: BrowserTab, relic: Relic) -> Text {
-  save = json.try_decode<Save>(tab.stored(:local, "journal") else "") else panic("it was saved")
-  tab.store(
-    :local,
-    "journal",
-    json.encode(beside(relic, earlier: save.entries, number: save.glacier)),
-  )
+  save = saved(tab)
+  store(tab, beside(relic, earlier: save.entries, number: save.glacier))
   tab.reload()
   go_in(tab)
   tab.click("Examine")
@@ -80,7 +76,7 @@ test "what was said of one glacier's link isn't said of another's" {
   tab = open_overlook(journal: ended)
   tab.click("Copy link")
   expect tab.is_visible("Link copied.")
-  tab.store(:local, "journal", json.encode(Save { ..ended, glacier: 7 }))
+  store(tab, Save { ..ended, glacier: 7 })
   wait(1s)
   expect not tab.is_visible("Link copied.")
   tab.click("Copy link")
@@ -101,8 +97,8 @@ fn expect_to_fit(tab: BrowserTab, parts: Str, width: Int, height: Int) {
 const overlook_parts = ".overlook :is(h1, p, button)"
 const footer_parts = ".notebook > footer :is(small, p, button)"
 
-fn open_on_phone(saved: Str, address: Str, width: Int, height: Int) -> BrowserTab {
-  tab = visit_with(saved, has_touch_screen: true, address: address)
+fn open_on_phone(text: Str, address: Str, width: Int, height: Int) -> BrowserTab {
+  tab = visit_with(text, has_touch_screen: true, address: address)
   tab.set_reduced_motion(true)
   tab.resize(width, height)
   tab
