@@ -1,7 +1,8 @@
 import json
 import test_tabs { BrowserTab, becomes_true, css, wait }
 import ./helpers {
-  beside, finished, go_in, save_key, saved, saved_text, store_text, unread_text, visit_with,
+  apology, beside, finished, go_in, save_key, saved, saved_text, store_text, unread_text,
+  visit_with,
 }
 import ./rules/expeditions { Expedition }
 import ./rules/journal { Entry, Save }
@@ -10,7 +11,6 @@ with test_tabs
 
 const bad_link = "That link doesn't name a glacier."
 const question = "Leave this glacier?"
-const apology = "Your saved game couldn't be read, so this is a new one."
 
 const played = json.encode(Save {
   glacier: 42,

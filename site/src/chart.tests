@@ -1,5 +1,5 @@
 import test_tabs { BrowserTab, becomes_true, css, wait }
-import ./helpers { beside, canvas, click_at, open_page }
+import ./helpers { beside, canvas, click_at, open_page, pixel_on_map }
 import ./rules/expeditions { Relic }
 import ./rules/glacier { Glacier }
 import ./rules/journal { Entry, Save }
@@ -12,16 +12,13 @@ const mug_traced = Save {
   station: 70,
 }
 
-// The map is 660 m across in 900 pixels, with its middle at a level of 75 m.
-fn on_map(x: F64, y: F64) -> (F64, F64) { (x * 900.0 / 660.0, 300.0 + (y - 75.0) * 900.0 / 660.0) }
-
 test "the map marks the cassette's place in its expedition's color, and a click walks there" {
   set_time_limit(120s)
   tab = open_page(journal: mug_traced)
   expect tab.count(css(".chart .clue")) == 3
   tab.click("Open the map")
   wait(4s)
-  (x, y) = on_map(307.5, 52.5)
+  Vector { x, y } = pixel_on_map(Vector { x: 307.5, y: 52.5 })
   mark = tab.color_at(css(canvas), x, y)
   expect mark.r > 230 and 130 < mark.g < 180 and mark.b < 130
 
@@ -36,7 +33,7 @@ test "the map shows no hint before anything is traced" {
   expect tab.count(css(".chart .clue")) == 0
   tab.click("Map")
   wait(4s)
-  (x, y) = on_map(307.5, 52.5)
+  Vector { x, y } = pixel_on_map(Vector { x: 307.5, y: 52.5 })
   expect tab.color_at(css(canvas), x, y).r < 200
   tab.click("Map")
   expect tab.is_visible("Examine")
@@ -55,8 +52,7 @@ test "the map has every hint, even if the rewind was left before they appeared i
   tab.click("Map")
   wait(4s)
   for relic in [Relic.clog, :lantern, :handbell] {
-    at = Vector.at(Glacier(1).find(relic).at)
-    (x, y) = on_map(at.x, at.y)
+    Vector { x, y } = pixel_on_map(Vector.at(Glacier(1).find(relic).at))
     mark = tab.color_at(css(canvas), x, y)
     expect mark.r > 190 and mark.g < 190 and mark.b > 240
   }
@@ -71,7 +67,8 @@ test "the map's ruler has a long tick at every 50 m, and a short one at every 10
   wait(1s)
   ice = Glacier(1).ice
   for (along, heights) in [(100, 2), (350, 2), (355, 0), (360, 1), (600, 2)] {
-    (x, y) = on_map(F64(along), to_meters(ice.column(along * meter).surface()))
+    surface = to_meters(ice.column(along * meter).surface())
+    Vector { x, y } = pixel_on_map(Vector { x: F64(along), y: surface })
     expect [4.0, 10.0].count(up => tab.color_at(css(canvas), x, y - up).g > 220) == heights
   }
 }

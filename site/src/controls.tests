@@ -1,8 +1,8 @@
 import json
 import test_tabs { BoundingBox, BrowserTab, becomes_true, css, open_tab, wait }
 import ./helpers {
-  beside, canvas, click_at, finished, go_in, open_overlook, open_page, pinch, saved, saved_text,
-  store, store_text, tap_at, visit_with,
+  beside, canvas, click_at, finished, go_in, open_page, pinch, saved, saved_text, store, store_text,
+  tap_at, visit_by_touch,
 }
 import ./rules/expeditions { Expedition }
 import ./rules/journal { Entry, Save }
@@ -100,17 +100,11 @@ test "wherever a click on the picture does something, a right click does nothing
   expect (tab.screen(), saved_text(tab)) != before
 }
 
-fn open_touch_screen(journal: Save, width: Int, height: Int) -> BrowserTab {
-  tab = open_overlook(journal: journal, has_touch_screen: true)
-  tab.resize(width, height)
-  go_in(tab)
-  tab
-}
-
 test "a tap on a find doesn't press the button that rewinds it, and a second tap does" {
   set_time_limit(120s)
   found = Save { glacier: 62, station: 615, entries: [Entry { relic: :record }] }
-  tab = open_touch_screen(found, 712, 1138)
+  tab = visit_by_touch(json.encode(found), 712, 1138)
+  go_in(tab)
   tap_at(tab, 540.0, 699.0)
   wait(1s)
   expect tab.is_visible("Just rewind") and saved_text(tab) == json.encode(found)
@@ -122,8 +116,7 @@ test "a tap on a find doesn't press the button that rewinds it, and a second tap
 
 test "a tap on a find doesn't press the button that closes it" {
   set_time_limit(120s)
-  tab = visit_with(none, has_touch_screen: true, address: "/?glacier=72")
-  tab.resize(375, 667)
+  tab = visit_by_touch(none, 375, 667, address: "/?glacier=72")
   go_in(tab)
   tab.tap("Follow the water")
   expect becomes_true(30s, () => tab.is_visible("Examine"))
@@ -136,7 +129,8 @@ test "a tap on a find doesn't press the button that closes it" {
 
 test "a tap on the map walks there, and doesn't read the wall" {
   set_time_limit(120s)
-  tab = open_touch_screen(Save {}, 844, 390)
+  tab = visit_by_touch(json.encode(Save {}), 844, 390)
+  go_in(tab)
   tab.tap("Map")
   wait(3s)
   tap_at(tab, 98.0, 100.0)
@@ -213,8 +207,7 @@ test "whatever control appears under a finger, its tap does just what a mouse's 
   set_time_limit(5m)
   arrival = Arrival.all[each(0..Arrival.all.size)]
   (width, height) = each((375, 667), (844, 390))
-  tab = open_overlook(has_touch_screen: true)
-  tab.resize(width, height)
+  tab = visit_by_touch(json.encode(Save {}), width, height)
   tab.set_reduced_motion(true)
   places = newly_covered(tab, arrival, height)
   expect not places.is_empty()
@@ -236,7 +229,8 @@ test "a tap on the picture takes the focus from the year, as a click does, and a
 
 test "a finger that was down when another window changed the glacier doesn't spoil the next tap" {
   set_time_limit(120s)
-  tab = open_touch_screen(Save {}, 800, 600)
+  tab = visit_by_touch(json.encode(Save {}), 800, 600)
+  go_in(tab)
   tab.finger_down(css(canvas), 400.0, 400.0)
   open_tab("/?glacier=5").close()
   expect tab.is_visible("Glacier 5 of 100")
@@ -262,7 +256,8 @@ type Upset =
 // Where a tap, then a drag, and then a tap after a pinch each take the explorer, once these fingers
 // have been down through an upset.
 fn walks_after(upset: Upset, fingers: Int) -> List<Int?> {
-  tab = open_touch_screen(Save { entries: [Entry { relic: :clog }] }, 600, 400)
+  tab = visit_by_touch(json.encode(Save { entries: [Entry { relic: :clog }] }), 600, 400)
+  go_in(tab)
   tab.set_reduced_motion(true)
   for finger in 1..=fingers {
     tab.finger_down(css(canvas), 60.0 * F64(finger), 200.0, finger: finger)

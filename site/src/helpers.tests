@@ -5,9 +5,14 @@ import test_tabs { BrowserTab, css, open_blank_tab, wait }
 import ./rules/expeditions { Expedition, Relic }
 import ./rules/glacier { Glacier, GlacierNumber }
 import ./rules/journal { Entry, Save }
+import ./rules/vector { Vector }
 
 pub const canvas = "#glacier"
 pub const save_key = "journal"
+pub const apology = "Your saved game couldn't be read, so this is a new one."
+
+// Station Kestrel's page has been earned, and the explorer stands beside its buried tin.
+pub const kestrel_sought = Save { entries: finished([:station]), station: 881 }
 
 // The save just as the browser has it, which may be missing or damaged.
 pub fn saved_text(tab: BrowserTab) -> Text? { tab.stored(:local, save_key) }
@@ -46,6 +51,13 @@ pub fn open_overlook(journal: Save = Save {}, has_touch_screen: Bool = false) ->
 pub fn open_page(journal: Save = Save {}, has_touch_screen: Bool = false) -> BrowserTab {
   tab = open_overlook(journal: journal, has_touch_screen: has_touch_screen)
   go_in(tab)
+  tab
+}
+
+// This stops at the first screen, as `visit_with` does.
+pub fn visit_by_touch(text: Str?, width: Int, height: Int, address: Str = "/") -> BrowserTab {
+  tab = visit_with(text, has_touch_screen: true, address: address)
+  tab.resize(width, height)
   tab
 }
 
@@ -107,4 +119,15 @@ pub fn pinch(tab: BrowserTab, factor: F64) {
   tab.finger_up(finger: 2)
   tab.finger_move(css(canvas), 100.0, 280.0, finger: 1)
   tab.finger_up(finger: 1)
+}
+
+// These two say where a place is drawn at 900 by 600. They don't call the camera's code, which is
+// what they check. The map is 660 m across, with its middle at a level of 75 m.
+pub fn pixel_on_map(place: Vector) -> Vector {
+  Vector { x: place.x * 900.0 / 660.0, y: 300.0 + (place.y - 75.0) * 900.0 / 660.0 }
+}
+
+// In the tunnels, the explorer is in the middle, and a meter is 30.37 pixels.
+pub fn pixel_in_tunnels(place: Vector, explorer: Vector) -> Vector {
+  (place - explorer) * 30.37 + Vector { x: 450.0, y: 300.0 }
 }

@@ -2,7 +2,10 @@
 // use the gramophone record, whose red label marks its very middle.
 import json
 import test_tabs { BrowserTab, TestColor, css, wait }
-import ./helpers { beside, canvas, click_at, finished, open_page, reload, saved, saved_text, store }
+import ./helpers {
+  beside, canvas, click_at, kestrel_sought, open_page, pixel_in_tunnels, pixel_on_map, reload,
+  saved, saved_text, store,
+}
 import ./paint/tools { whole }
 import ./rules/expeditions { Expedition }
 import ./rules/flow { Origin, Parcel }
@@ -91,15 +94,14 @@ test "the year that a count starts from is written on its own ash" {
   expect tab.texts(css(".count")) == ["The chalk is on the ash"]
 }
 
-// While exploring, the explorer's station is in the middle, and a meter is 30.4 pixels.
 test "in the tunnels, a thing glints in its place, then has a hint through it, and then is drawn" {
   set_time_limit(120s)
   glacier = Glacier(1)
   (find, found) = (glacier.find(:record), beside(:record))
   here = Vector.at(glacier.tunnels.stations[found.station else 0].at)
   in_layer = glacier.ice.place(Parcel { ..find.parcel, along: find.at.x + 3000 })
-  place = (Vector.at(find.at) - here) * 30.37 + xy(450.0, 300.0)
-  aside = (Vector.at(in_layer) - here) * 30.37 + xy(450.0, 300.0)
+  place = pixel_in_tunnels(Vector.at(find.at), here)
+  aside = pixel_in_tunnels(Vector.at(in_layer), here)
 
   tab = open_page(journal: Save { ..found, entries: [] })
   tab.set_reduced_motion(true)
@@ -311,7 +313,6 @@ test "a rewind from the notebook shows a traced companion in its own summer, and
   expect drawn(tab, 1996.0) == [:cassette, :knight] and hinted(tab, 1996.0) == [:goggles]
 }
 
-const kestrel_sought = Save { entries: finished([:station]), station: 881 }
 const kestrel_uncovered = Save { ..kestrel_sought, tins: [:station], cuts: 1 }
 
 // The middle of a tin's label, which is in its party's color, is 4 of its 48 parts below its own.
@@ -325,7 +326,7 @@ test "an uncovered tin is drawn in its place in the wall, on the map and on the 
   expect ["x", "y"].map(name => tab.attribute(css(".chart .tin"), name)?.to_float())
     == [some(at.x - 5.0), some(at.y - 5.0)]
   wait(1s)
-  in_wall = (at - here) * 30.37 + xy(450.0, 303.0)
+  in_wall = pixel_in_tunnels(at, here) + xy(0.0, 3.0)
   expect is_station_orange(tab.color_at(css(canvas), in_wall.x, in_wall.y))
 
   // The explorer's dot would cover it on the map.
@@ -333,7 +334,7 @@ test "an uncovered tin is drawn in its place in the wall, on the map and on the 
   reload(tab)
   tab.click("Map")
   wait(1s)
-  on_map = (at - xy(0.0, 75.0)) * (900.0 / 660.0) + xy(0.0, 302.0)
+  on_map = pixel_on_map(at) + xy(0.0, 2.0)
   expect is_station_orange(tab.color_at(css(canvas), on_map.x, on_map.y))
 }
 
@@ -378,9 +379,9 @@ test "a buried tin shows nowhere, with or without its page, and nothing stops th
   at = Vector.at(tins.bury(Glacier(1), :station).at)
   here = Vector.at(Glacier(1).tunnels.stations[881].at)
   for (key, pixel) in [
-    ("escape", (at - here) * 30.37 + xy(450.0, 300.0)),
+    ("escape", pixel_in_tunnels(at, here)),
     ("r", (at - here) * 59.4 + xy(250.0, 300.0)),
-    ("m", (at - xy(0.0, 75.0)) * (900.0 / 660.0) + xy(0.0, 308.0)),
+    ("m", pixel_on_map(at) + xy(0.0, 8.0)),
   ] {
     for pressed in ["escape", key] { tab.press(pressed) }
     wait(1s)

@@ -1,8 +1,8 @@
 import json
 import test_tabs { BrowserTab, css, wait }
 import ./helpers {
-  beside, depth, open_overlook, open_page, reload, saved_text, store, store_text, unread_text,
-  visit_with,
+  apology, beside, depth, open_overlook, open_page, reload, saved_text, store, store_text,
+  unread_text, visit_with,
 }
 import ./rules/journal { Entry, Save }
 
@@ -38,7 +38,6 @@ test "a save that lists the mug twice counts it once, with its first guess" {
   expect tab.texts(css("tbody tr")) == ["Enamel mug 1993 1990 37 m 21 m"]
 }
 
-const apology = "Your saved game couldn't be read, so this is a new one."
 const cut_short = `{"glacier":42,"entr`
 
 test "the first screen says that a damaged save couldn't be read" {

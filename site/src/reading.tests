@@ -1,8 +1,8 @@
 import json
 import test_tabs { BrowserTab, css, wait }
 import ./helpers {
-  canvas, chalk_reading, click_at, finished, open_overlook, open_page, pinch, press_times, reload,
-  saved, saved_text, store, tap_at, visit_with,
+  canvas, chalk_reading, click_at, finished, kestrel_sought, open_overlook, open_page, pinch,
+  press_times, reload, saved, saved_text, store, tap_at, visit_with,
 }
 import ./rules/expeditions { Expedition, Relic }
 import ./rules/glacier { Glacier }
@@ -190,8 +190,6 @@ fn noted(tab: BrowserTab) -> List<Text> {
   tab.click("Close")
   texts
 }
-
-const kestrel_sought = Save { entries: finished([:station]), station: 881 }
 
 test "there's no cutting until a party's fourth thing has been traced" {
   entries = finished([:station])[..3] + [Entry { relic: :knight }]

@@ -1,6 +1,8 @@
 import json
 import test_tabs { BrowserTab, css, open_blank_tab, wait }
-import ./helpers { beside, finished, go_in, open_overlook, saved, store, visit_with }
+import ./helpers {
+  beside, finished, go_in, open_overlook, saved, store, visit_by_touch, visit_with,
+}
 import ./rules/expeditions { Expedition, Relic }
 import ./rules/journal { Save }
 
@@ -97,17 +99,11 @@ fn expect_to_fit(tab: BrowserTab, parts: Str, width: Int, height: Int) {
 const overlook_parts = ".overlook :is(h1, p, button)"
 const footer_parts = ".notebook > footer :is(small, p, button)"
 
-fn open_on_phone(text: Str, address: Str, width: Int, height: Int) -> BrowserTab {
-  tab = visit_with(text, has_touch_screen: true, address: address)
-  tab.set_reduced_motion(true)
-  tab.resize(width, height)
-  tab
-}
-
 test "on a phone, the ending says its glacier, and each of its buttons can be tapped" {
   set_time_limit(120s)
   (width, height) = each((390, 800), (320, 480))
-  tab = open_on_phone(json.encode(ended), "/", width, height)
+  tab = visit_by_touch(json.encode(ended), width, height)
+  tab.set_reduced_motion(true)
   expect tab.is_visible("Glacier 100 of 100")
   expect_to_fit(tab, overlook_parts, width, height)
   tab.tap("Copy link")
@@ -126,7 +122,8 @@ test "on a phone, a link that wasn't copied is shown whole, with no sideways scr
   set_time_limit(120s)
   (width, height) = each((390, 800), (320, 480))
   path = each("/", "/somebody/games/whattheglacierkeptandwhereitkeptit/")
-  tab = open_on_phone(json.encode(ended), path, width, height)
+  tab = visit_by_touch(json.encode(ended), width, height, address: path)
+  tab.set_reduced_motion(true)
   tab.tap("Copy link")
   expect tab.texts(css(".shown-link")) == ["{site}{path}?glacier=100"]
   expect not tab.is_visible("Link copied.")
@@ -145,7 +142,8 @@ test "on a phone, a link that wasn't copied is shown whole, with no sideways scr
 
 test "a bad link's sentence fits a small phone, with a damaged save's or with the ending" {
   set_time_limit(120s)
-  tab = open_on_phone(each("damaged", json.encode(ended)), "/?glacier=0", 320, 480)
+  tab = visit_by_touch(each("damaged", json.encode(ended)), 320, 480, address: "/?glacier=0")
+  tab.set_reduced_motion(true)
   expect tab.is_visible("That link doesn't name a glacier.")
   expect_to_fit(tab, overlook_parts, 320, 480)
 }

@@ -5,7 +5,7 @@ fn tins_of(number: GlacierNumber) -> List<Tin> {
   Expedition.all.map(expedition => bury(glacier, expedition))
 }
 
-test "the first glacier's tins lie where the owner worked out that they do" {
+test "each of the first glacier's tins has its own starting meter, summer and place today" {
   expect tins_of(1).map(tin => (tin.meters_from_head(), Int(tin.origin.year), Int(tin.at.x))) == [
     (224, 1995, 259_583),
     (162, 1924, 276_261),
@@ -18,7 +18,8 @@ test "the first glacier's tins lie where the owner worked out that they do" {
 expect tins_of(58).map(tin => tin.meters_from_head()) == [202, 151, 260, 372, 143]
 expect tins_of(100).map(tin => tin.meters_from_head()) == [181, 187, 142, 371, 118]
 
-// A slow model, from the ticket's words. It drops a tin at every meter, and lets each one flow.
+// A slow model of README.md's rule for placing a tin, which is kept apart from `bury` on purpose.
+// It drops a tin at every meter, and lets each one flow.
 fn plain_origin(glacier: Glacier, expedition: Expedition) -> Origin? {
   year = try expedition.relics().map(relic => glacier.find(relic).origin.year).max()
   var best: Origin? = none, furthest = -1
