@@ -1,8 +1,8 @@
 import json
 import test_tabs { BrowserTab, becomes_true, css, wait }
 import ./helpers {
-  apology, beside, finished, go_in, save_key, saved, saved_text, store_text, unread_text,
-  visit_with,
+  apology, beside, finished, follow_water_to, go_in, save_key, saved, saved_text, store_text,
+  unread_text, visit_with,
 }
 import ./rules/expeditions { Expedition }
 import ./rules/journal { Entry, Save }
@@ -175,12 +175,6 @@ test "a link is followed when nothing can be saved" {
   expect place_once_lit(tab) == "6 m down, 155 m along"
 }
 
-fn find_the_mug(tab: BrowserTab) {
-  go_in(tab)
-  tab.click("Follow the water")
-  expect becomes_true(60s, () => tab.is_visible("Enamel mug"))
-}
-
 const with_clog = `{"glacier":42,"entries":[{"relic":"clog"}]}`
 
 test "a yes doesn't erase a game that another tab has begun meanwhile in the same glacier" {
@@ -196,7 +190,7 @@ test "a yes doesn't erase a game that another tab has begun meanwhile in the sam
   other = visit_with(with_clog, address: "/?glacier=43")
   other.click("Leave")
   other.visit("/?glacier=42")
-  find_the_mug(other)
+  follow_water_to(other, "Enamel mug")
   begun = saved(other)
   asking.show()
   asking.click("Leave")
@@ -207,12 +201,12 @@ test "a yes doesn't erase a game that another tab has begun meanwhile in the sam
 test "a yes tells apart two games in one glacier that have gone just the same way" {
   set_time_limit(5m)
   asking = visit_with(none, address: "/?glacier=42")
-  find_the_mug(asking)
+  follow_water_to(asking, "Enamel mug")
   asked_about = saved(asking)
   try_another(asking)
   asking.hide()
   other = visit_with(none, address: "/?glacier=42")
-  find_the_mug(other)
+  follow_water_to(other, "Enamel mug")
   begun = saved(other)
   expect Save { ..begun, mark: asked_about.mark } == asked_about
   asking.show()
@@ -225,7 +219,7 @@ test "a yes leaves a game that couldn't be saved" {
   set_time_limit(5m)
   tab = visit_with(`{"glacier":42}`)
   tab.set_storage_full(true)
-  find_the_mug(tab)
+  follow_water_to(tab, "Enamel mug")
   try_another(tab)
   tab.click("Leave")
   expect is_at_start_of(tab, 43)
@@ -235,7 +229,7 @@ test "a yes still leaves a game that another tab has only played on in" {
   set_time_limit(5m)
   asking = visit_with(with_clog, address: "/?glacier=58")
   asking.hide()
-  find_the_mug(visit_with(with_clog))
+  follow_water_to(visit_with(with_clog), "Enamel mug")
   asking.show()
   asking.click("Leave")
   expect saved(asking) == Save { glacier: 58 } and is_at_start_of(asking, 58)

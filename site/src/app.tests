@@ -1,8 +1,26 @@
-import test_tabs { css, wait }
-import ./helpers { beside, canvas, click_at, depth, open_page, reload, store_text }
+import test_tabs { becomes_true, css, wait }
+import ./helpers {
+  beside, canvas, click_at, depth, open_page, press_times, reload, store_text, visit_with,
+}
 import ./rules/journal { Save }
 
 with test_tabs
+
+test "README.md's first find goes just as it says" {
+  set_time_limit(120s)
+  tab = visit_with(none)
+  tab.click("Light the lamp")
+  tab.click("Follow the water")
+  expect becomes_true(20s, () => tab.is_visible("Enamel mug"))
+  tab.click("Examine")
+  press_times(tab, "up", 4)
+  expect tab.texts(css(".count")) == ["4 layers above the ash"]
+  for key in ["1", "9", "9", "3"] { tab.press(key) }
+  tab.click("Rewind to check")
+  expect becomes_true(20s, () => tab.count(css(".facts")) == 1)
+  expect tab.texts(css(".facts"))
+    == ["Lost in 1993. You dated it exactly. The ice has carried it 37 m, and buried it 21 m deep."]
+}
 
 test "the lamp lights the ice that it's pointed at, and the rest is deep blue" {
   tab = open_page()

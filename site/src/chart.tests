@@ -1,5 +1,5 @@
 import test_tabs { BrowserTab, becomes_true, css, wait }
-import ./helpers { beside, canvas, click_at, open_page, pixel_on_map }
+import ./helpers { beside, canvas, click_at, open_page, pixel_on_map, press_times }
 import ./rules/expeditions { Relic }
 import ./rules/glacier { Glacier }
 import ./rules/journal { Entry, Save }
@@ -71,6 +71,31 @@ test "the map's ruler has a long tick at every 50 m, and a short one at every 10
     Vector { x, y } = pixel_on_map(Vector { x: F64(along), y: surface })
     expect [4.0, 10.0].count(up => tab.color_at(css(canvas), x, y - up).g > 220) == heights
   }
+}
+
+test "on a phone, the keys or a drag pan the map to its far end, and a click there walks to it" {
+  set_time_limit(120s)
+  tab = open_page(journal: Save { entries: Relic.all.map(relic => Entry { relic }) })
+  tab.resize(390, 800)
+  tab.set_reduced_motion(true)
+  tab.click("Map")
+  wait(1s)
+  if each(true, false) {
+    press_times(tab, "right", 20)
+  } else {
+    for _ in 0..2 {
+      tab.point_at(css(canvas), 300.0, 450.0)
+      tab.pointer_down()
+      tab.point_at(css(canvas), 20.0, 450.0)
+      tab.pointer_up()
+    }
+  }
+
+  wait(1s)
+  click_at(tab, 195.0, 450.0)
+  expect tab.is_visible("Read the wall")
+  wait(45s)
+  expect tab.texts(css(".depth, .along")) == ["33 m down", "507 m along"]
 }
 
 test "following the water leads to a find" {

@@ -1,5 +1,5 @@
 import test_tabs { BrowserTab, TestColor, css, wait }
-import ./helpers { beside, canvas, depth, open_page }
+import ./helpers { beside, canvas, depth, open_page, saved_text }
 
 with test_tabs
 
@@ -25,6 +25,21 @@ test "a letter in the year's field is only a letter, and leaving half way record
   tab.press("escape")
   tab.click("Examine")
   expect tab.value("The year it was lost") == ""
+}
+
+test "a shortcut's letter does nothing with Ctrl or Alt" {
+  set_time_limit(120s)
+  tab = open_page(journal: beside(:mug))
+  before = (tab.screen(), saved_text(tab))
+  for keys in ["ctrl+e", "ctrl+m", "alt+n", "ctrl+f"] {
+    tab.press(keys)
+    wait(1s)
+    expect (tab.screen(), saved_text(tab)) == before
+  }
+
+  tab.press("f")
+  wait(1s)
+  expect saved_text(tab) != before.1
 }
 
 test "opening the help lets go of a held key" {

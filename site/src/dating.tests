@@ -1,5 +1,5 @@
 import test_tabs { BrowserTab, css, wait }
-import ./helpers { beside, canvas, click_at, depth, open_page, pinch }
+import ./helpers { beside, canvas, click_at, depth, open_page, pinch, press_times }
 import ./rules/glacier { Glacier, glacier_count }
 
 with test_tabs
@@ -16,6 +16,16 @@ test "the chalk counts layers up and down from the nearest ash" {
   expect not tab.has_text(css(".counter"), "in the same layer as the enamel mug")
   tab.click("Count one layer up")
   expect tab.has_text(css(".counter"), "in the same layer as the enamel mug")
+}
+
+test "a count stops 30 layers from the ash, above it or below" {
+  set_time_limit(120s)
+  tab = open_page(journal: beside(:mug))
+  tab.click("Examine")
+  press_times(tab, "up", 40)
+  expect tab.texts(css(".count")) == ["30 layers above the ash"]
+  press_times(tab, "down", 70)
+  expect tab.texts(css(".count")) == ["30 layers below the ash"]
 }
 
 test "keys don't walk the explorer away from a find that's being dated" {

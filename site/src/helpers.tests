@@ -1,7 +1,7 @@
 // What the page tests share. In the first glacier, the mug was lost in 1993, four layers above the
 // ash of 1989, and the teapot in 1868, eight layers below the ash of 1876.
 import json
-import test_tabs { BrowserTab, css, open_blank_tab, wait }
+import test_tabs { BrowserTab, becomes_true, css, open_blank_tab, wait }
 import ./rules/expeditions { Expedition, Relic }
 import ./rules/glacier { Glacier, GlacierNumber }
 import ./rules/journal { Entry, Save }
@@ -69,6 +69,13 @@ pub fn go_in(tab: BrowserTab) {
 pub fn reload(tab: BrowserTab) {
   tab.reload()
   go_in(tab)
+}
+
+// Goes in from the first screen, and follows the water as far as the find with this heading.
+pub fn follow_water_to(tab: BrowserTab, find: Str) {
+  go_in(tab)
+  tab.click("Follow the water")
+  expect becomes_true(60s, () => tab.is_visible(find))
 }
 
 // The journal of someone who has just found a relic, after making these other entries.

@@ -338,6 +338,11 @@ test "an uncovered tin is drawn in its place in the wall, on the map and on the 
   expect is_station_orange(tab.color_at(css(canvas), on_map.x, on_map.y))
 }
 
+// Where the label of Station Kestrel's tin is in a rewind of the whole glacier.
+fn tin_label(year: Int) -> Vector {
+  pixel_of(Origin { year: 1995, along: 224_000 }, F64(year), number: 1) + xy(-0.4, 3.0)
+}
+
 test "the notebook rewinds a tin again, through its layer to the meter on its page" {
   set_time_limit(120s)
   tab = open_page(journal: kestrel_uncovered)
@@ -353,11 +358,36 @@ test "the notebook rewinds a tin again, through its layer to the meter on its pa
   tab.resize(4060, 1560)
   for year in [1996, 2015] {
     slide_to(tab, year)
-    label = pixel_of(Origin { year: 1995, along: 224_000 }, F64(year), number: 1) + xy(-0.4, 3.0)
+    label = tin_label(year)
     expect is_at(middle_of(tab, label, xy(18.0, 9.0), is_station_orange), label)
   }
 
   expect saved_text(tab) == json.encode(kestrel_uncovered)
+}
+
+// The years in which a rewind draws anything of the tin's color near its place, each with whether
+// that's just where the flow had it.
+fn years_with_tin(tab: BrowserTab, rewind: Str) -> List<(Int, Bool)> {
+  tab.press("n")
+  tab.click(rewind)
+  wait(500ms)
+  [1996, 2015, 2025].filter_map(year => {
+    slide_to(tab, year)
+    label = tin_label(year)
+    (year, is_at(try middle_of(tab, label, xy(18.0, 9.0), is_station_orange), label))
+  })
+}
+
+test "a buried tin isn't drawn in the rewind of a find from its summer, and is in its own" {
+  set_time_limit(5m)
+  tab = open_page(journal: kestrel_sought)
+  tab.set_reduced_motion(true)
+  tab.resize(4060, 1560)
+  expect years_with_tin(tab, "Rewind the chess knight again") == []
+  store(tab, kestrel_uncovered)
+  tab.press("escape")
+  expect years_with_tin(tab, "Rewind the tin of Station Kestrel again")
+    == [(1996, true), (2015, true), (2025, true)]
 }
 
 // Ice is blue, even in the lamplight, and ash is dark. A glint, and this party's hint or tin, are

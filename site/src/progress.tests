@@ -1,8 +1,8 @@
 import json
 import test_tabs { BrowserTab, css, wait }
 import ./helpers {
-  apology, beside, depth, open_overlook, open_page, reload, saved_text, store, store_text,
-  unread_text, visit_with,
+  apology, beside, depth, follow_water_to, open_overlook, open_page, reload, saved, saved_text,
+  store, store_text, unread_text, visit_with,
 }
 import ./rules/journal { Entry, Save }
 
@@ -25,6 +25,24 @@ test "a game that was saved by the first release has the same place, dates and s
   tab.click("Ledger")
   expect tab.texts(css(".score")) == ["1 of 20 traced, and 1 dated exactly"]
   expect tab.texts(css("tbody tr")) == ["Brass compass 1801 1801 228 m 86 m"]
+}
+
+test "a new game is marked at its first find, and keeps that mark" {
+  set_time_limit(120s)
+  tab = visit_with(none)
+  follow_water_to(tab, "Enamel mug")
+  mark = saved(tab).mark
+  expect mark is not none
+  tab.reload()
+  follow_water_to(tab, "Box camera")
+  expect saved(tab).mark == mark
+}
+
+test "a game from before there were marks doesn't get one at a later find" {
+  set_time_limit(120s)
+  tab = visit_with(`{"station":38,"entries":[{"relic":"mug"}]}`)
+  follow_water_to(tab, "Box camera")
+  expect saved(tab).entries.size == 2 and saved(tab).mark is none
 }
 
 test "a save that lists the mug twice counts it once, with its first guess" {

@@ -55,6 +55,20 @@ test "each button and each arrow moves the chalk its own way, and leaves the exp
   expect tab.is_visible("Read the wall")
 }
 
+test "D, W, A and S move the chalk as the arrows do" {
+  set_time_limit(120s)
+  tab = read_wall_at(881)
+  for (key, expected) in [
+    ("d", "260 m along, 4 layers"),
+    ("w", "260 m along, 3 layers"),
+    ("a", "259 m along, 3 layers"),
+    ("s", "259 m along, 4 layers"),
+  ] {
+    tab.press(key)
+    expect chalk_reading(tab) == "{expected} below the ash of 2010"
+  }
+}
+
 // Where a place on the wall is drawn from station 881, while the chalk is at `chalk`. A meter is
 // 59.375 pixels, and the view slides 9/19 of the way to the chalk.
 fn pixel_of(place: Chalk, chalk: Chalk) -> Vector {

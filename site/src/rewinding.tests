@@ -94,6 +94,20 @@ test "tracing an expedition's last thing tells how its story ends" {
   expect hint.ends_with("The game went on by post for thirty years.")
 }
 
+test "finding all of a party's things earns no ending, page or cut until they're traced" {
+  set_time_limit(120s)
+  earlier = [Relic.cassette, :goggles, :knight].map(relic => Entry { relic })
+  tab = open_page(journal: beside(:mug, earlier: earlier))
+  expect hint_after(tab, "")
+    == "You've found all that they lost. Rewind the rest to learn how their story ends."
+  expect tab.count(css(".diary")) == 0
+  tab.click("Back to the tunnels")
+  tab.click("Read the wall")
+  expect tab.is_visible("One layer up") and not tab.is_visible("Cut here")
+  tab.press("n")
+  expect tab.is_visible("Still to rewind") and tab.count(css(".diary")) == 0
+}
+
 test "with less motion, a rewind goes straight to the surface" {
   set_time_limit(120s)
   tab = open_page(journal: beside(:handbell))
