@@ -1,36 +1,13 @@
 import json
-import test_tabs { BrowserTab, becomes_true, css, wait }
+import test_tabs { wait }
 import ./helpers {
-  apology, beside, finished, follow_water_to, go_in, save_key, saved, saved_text, store_text,
-  unread_text, visit_with,
+  apology, bad_link, finished, game_in_42, go_in, is_at_start_of, place_once_lit, question,
+  save_key, saved_text, try_another, unread_text, visit_with,
 }
 import ./rules/expeditions { Expedition }
-import ./rules/journal { Entry, Save }
+import ./rules/journal { Save }
 
 with test_tabs
-
-const bad_link = "That link doesn't name a glacier."
-const question = "Leave this glacier?"
-
-const played = json.encode(Save {
-  glacier: 42,
-  entries: [Entry { relic: :mug, is_traced: true, guess: 1990 }],
-  station: 30,
-})
-
-fn is_at_start_of(tab: BrowserTab, number: Int) -> Bool {
-  tab.is_visible("Glacier {number} of 100") and tab.is_visible("Light the lamp")
-}
-
-fn place_once_lit(tab: BrowserTab) -> Text {
-  go_in(tab)
-  tab.texts(css(".depth, .along")).join(", ")
-}
-
-fn try_another(tab: BrowserTab) {
-  tab.click("Notebook")
-  tab.click("Try another glacier")
-}
 
 test "a link opens its glacier, and the game goes on from there, in order or by another link" {
   set_time_limit(120s)
@@ -85,7 +62,7 @@ test "an address with only other parameters isn't a link" {
 
 test "a link that names no glacier leaves the save as it was, even a damaged one" {
   set_time_limit(120s)
-  text = each(played, `{"glacier":42}`, `{"glacier":42,"entr`)
+  text = each(game_in_42, `{"glacier":42}`, `{"glacier":42,"entr`)
   query = each("glacier", "glacier=%", "glacier=%2B58", "glacier=0&glacier=58")
   tab = visit_with(text, address: "/?{query}")
   expect tab.is_visible(bad_link) and not tab.is_visible(question) and tab.address() == "/"
@@ -101,49 +78,11 @@ test "the ending speaks of a bad link too, and the next glacier doesn't" {
   expect is_at_start_of(tab, 2) and not tab.is_visible(bad_link)
 }
 
-test "a link asks before it empties a notebook, and anything but a yes keeps the game" {
-  set_time_limit(120s)
-  tab = visit_with(played, address: "/?glacier=58")
-  expect tab.is_visible(question) and saved_text(tab) == played
-  expect tab.has_text(css("dialog"), "leads to glacier 58. Your finds in glacier 42 will be lost")
-  match each("stay", "escape", "enter", "reload") {
-    "stay" => tab.click("Stay")
-    "reload" => tab.reload()
-    key => tab.press(key)
-  }
-
-  expect not tab.is_visible(question) and not tab.is_visible(bad_link) and tab.address() == "/"
-  expect tab.is_visible("Glacier 42 of 100") and tab.is_focused("Carry on")
-  expect saved_text(tab) == played
-}
-
-test "after a yes, a link starts its glacier with nothing of the last" {
-  set_time_limit(120s)
-  tab = visit_with(played, address: "/?glacier=58")
-  tab.click("Leave")
-  expect is_at_start_of(tab, 58)
-  expect saved_text(tab) == json.encode(Save { glacier: 58 })
-  expect place_once_lit(tab) == "6 m down, 155 m along"
-}
-
 test "a link to the glacier that's being played carries on there, and asks nothing" {
-  (text, button) = each((played, "Carry on"), (`{"glacier":42,"station":30}`, "Light the lamp"))
+  (text, button) = each((game_in_42, "Carry on"), (`{"glacier":42,"station":30}`, "Light the lamp"))
   tab = visit_with(text, address: "/?glacier=42")
   expect tab.is_visible(button) and not tab.is_visible(question) and tab.address() == "/"
   expect saved_text(tab) == text
-}
-
-test "a yes to a link doesn't erase a game that another tab has begun meanwhile" {
-  set_time_limit(120s)
-  tab = visit_with(played, address: "/?glacier=58")
-  number = each(43, 58)
-  begun = json.encode(beside(:axe, number: number))
-  store_text(tab, begun, is_heard: each(true, false))
-  wait(1s)
-  tab.click("Leave")
-  wait(1s)
-  expect saved_text(tab) == begun
-  expect tab.is_visible("Glacier {number} of 100") and tab.is_visible("Carry on")
 }
 
 test "a tab that's exploring follows a link that's opened in another" {
@@ -173,64 +112,4 @@ test "a link is followed when nothing can be saved" {
   tab.visit("/?glacier=58")
   expect is_at_start_of(tab, 58)
   expect place_once_lit(tab) == "6 m down, 155 m along"
-}
-
-const with_clog = `{"glacier":42,"entries":[{"relic":"clog"}]}`
-
-test "a yes doesn't erase a game that another tab has begun meanwhile in the same glacier" {
-  set_time_limit(5m)
-  is_link = each(true, false)
-  asking = visit_with(with_clog, address: if is_link { "/?glacier=58" } else { "/" })
-  if not is_link {
-    go_in(asking)
-    try_another(asking)
-  }
-
-  asking.hide()
-  other = visit_with(with_clog, address: "/?glacier=43")
-  other.click("Leave")
-  other.visit("/?glacier=42")
-  follow_water_to(other, "Enamel mug")
-  begun = saved(other)
-  asking.show()
-  asking.click("Leave")
-  wait(1s)
-  expect saved(other) == begun and (begun.glacier, begun.entries) == (42, [Entry { relic: :mug }])
-}
-
-test "a yes tells apart two games in one glacier that have gone just the same way" {
-  set_time_limit(5m)
-  asking = visit_with(none, address: "/?glacier=42")
-  follow_water_to(asking, "Enamel mug")
-  asked_about = saved(asking)
-  try_another(asking)
-  asking.hide()
-  other = visit_with(none, address: "/?glacier=42")
-  follow_water_to(other, "Enamel mug")
-  begun = saved(other)
-  expect Save { ..begun, mark: asked_about.mark } == asked_about
-  asking.show()
-  asking.click("Leave")
-  wait(1s)
-  expect saved(other) == begun
-}
-
-test "a yes leaves a game that couldn't be saved" {
-  set_time_limit(5m)
-  tab = visit_with(`{"glacier":42}`)
-  tab.set_storage_full(true)
-  follow_water_to(tab, "Enamel mug")
-  try_another(tab)
-  tab.click("Leave")
-  expect is_at_start_of(tab, 43)
-}
-
-test "a yes still leaves a game that another tab has only played on in" {
-  set_time_limit(5m)
-  asking = visit_with(with_clog, address: "/?glacier=58")
-  asking.hide()
-  follow_water_to(visit_with(with_clog), "Enamel mug")
-  asking.show()
-  asking.click("Leave")
-  expect saved(asking) == Save { glacier: 58 } and is_at_start_of(asking, 58)
 }

@@ -1,8 +1,8 @@
 import json
 import test_tabs { BoundingBox, BrowserTab, becomes_true, css, open_tab, wait }
 import ./helpers {
-  beside, canvas, click_at, finished, go_in, open_page, pinch, saved, saved_text, store, store_text,
-  tap_at, visit_by_touch,
+  beside, canvas, click_at, finished, go_in, open_page, pinch, question, saved, saved_text, store,
+  store_text, tap_at, visit_by_touch,
 }
 import ./rules/expeditions { Expedition }
 import ./rules/journal { Entry, Save }

@@ -10,6 +10,14 @@ import ./rules/vector { Vector }
 pub const canvas = "#glacier"
 pub const save_key = "journal"
 pub const apology = "Your saved game couldn't be read, so this is a new one."
+pub const bad_link = "That link doesn't name a glacier."
+pub const question = "Leave this glacier?"
+
+pub const game_in_42 = json.encode(Save {
+  glacier: 42,
+  entries: [Entry { relic: :mug, is_traced: true, guess: 1990 }],
+  station: 30,
+})
 
 // Station Kestrel's page has been earned, and the explorer stands beside its buried tin.
 pub const kestrel_sought = Save { entries: finished([:station]), station: 881 }
@@ -76,6 +84,20 @@ pub fn follow_water_to(tab: BrowserTab, find: Str) {
   go_in(tab)
   tab.click("Follow the water")
   expect becomes_true(60s, () => tab.is_visible(find))
+}
+
+pub fn is_at_start_of(tab: BrowserTab, number: Int) -> Bool {
+  tab.is_visible("Glacier {number} of 100") and tab.is_visible("Light the lamp")
+}
+
+pub fn place_once_lit(tab: BrowserTab) -> Text {
+  go_in(tab)
+  tab.texts(css(".depth, .along")).join(", ")
+}
+
+pub fn try_another(tab: BrowserTab) {
+  tab.click("Notebook")
+  tab.click("Try another glacier")
 }
 
 // The journal of someone who has just found a relic, after making these other entries.

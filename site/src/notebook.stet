@@ -4,8 +4,9 @@ import extra/data_table
 import widgets/dialog
 import widgets/tabs
 import ./diary_page { DiaryPage, TinScore }
+import ./leaving { MoveOn }
 import ./mode
-import ./overlook { MoveOn, WhichGlacier }
+import ./overlook { WhichGlacier }
 import ./portrait { Portrait }
 import ./progress
 import ./rewinding

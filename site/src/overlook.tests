@@ -1,8 +1,6 @@
 import json
 import test_tabs { BrowserTab, TestColor, becomes_true, css, wait }
-import ./helpers {
-  beside, canvas, finished, open_overlook, open_page, saved_text, store, store_text,
-}
+import ./helpers { beside, canvas, finished, open_overlook, open_page, saved_text, store }
 import ./rules/expeditions { Expedition, Relic }
 import ./rules/journal { Entry, Save }
 
@@ -40,30 +38,6 @@ test "tracing the last find ends at the overlook, with the score" {
   expect tab.is_disabled("Follow the water")
 }
 
-test "leaving for another glacier asks first, and then empties the notebook" {
-  set_time_limit(120s)
-  tab = open_page(journal: beside(:chapel_key))
-  tab.click("Notebook")
-  tab.click("Try another glacier")
-  tab.click("Stay")
-  expect tab.is_visible("Still to rewind") and tab.is_visible("Glacier 1 of 100")
-  tab.click("Try another glacier")
-  tab.click("Leave")
-  wait(1s)
-  tab.click("Light the lamp")
-  tab.click("Notebook")
-  expect not tab.is_visible("Still to rewind") and tab.is_visible("Glacier 2 of 100")
-}
-
-test "the first glacier comes after the last" {
-  tab = open_page(journal: Save { glacier: 100 })
-  tab.click("Notebook")
-  tab.click("Try another glacier")
-  tab.click("Light the lamp")
-  tab.click("Notebook")
-  expect tab.is_visible("Glacier 1 of 100")
-}
-
 test "a tab that's walking follows another tab to a new glacier, and takes nothing with it" {
   set_time_limit(120s)
   tab = open_page(journal: Save { ..beside(:mug), station: 890 })
@@ -83,33 +57,6 @@ test "two tabs that explore at once keep each other's finds" {
   expect becomes_true(20s, () => first.is_visible("Teapot") and second.is_visible("Enamel mug"))
   first.click("Notebook")
   expect first.texts(css(".notebook li b")).sorted() == ["Enamel mug", "Teapot"]
-}
-
-test "agreeing to leave one glacier doesn't erase the next, which another tab has begun" {
-  set_time_limit(120s)
-  tab = open_page(journal: beside(:mug))
-  tab.click("Notebook")
-  tab.click("Try another glacier")
-  begun = json.encode(Save { glacier: 2, entries: [Entry { relic: :axe }] })
-  store_text(tab, begun, is_heard: each(true, false))
-  wait(1s)
-  tab.click("Leave")
-  wait(1s)
-  expect saved_text(tab) == begun and tab.is_visible("Carry on")
-}
-
-// A tab that has been frozen in the background misses what the others save.
-test "a tab whose notebook looks empty still asks before it erases another tab's finds" {
-  set_time_limit(120s)
-  tab = open_page()
-  tab.click("Notebook")
-  played = json.encode(Save { entries: [Entry { relic: :mug, is_traced: true, guess: 1993 }] })
-  store_text(tab, played, is_heard: false)
-  tab.click("Try another glacier")
-  expect saved_text(tab) == played
-  tab.click("Stay")
-  expect saved_text(tab) == played
-  expect tab.texts(css(".score")) == ["1 of 20 traced, and 1 dated exactly"]
 }
 
 fn sample_ice(tab: BrowserTab) -> List<TestColor> {

@@ -1,7 +1,7 @@
 import json
 import test_tabs { BrowserTab, css, open_blank_tab, wait }
 import ./helpers {
-  beside, finished, go_in, open_overlook, saved, store, visit_by_touch, visit_with,
+  bad_link, beside, finished, go_in, open_overlook, saved, store, visit_by_touch, visit_with,
 }
 import ./rules/expeditions { Expedition, Relic }
 import ./rules/journal { Save }
@@ -144,6 +144,6 @@ test "a bad link's sentence fits a small phone, with a damaged save's or with th
   set_time_limit(120s)
   tab = visit_by_touch(each("damaged", json.encode(ended)), 320, 480, address: "/?glacier=0")
   tab.set_reduced_motion(true)
-  expect tab.is_visible("That link doesn't name a glacier.")
+  expect tab.is_visible(bad_link)
   expect_to_fit(tab, overlook_parts, 320, 480)
 }
