@@ -4,7 +4,7 @@ import ./point { meter }
 
 fn journal_of(traced: [Relic], untraced: [Relic] = [], guess: Int? = none) -> Journal {
   var journal = Journal()
-  journal.reach(0, traced + untraced)
+  journal.reach(0, traced + untraced, new_mark: 7)
   for relic in traced { journal.trace(relic, guess) }
   journal
 }

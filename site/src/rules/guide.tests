@@ -7,7 +7,7 @@ test "following the water finds everything, in any glacier" {
     goal = next_goal(glacier, journal, walker.station) else panic("there's more to do")
     walker.head_for(glacier.tunnels, goal)
     for station in walker.walk(glacier.tunnels, 1000.0, _ => false) {
-      journal.reach(station, glacier.seen_from(station))
+      journal.reach(station, glacier.seen_from(station), new_mark: 7)
     }
   }
 
@@ -22,11 +22,11 @@ test "following the water finds everything, in any glacier" {
 test "the advice follows the journal" {
   var journal = Journal()
   expect advice(journal, 0)?.starts_with("Click or tap") == true
-  journal.reach(1, [:mug])
+  journal.reach(1, [:mug], new_mark: 7)
   expect advice(journal, 0)?.starts_with("Something that you passed") == true
   journal.trace(:mug, none)
   expect advice(journal, 3)?.starts_with("Open the map") == true
-  journal.reach(2, [:knight])
+  journal.reach(2, [:knight], new_mark: 7)
   journal.trace(:knight, none)
   expect advice(journal, 2) is none
   expect advice(journal, 0)?.starts_with("Other expeditions") == true

@@ -99,7 +99,7 @@ pub fn Journal.can_cut(self) -> Bool {
 }
 
 // Whatever is in sight is found, and nothing else is. Walking past a find again changes no entry.
-pub fn Journal.reach(edit self, station: Int, in_sight: [Relic]) {
+pub fn Journal.reach(edit self, station: Int, in_sight: [Relic], new_mark: Int) {
   claim @station == station and @walked.has(station)
   claim every relic in in_sight {
     any entry in @entries { entry.relic == relic }
@@ -113,6 +113,14 @@ pub fn Journal.reach(edit self, station: Int, in_sight: [Relic]) {
     }
   }
 
+  // A game takes its mark with its first find, and at no other time.
+  claim if old @entries.is_empty() and not @entries.is_empty() {
+    @mark == new_mark
+  } else {
+    @mark == old @mark
+  }
+
+  if @entries.is_empty() and not in_sight.is_empty() { @mark = new_mark }
   @station = station
   if not @walked.has(station) { @walked.push(station) }
   for relic in in_sight {
@@ -242,10 +250,7 @@ pub fn apply(edit journal: Journal, from: GlacierNumber, change: Change) -> Bool
 
   if journal.glacier != from { return true }
   match change {
-    :reach(station, in_sight, new_mark) => {
-      if journal.entries.is_empty() and not in_sight.is_empty() { journal.mark = new_mark }
-      journal.reach(station, in_sight)
-    }
+    :reach(station, in_sight, new_mark) => journal.reach(station, in_sight, new_mark)
     :trace(relic, guess) => journal.trace(relic, guess)
     :cut(chalk, buried) => journal.cut(chalk, buried)
     :move_on(to, given_up) => return move_on(edit journal, from, to, given_up)

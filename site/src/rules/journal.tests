@@ -5,16 +5,25 @@ import ./wall { Wall }
 
 test "a find is listed once, however often it's seen" {
   var journal = Journal {}
-  journal.reach(5, [:mug])
-  journal.reach(6, [:axe, :mug])
-  journal.reach(5, [:mug])
+  journal.reach(5, [:mug], new_mark: 7)
+  journal.reach(6, [:axe, :mug], new_mark: 7)
+  journal.reach(5, [:mug], new_mark: 7)
   expect journal.entries.map(entry => entry.relic) == [:mug, :axe]
   expect journal.walked == [5, 6] and journal.station == 5
 }
 
+test "a game takes the mark that comes with its first find" {
+  var journal = Journal {}
+  journal.reach(4, [], new_mark: 1)
+  expect journal.mark is none
+  journal.reach(5, [:mug], new_mark: 2)
+  journal.reach(6, [:axe], new_mark: 3)
+  expect journal.mark == 2
+}
+
 test "a second guess doesn't replace the first, and nothing unfound can be traced" {
   var journal = Journal {}
-  journal.reach(5, [:mug])
+  journal.reach(5, [:mug], new_mark: 7)
   journal.trace(:mug, 1990)
   journal.trace(:mug, 1993)
   journal.trace(:axe, 1870)
@@ -24,28 +33,31 @@ test "a second guess doesn't replace the first, and nothing unfound can be trace
 
 test "walking past a traced find doesn't allow another guess" {
   var journal = Journal {}
-  journal.reach(5, [:mug])
+  journal.reach(5, [:mug], new_mark: 7)
   journal.trace(:mug, 1990)
-  journal.reach(5, [:mug])
+  journal.reach(5, [:mug], new_mark: 7)
   journal.trace(:mug, 1993)
   expect journal.entries == [Entry { relic: :mug, is_traced: true, guess: 1990 }]
 }
 
-test "a journal is written as the first release wrote it, and then come its tins and cuts" {
+test "a journal is written as the first release wrote it, and then come its tins, cuts and mark" {
   var journal = Journal(glacier: 42)
-  journal.reach(5, [:mug, :axe])
+  journal.reach(5, [:mug, :axe], new_mark: 7)
   journal.trace(:mug, 1990)
   entries = `[{"relic":"mug","is_traced":true,"guess":1990},{"relic":"axe","is_traced":false}]`
   as_released = `{"glacier":42,"entries":` + entries + `,"station":5,"walked":[5]`
-  expect json.encode(journal) == as_released + `,"tins":[],"cuts":0,"misses":0}`
-  expect json.try_decode<Journal>(as_released + "}") == journal
+  expect json.encode(journal) == as_released + `,"tins":[],"cuts":0,"misses":0,"mark":7}`
+
+  unmarked = Journal { ..journal, mark: none }
+  expect json.encode(unmarked) == as_released + `,"tins":[],"cuts":0,"misses":0}`
+  expect json.try_decode<Journal>(as_released + "}") == unmarked
 }
 
 test "a link gives the journal that moving on in order does" {
   var in_order = Journal()
   for number in 2..=glacier_count {
     var linked = Journal()
-    linked.reach(5, [])
+    linked.reach(5, [], new_mark: 7)
     expect move_on(edit in_order, number - 1, :next, none)
     expect move_on(edit linked, 1, :linked(number), none)
     expect linked == in_order and linked.glacier == number
@@ -54,7 +66,7 @@ test "a link gives the journal that moving on in order does" {
 
 test "a link only takes finds away with a yes, and never for the glacier that they're in" {
   var played = Journal(glacier: 42)
-  played.reach(5, [:mug])
+  played.reach(5, [:mug], new_mark: 7)
   var journal = copy played
   expect not move_on(edit journal, 42, :linked(58), none) and journal == played
   expect not move_on(edit journal, 42, :linked(42), played.game()) and journal == played
@@ -135,7 +147,7 @@ test "a save that repeats a find keeps it once, with its first guess" (
 }
 
 fn finish(edit journal: Journal, expedition: Expedition) {
-  journal.reach(0, expedition.relics())
+  journal.reach(0, expedition.relics(), new_mark: 7)
   for relic in expedition.relics() { journal.trace(relic, none) }
 }
 
