@@ -26,7 +26,7 @@ claim never uses Storage.set except [progress.record, chimes.toggle]
 
 // A notebook that has anything in it is only emptied after a yes.
 claim before progress.record(_, change) {
-  if change is :move_on(_, some(_)) { dialog.confirm returned true }
+  if change is :leave(_, some(_)) { dialog.confirm returned true }
 }
 
 // A rewind gives a find's year away, so it only begins once the journal has been told its guess.
@@ -41,7 +41,7 @@ claim before mode.enter(next) {
 
 // The save only follows a link that names a glacier, and only to that glacier.
 claim before progress.record(_, change) {
-  if change is :move_on(:linked(number), _) { links.named_by(_) returned some(number) }
+  if change is :leave(:linked(number), _) { links.named_by(_) returned some(number) }
 }
 
 // All that's copied is the page's address with a glacier's number.

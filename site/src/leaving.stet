@@ -34,7 +34,7 @@ fn move_on(to: Destination) {
   number = world.number
 
   // This tab's notebook may be out of date, so only the save can say that there's nothing to lose.
-  if progress.move_on(number, to) { return }
+  if progress.try_to_leave(number, to, given_up: none) != :refused { return }
 
   // Another tab may begin a new game while the question is open.
   asked_about = progress.journal.game()
@@ -49,5 +49,5 @@ fn move_on(to: Destination) {
     is_destructive: true,
   )
 
-  if is_sure { _ = progress.move_on(number, to, given_up: asked_about) }
+  if is_sure { _ = progress.try_to_leave(number, to, given_up: asked_about) }
 }

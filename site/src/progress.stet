@@ -2,7 +2,7 @@
 import storage
 import ./rules/expeditions { Expedition, Relic }
 import ./rules/glacier { GlacierNumber }
-import ./rules/journal { Change, Destination, Game, Journal }
+import ./rules/journal { Change, Destination, Game, Journal, Outcome }
 import ./rules/tins { Tin }
 import ./rules/wall { Chalk }
 
@@ -21,25 +21,25 @@ pub live is_replacement = @saved.is_unreadable and @saved.found is none
 
 pub fn has_uncovered(expedition: Expedition) -> Bool { @journal.tins.has(expedition) }
 
-// These say which glacier they mean, since another tab may have moved on to the next.
+// These say which glacier they mean, since another tab may have moved on to the next. A walk or a
+// guess that's too late needs no answer, because mode.stet follows the journal to its new glacier.
 pub fn reach(number: GlacierNumber, station: Int, in_sight: List<Relic>) {
-  _ = record(number, :reach(station, in_sight, Random.below(mark_count)))
+  record(number, :reach(station, in_sight, Random.below(mark_count)))
 }
 
 pub fn trace(number: GlacierNumber, relic: Relic, guess: Int?) {
-  _ = record(number, :trace(relic, guess))
+  record(number, :trace(relic, guess))
 }
 
-// It returns false if the journal has left that glacier, so that no cut was made.
-pub fn cut(number: GlacierNumber, chalk: Chalk, buried: List<Tin>) -> Bool {
-  not record(number, :cut(chalk, buried))
+pub fn cut(number: GlacierNumber, chalk: Chalk, buried: List<Tin>) -> Outcome {
+  record(number, :cut(chalk, buried))
 }
 
-pub fn move_on(number: GlacierNumber, to: Destination, given_up: Game? = none) -> Bool {
-  record(number, :move_on(to, given_up))
+pub fn try_to_leave(number: GlacierNumber, to: Destination, given_up: Game?) -> Outcome {
+  record(number, :leave(to, given_up))
 }
 
 // A claim in app.stet makes this the only way to change the save.
-fn record(number: GlacierNumber, change: Change) -> Bool {
+fn record(number: GlacierNumber, change: Change) -> ignorable Outcome {
   @saved.change(it => journal.apply(edit it, number, change))
 }

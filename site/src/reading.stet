@@ -53,7 +53,7 @@ pub fn step(meters: Int, layers_up: Int) {
 fn cut() {
   chalk = @wall?.chalk else return
   buried = world.tins.filter(tin => not progress.has_uncovered(tin.expedition))
-  if not progress.cut(world.number, chalk, world.tins) { return }
+  if progress.cut(world.number, chalk, world.tins) == :too_late { return }
   struck =
     buried.first_where(tin => tin.is_struck_by(chalk) and progress.has_uncovered(tin.expedition))
   @has_missed = struck is none

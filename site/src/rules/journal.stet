@@ -174,18 +174,14 @@ spec fn uncovers(journal: Journal, chalk: Chalk, buried: [Tin], party: Expeditio
 
 pub type Destination = next | linked(GlacierNumber)
 
-// Leaves a glacier for another, with an empty journal. `given_up` is the game that the person has
-// agreed to lose, if they've been asked. It returns false, and stays, if that isn't just what would
-// be lost, or if a link leads to this very glacier.
-pub fn move_on(
-  edit journal: Journal,
-  from: GlacierNumber,
-  to: Destination,
-  given_up: Game?,
-) -> Bool {
+// Puts an empty journal for another glacier in this one's place. `given_up` is the game that the
+// person has agreed to lose, if they've been asked. It returns false, and stays, if that isn't just
+// what would be lost, or if a link leads to this very glacier.
+fn start_new_game(edit journal: Journal, to: Destination, given_up: Game?) -> Bool {
   claim given_up is not none or journal.entries == old journal.entries
+  spec from = old journal.glacier
   claim result == (journal.glacier != from)
-  spec may_leave = old journal.glacier == from and old journal.game() == given_up
+  spec may_leave = old journal.game() == given_up
   claim journal == match to {
     :next if may_leave => Journal(glacier: if from == glacier_count { 1 } else { from + 1 })
     :linked(number) if may_leave and number != from => Journal(glacier: number)
@@ -195,10 +191,9 @@ pub fn move_on(
   // Nobody's game starts over in the glacier that they're in, even with a yes.
   claim if journal.glacier == old journal.glacier { journal == old journal }
 
-  if journal.glacier != from { return true }
-  if to == :linked(from) or journal.game() != given_up { return false }
+  if to == :linked(journal.glacier) or journal.game() != given_up { return false }
   journal = match to {
-    :next => Journal(glacier: from % glacier_count + 1)
+    :next => Journal(glacier: journal.glacier % glacier_count + 1)
     :linked(number) => Journal(glacier: number)
   }
 
@@ -209,30 +204,38 @@ pub type Change =
   | reach(station: Int, in_sight: List<Relic>, new_mark: Int)
   | trace(relic: Relic, guess: Int?)
   | cut(chalk: Chalk, buried: List<Tin>)
-  | move_on(to: Destination, given_up: Game?)
+  | leave(to: Destination, given_up: Game?)
 
-// Makes a change that was asked for in one glacier, unless the journal is another's. It returns
-// whether the journal has left that glacier.
-pub fn apply(edit journal: Journal, from: GlacierNumber, change: Change) -> Bool {
+// What came of a change. Only leaving can be refused, but any change is too late once another tab
+// has moved the journal on.
+pub type Outcome = made | refused | too_late
+
+// Makes a change that was asked for in the glacier `from`, unless the journal is another's.
+pub fn apply(edit journal: Journal, from: GlacierNumber, change: Change) -> Outcome {
   // Nothing that's done in one glacier changes another's journal.
   claim if old journal.glacier != from { journal == old journal }
+  claim (result == :too_late) == (old journal.glacier != from)
+
+  // Otherwise, leaving happens unless it would lose the wrong game, or lead back here.
+  claim (result == :refused)
+    == (old journal.glacier == from
+      and change is :leave(to, given_up)
+      and (old journal.game() != given_up or to == :linked(from)))
+  claim (journal.glacier != old journal.glacier) == (change is :leave(_, _) and result == :made)
 
   // Only moving on replaces a journal, and only with a yes if it has any finds.
-  claim change is :move_on(_, _) or keeps_its_finds(old journal, journal)
-  claim change is :move_on(_, _)
+  claim change is :leave(_, _) or keeps_its_finds(old journal, journal)
+  claim change is :leave(_, _)
     or every station in old journal.walked { journal.walked.has(station) }
-  claim if change is :move_on(_, none) { journal.entries == old journal.entries }
-  claim result == (journal.glacier != from)
+  claim if change is :leave(_, none) { journal.entries == old journal.entries }
 
   // A yes changes nothing but the game that it was given for, and that game stays the same one
   // however it's played on. No other game turns into it, unless the very same mark is drawn again.
-  claim if change is :move_on(_, some(asked)) and old journal.game() != asked {
+  claim if change is :leave(_, some(asked)) and old journal.game() != asked {
     journal == old journal
   }
 
-  claim change is :move_on(_, _)
-    or old journal.game() is none
-    or journal.game() == old journal.game()
+  claim change is :leave(_, _) or old journal.game() is none or journal.game() == old journal.game()
   claim if journal.game() is some(game) and old journal.game() != game {
     change is :reach(_, _, new_mark) and game.mark == new_mark
   }
@@ -243,20 +246,20 @@ pub fn apply(edit journal: Journal, from: GlacierNumber, change: Change) -> Bool
       or (change is :cut(chalk, buried) and uncovers(old journal, chalk, buried, party))
   }
 
-  claim change is :move_on(_, _) or every party in old journal.tins { journal.tins.has(party) }
+  claim change is :leave(_, _) or every party in old journal.tins { journal.tins.has(party) }
   claim if change is :reach(_, _, _) | :trace(_, _) {
     journal.cuts == old journal.cuts and journal.misses == old journal.misses
   }
 
-  if journal.glacier != from { return true }
+  if journal.glacier != from { return :too_late }
   match change {
     :reach(station, in_sight, new_mark) => journal.reach(station, in_sight, new_mark)
     :trace(relic, guess) => journal.trace(relic, guess)
     :cut(chalk, buried) => journal.cut(chalk, buried)
-    :move_on(to, given_up) => return move_on(edit journal, from, to, given_up)
+    :leave(to, given_up) => if not start_new_game(edit journal, to, given_up) { return :refused }
   }
 
-  false
+  :made
 }
 
 // A journal as it's found in the browser, where it may have been edited, and may break any rule.

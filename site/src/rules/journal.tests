@@ -58,8 +58,8 @@ test "a link gives the journal that moving on in order does" {
   for number in 2..=glacier_count {
     var linked = Journal()
     linked.reach(5, [], new_mark: 7)
-    expect move_on(edit in_order, number - 1, :next, none)
-    expect move_on(edit linked, 1, :linked(number), none)
+    expect apply(edit in_order, number - 1, :leave(:next, none)) == :made
+    expect apply(edit linked, 1, :leave(:linked(number), none)) == :made
     expect linked == in_order and linked.glacier == number
   }
 }
@@ -68,10 +68,12 @@ test "a link only takes finds away with a yes, and never for the glacier that th
   var played = Journal(glacier: 42)
   played.reach(5, [:mug], new_mark: 7)
   var journal = copy played
-  expect not move_on(edit journal, 42, :linked(58), none) and journal == played
-  expect not move_on(edit journal, 42, :linked(42), played.game()) and journal == played
-  expect move_on(edit journal, 41, :linked(58), played.game()) and journal == played
-  expect move_on(edit journal, 42, :linked(58), played.game()) and journal == Journal(glacier: 58)
+  yes = played.game()
+  expect apply(edit journal, 42, :leave(:linked(58), none)) == :refused and journal == played
+  expect apply(edit journal, 42, :leave(:linked(42), yes)) == :refused and journal == played
+  expect apply(edit journal, 41, :leave(:linked(58), yes)) == :too_late and journal == played
+  expect apply(edit journal, 42, :leave(:linked(58), yes)) == :made
+  expect journal == Journal(glacier: 58)
 }
 
 // With only three relics, a save often lists one twice.
@@ -89,8 +91,8 @@ fn play(edit journal: Journal, deed: Deed, new_mark: Int) -> Bool {
     :find(i) => :reach(i, [Relic.all[i]], new_mark)
     :rewind(i) => :trace(Relic.all[i], none)
     :walk => :reach(9, [], new_mark)
-    :link(number) => :move_on(:linked(number), journal.game())
-    :next => :move_on(:next, journal.game())
+    :link(number) => :leave(:linked(number), journal.game())
+    :next => :leave(:next, journal.game())
     :clear => {
       journal = Journal()
       return true
@@ -101,7 +103,7 @@ fn play(edit journal: Journal, deed: Deed, new_mark: Int) -> Bool {
     }
   }
 
-  apply(edit journal, journal.glacier, change)
+  apply(edit journal, journal.glacier, change) == :made and change is :leave(_, _)
 }
 
 test "a yes leaves the game that it was asked about and no other, whatever is done meanwhile" (
@@ -112,7 +114,7 @@ test "a yes leaves the game that it was asked about and no other, whatever is do
   var journal = from_save(Save { entries: [Entry { relic: :clog }] })
   for i, deed in earlier + [:find(0)] { _ = play(edit journal, deed, -1 - i) }
   from = journal.glacier
-  yes = Change.move_on(if is_link { :linked(100) } else { :next }, journal.game())
+  yes = Change.leave(if is_link { :linked(100) } else { :next }, journal.game())
   destination = if is_link { 100 } else { from + 1 }
 
   var has_ended = false
