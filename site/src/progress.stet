@@ -31,8 +31,8 @@ pub fn trace(number: GlacierNumber, relic: Relic, guess: Int?) {
   record(number, :trace(relic, guess))
 }
 
-pub fn cut(number: GlacierNumber, chalk: Chalk, buried: List<Tin>) -> Outcome {
-  record(number, :cut(chalk, buried))
+pub fn cut(number: GlacierNumber, chalk: Chalk, all_tins: List<Tin>) -> Outcome {
+  record(number, :cut(chalk, all_tins))
 }
 
 pub fn try_to_leave(number: GlacierNumber, to: Destination, given_up: Game?) -> Outcome {

@@ -52,14 +52,16 @@ pub fn step(meters: Int, layers_up: Int) {
 // The journal judges the cut, since another tab may have changed what there is to find.
 fn cut() {
   chalk = @wall?.chalk else return
-  buried = world.tins.filter(tin => not progress.has_uncovered(tin.expedition))
-  if progress.cut(world.number, chalk, world.tins) == :too_late { return }
-  struck =
-    buried.first_where(tin => tin.is_struck_by(chalk) and progress.has_uncovered(tin.expedition))
-  @has_missed = struck is none
-  if struck is some(tin) {
-    chimes.found()
-    rewinding.start_tin(tin.expedition)
+  already_seen = copy progress.journal.tins
+  match progress.cut(world.number, chalk, world.tins) {
+    :too_late => {}
+    // This tab may not have heard that another got there first, and then the tin is still news.
+    :struck(party) if not already_seen.has(party) => {
+      @has_missed = false
+      chimes.found()
+      rewinding.start_tin(party)
+    }
+    else => @has_missed = true
   }
 }
 

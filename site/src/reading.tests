@@ -392,6 +392,18 @@ test "a cut is judged by the newest save, whatever this tab has heard" {
   expect saved(tab) == expected and tab.is_visible("Buried tin") == (newest.glacier == 1)
 }
 
+test "a cut at an uncovered tin is a miss, but shows the tin to a tab that hadn't heard of it" {
+  set_time_limit(120s)
+  two_pages = Save { ..kestrel_sought, entries: finished([:station, :film]) }
+  tab = open_page(journal: two_pages)
+  is_heard = each(true, false)
+  store(tab, Save { ..two_pages, tins: [:station], cuts: 1 }, is_heard: is_heard)
+  cut_for(tab, :station)
+  expect saved(tab) == Save { ..two_pages, tins: [:station], cuts: 2, misses: 1 }
+  expect tab.is_visible("You find nothing.") == is_heard
+  expect tab.is_visible("Buried tin") != is_heard
+}
+
 test "two tabs that cut by turns share one count, and one run of misses" {
   set_time_limit(120s)
   tabs = List.filled_by(2, _ => open_page(journal: kestrel_sought))

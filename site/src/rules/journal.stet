@@ -143,13 +143,14 @@ pub fn Journal.trace(edit self, relic: Relic, guess: Int?) {
   }
 }
 
-// Cuts the wall at the chalk. `buried` is where all of this glacier's tins lie.
-pub fn Journal.cut(edit self, chalk: Chalk, buried: [Tin]) {
+// Cuts the wall at the chalk. It returns the party whose tin lies there, if that's now uncovered,
+// whether by this cut or by an earlier one.
+pub fn Journal.cut(edit self, chalk: Chalk, all_tins: [Tin]) -> ignorable Expedition? {
   claim every party: Expedition {
-    @tins.has(party) == (old @tins.has(party) or uncovers(old self, chalk, buried, party))
+    @tins.has(party) == (old @tins.has(party) or uncovers(old self, chalk, all_tins, party))
   }
 
-  spec is_hit = any party: Expedition { uncovers(old self, chalk, buried, party) }
+  spec is_hit = any party: Expedition { uncovers(old self, chalk, all_tins, party) }
   claim if old @can_cut() {
     @cuts == old @cuts + 1 and @misses == if is_hit { 0 } else { old @misses + 1 }
   } else {
@@ -158,18 +159,30 @@ pub fn Journal.cut(edit self, chalk: Chalk, buried: [Tin]) {
 
   claim @entries == old @entries and @station == old @station and @walked == old @walked
 
+  // It never tells of a tin that's still buried, or that lies elsewhere.
+  claim if result is some(party) {
+    @tins.has(party) and any tin in all_tins { tin.expedition == party and tin.is_struck_by(chalk) }
+  }
+
+  claim if is_hit { result is not none }
+
+  struck = all_tins.filter(tin => tin.is_struck_by(chalk)).map(tin => tin.expedition)
+
   // Another tab may have uncovered the last tin that there was to look for.
-  if not @can_cut() { return }
-  struck = buried.filter(tin => @is_seeking_tin(tin.expedition) and tin.is_struck_by(chalk))
-  @tins += struck.map(tin => tin.expedition)
-  @cuts += 1
-  @misses = if struck.is_empty() { @misses + 1 } else { 0 }
+  if @can_cut() {
+    uncovered = struck.filter(party => @is_seeking_tin(party))
+    @tins += uncovered
+    @cuts += 1
+    @misses = if uncovered.is_empty() { @misses + 1 } else { 0 }
+  }
+
+  struck.first_where(party => @tins.has(party))
 }
 
-spec fn uncovers(journal: Journal, chalk: Chalk, buried: [Tin], party: Expedition) -> Bool {
+spec fn uncovers(journal: Journal, chalk: Chalk, all_tins: [Tin], party: Expedition) -> Bool {
   journal.has_finished(party)
     and not journal.tins.has(party)
-    and any tin in buried { tin.expedition == party and tin.is_struck_by(chalk) }
+    and any tin in all_tins { tin.expedition == party and tin.is_struck_by(chalk) }
 }
 
 pub type Destination = next | linked(GlacierNumber)
@@ -203,12 +216,15 @@ fn start_new_game(edit journal: Journal, to: Destination, given_up: Game?) -> Bo
 pub type Change =
   | reach(station: Int, in_sight: List<Relic>, new_mark: Int)
   | trace(relic: Relic, guess: Int?)
-  | cut(chalk: Chalk, buried: List<Tin>)
+  | cut(chalk: Chalk, all_tins: List<Tin>)
   | leave(to: Destination, given_up: Game?)
 
-// What came of a change. Only leaving can be refused, but any change is too late once another tab
-// has moved the journal on.
-pub type Outcome = made | refused | too_late
+// What came of a change.
+pub type Outcome =
+  | made
+  | struck(Expedition)  // A cut was at this party's tin, which is now uncovered.
+  | refused  // Leaving would have lost a game without a yes, or led back to the same glacier.
+  | too_late  // Another tab had already moved the journal on.
 
 // Makes a change that was asked for in the glacier `from`, unless the journal is another's.
 pub fn apply(edit journal: Journal, from: GlacierNumber, change: Change) -> Outcome {
@@ -243,7 +259,7 @@ pub fn apply(edit journal: Journal, from: GlacierNumber, change: Change) -> Outc
   // Nothing but a cut uncovers a tin, and nothing but moving on takes one away.
   claim every party in journal.tins {
     old journal.tins.has(party)
-      or (change is :cut(chalk, buried) and uncovers(old journal, chalk, buried, party))
+      or (change is :cut(chalk, all_tins) and uncovers(old journal, chalk, all_tins, party))
   }
 
   claim change is :leave(_, _) or every party in old journal.tins { journal.tins.has(party) }
@@ -255,7 +271,9 @@ pub fn apply(edit journal: Journal, from: GlacierNumber, change: Change) -> Outc
   match change {
     :reach(station, in_sight, new_mark) => journal.reach(station, in_sight, new_mark)
     :trace(relic, guess) => journal.trace(relic, guess)
-    :cut(chalk, buried) => journal.cut(chalk, buried)
+    :cut(chalk, all_tins) => if journal.cut(chalk, all_tins) is some(party) {
+      return :struck(party)
+    }
     :leave(to, given_up) => if not start_new_game(edit journal, to, given_up) { return :refused }
   }
 

@@ -157,13 +157,14 @@ fn tins_in(glacier: Glacier) -> List<Tin> { Expedition.all.map(party => tins.bur
 
 // Station Kestrel's tin is 259.583 m along, in the layer of 1995.
 test "a cut uncovers a tin from its own layer, and no more than 2 m to either side" {
-  buried = tins_in(Glacier(1))
+  all_tins = tins_in(Glacier(1))
   for year in 1993..=1997 {
     for meters in 255..=264 {
       var journal = Journal {}
       finish(edit journal, :station)
-      journal.cut(Chalk { meters, year }, buried)
+      struck = journal.cut(Chalk { meters, year }, all_tins)
       is_hit = year == 1995 and 258 <= meters <= 261
+      expect struck == if is_hit { some(Expedition.station) } else { none }
       expect journal.tins == if is_hit { [Expedition.station] } else { [] }
       expect (journal.cuts, journal.misses) == (1, if is_hit { 0 } else { 1 })
     }
@@ -171,19 +172,19 @@ test "a cut uncovers a tin from its own layer, and no more than 2 m to either si
 }
 
 test "a cut at a tin with no page, or at one that's uncovered, misses, if it's made at all" {
-  buried = tins_in(Glacier(1))
+  all_tins = tins_in(Glacier(1))
   (kestrel, harrow) = (Chalk { meters: 259, year: 1995 }, Chalk { meters: 398, year: 1870 })
   var journal = Journal {}
-  journal.cut(kestrel, buried)
+  journal.cut(kestrel, all_tins)
   expect journal == Journal {}
 
   finish(edit journal, :station)
-  journal.cut(harrow, buried)
+  expect journal.cut(harrow, all_tins) is none
   expect journal.tins == [] and journal.misses == 1
   finish(edit journal, :ascent)
-  for _ in 0..2 { journal.cut(harrow, buried) }
+  for _ in 0..2 { expect journal.cut(harrow, all_tins) == :ascent }
   expect journal.tins == [:ascent] and (journal.cuts, journal.misses) == (3, 1)
-  for _ in 0..2 { journal.cut(kestrel, buried) }
+  for _ in 0..2 { journal.cut(kestrel, all_tins) }
   expect journal.tins == [:ascent, :station] and (journal.cuts, journal.misses) == (4, 0)
 }
 
@@ -205,8 +206,8 @@ fn within_steps(glacier: Glacier, start: Wall) -> List<Chalk> {
 
 test "in every glacier, a page and the ledger give a place that can be chalked, and has the tin" {
   glacier = Glacier(each(1..=glacier_count))
-  buried = tins_in(glacier)
-  for tin in buried {
+  all_tins = tins_in(glacier)
+  for tin in all_tins {
     var journal = Journal {}
     finish(edit journal, tin.expedition)
     line =
@@ -214,7 +215,7 @@ test "in every glacier, a page and the ledger give a place that can be chalked, 
     worked_out = Chalk { meters: tin.meters_from_head() + line.carried, year: line.lost }
     lookout = glacier.tunnels.stations[glacier.tunnels.nearest(tin.at)].at
     expect within_steps(glacier, Wall(glacier.ice, lookout)).has(worked_out)
-    journal.cut(worked_out, buried)
+    journal.cut(worked_out, all_tins)
     expect journal.tins == [tin.expedition]
   }
 }
