@@ -10,7 +10,7 @@ import ./overlook { WhichGlacier }
 import ./portrait { Portrait }
 import ./progress
 import ./rewinding
-import ./rules/expeditions { Expedition, Relic }
+import ./rules/expeditions { Expedition, Item, Relic }
 import ./rules/ledger
 import ./rules/vector { Vector }
 import ./sharing { CopyLink }
@@ -118,20 +118,17 @@ view Chapter(expedition: Expedition) {
 }
 
 view Belonging(relic: Relic) {
-  live is_traced = progress.journal.has_traced(relic)
-
-  fn rewind_again() {
-    mode.close_sheet()
-    rewinding.start(relic, none)
-  }
-
-  <li class.missing={not @is_traced}>
-    <Portrait item={:relic(relic)}/>
-    <div>
-      if @is_traced {
-        <b>"{relic.heading()}, {world.glacier.find(relic).origin.year}"</b>
-        <p>{relic.note()}</p>
-      } else {
+  if progress.journal.has_traced(relic) {
+    <RewindableRow
+      item={:relic(relic)}
+      name={relic.title}
+      heading="{relic.heading()}, {world.glacier.find(relic).origin.year}"
+      story={relic.note()}
+    />
+  } else {
+    <li class="missing">
+      <Portrait item={:relic(relic)}/>
+      <div>
         <b>{relic.heading()}</b>
         <p>
           if progress.journal.has_found(relic) {
@@ -140,42 +137,42 @@ view Belonging(relic: Relic) {
             "Still in the ice."
           }
         </p>
-      }
-    </div>
-    if @is_traced {
-      <button
-        class="ghost icon"
-        aria-label="Rewind the {relic.title} again"
-        on.click={rewind_again()}
-      >
-        <Icon name={icons.rewind}/>
-      </button>
-    }
-  </li>
+      </div>
+    </li>
+  }
 }
 
 view UncoveredTin(expedition: Expedition) {
+  <ul class="uncovered">
+    <RewindableRow
+      item={:tin(expedition)}
+      name="tin of {expedition.title}"
+      heading="Their tin, {world.tin(expedition).origin.year}"
+      story={expedition.letter()}
+    />
+  </ul>
+}
+
+// A find that has been traced or a tin that has been uncovered, with a button to rewind it again.
+view RewindableRow(item: Item, name: Str, heading: Str, story: Str) {
   fn rewind_again() {
     mode.close_sheet()
-    rewinding.start_tin(expedition)
+    match item {
+      :relic(relic) => rewinding.start(relic, none)
+      :tin(expedition) => rewinding.start_tin(expedition)
+    }
   }
 
-  <ul class="uncovered">
-    <li>
-      <Portrait item={:tin(expedition)}/>
-      <div>
-        <b>"Their tin, {world.tin(expedition).origin.year}"</b>
-        <p>{expedition.letter()}</p>
-      </div>
-      <button
-        class="ghost icon"
-        aria-label="Rewind the tin of {expedition.title} again"
-        on.click={rewind_again()}
-      >
-        <Icon name={icons.rewind}/>
-      </button>
-    </li>
-  </ul>
+  <li>
+    <Portrait item={item}/>
+    <div>
+      <b>{heading}</b>
+      <p>{story}</p>
+    </div>
+    <button class="ghost icon" aria-label="Rewind the {name} again" on.click={rewind_again()}>
+      <Icon name={icons.rewind}/>
+    </button>
+  </li>
 }
 
 view Ledger(lines: List<ledger.Line>) {

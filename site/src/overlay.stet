@@ -4,8 +4,8 @@ import ./dating
 import ./mode
 import ./paint/camps
 import ./paint/glimmer
+import ./paint/items
 import ./paint/marks
-import ./paint/relics
 import ./paint/ruler
 import ./paint/stage { Stage }
 import ./paint/tools { ramp, xy }
@@ -52,9 +52,9 @@ fn paint_finds(stage: Stage) {
     at = Vector.at(find.at)
     if not stage.camera.shows(at, 3.0) { continue }
     if progress.journal.has_found(find.relic) {
-      relics.paint_item(stage, :relic(find.relic), at)
+      items.paint_item(stage, :relic(find.relic), at)
     } else {
-      relics.paint_shadow(stage, find.relic, at)
+      items.paint_shadow(stage, find.relic, at)
     }
   }
 }
@@ -62,7 +62,7 @@ fn paint_finds(stage: Stage) {
 // A tin that's still buried has no shadow and no glint.
 fn paint_tins(stage: Stage) {
   for expedition in progress.journal.tins {
-    relics.paint_item(stage, :tin(expedition), Vector.at(world.tin(expedition).at))
+    items.paint_item(stage, :tin(expedition), Vector.at(world.tin(expedition).at))
   }
 }
 
@@ -129,7 +129,7 @@ fn paint_rewind(stage: Stage, item: Item) {
   marks.paint_trail(stage, rewinding.trail())
 
   // On the surface, it rests on the snow and isn't half sunk in it.
-  relics.paint_item(stage, item, at - xy(0.0, 0.35 * nearness), least_size: 36.0)
+  items.paint_item(stage, item, at - xy(0.0, 0.35 * nearness), least_size: 36.0)
 }
 
 // The ice carries the rest of the expedition's things too.
@@ -137,6 +137,6 @@ fn paint_companions(stage: Stage, relic: Relic) {
   shown = Companions(stage.glacier, progress.journal, relic, stage.time())
   paint_clues(stage, clues.along(shown.stretches))
   for thing in shown.things {
-    relics.paint_item(stage, :relic(thing.relic), stage.section.place(thing.spot))
+    items.paint_item(stage, :relic(thing.relic), stage.section.place(thing.spot))
   }
 }

@@ -66,7 +66,7 @@ view Letter(tin: Tin) {
   <blockquote>{tin.expedition.letter()}</blockquote>
   <p class="facts" role="status">
     <strong>"Buried in {tin.origin.year}, {tin.meters_from_head()} m from the head. "</strong>
-    "The ice has carried it {(tin.at.x - tin.origin.along) / meter} m."
+    "The ice has carried it {ledger.meters_carried(tin.origin, tin.at)} m."
   </p>
 }
 

@@ -2,9 +2,10 @@
 import fields
 import ./expeditions { Relic }
 import ./finds { Find }
+import ./flow { Origin }
 import ./glacier { Glacier }
 import ./journal { Entry }
-import ./point { meter }
+import ./point { Point, meter }
 import ./snow { Year }
 
 // `carried` and `depth` are in whole meters.
@@ -21,12 +22,15 @@ fn year_guessed(guess: Int?) -> Year? {
 
 expect year_guessed(Int.min_value()) is none
 
+// How far the ice has taken a find or a tin, rounded down.
+pub fn meters_carried(origin: Origin, at: Point) -> Int { (at.x - origin.along) / meter }
+
 pub fn line_for(glacier: Glacier, find: Find, guess: Int?) -> Line {
   Line {
     find: find.relic.heading(),
     lost: find.origin.year,
     guess: year_guessed(guess),
-    carried: (find.at.x - find.origin.along) / meter,
+    carried: meters_carried(find.origin, find.at),
     depth: glacier.ice.depth_at(find.at) / meter,
   }
 }
