@@ -12,6 +12,7 @@ import ./rules/point { meter }
 import ./rules/snow { first_year, present }
 import ./rules/track
 import ./rules/vector { Vector }
+import ./step_back { StepBack }
 import ./travel
 import ./world
 
@@ -51,13 +52,6 @@ pub fn count(layers_up: Int) {
   if @tally is some(tally) { chalk_to(tally.year + layers_up) }
 }
 
-fn describe(counted: Tally) -> Text {
-  layers = (counted.year - counted.band.year).abs().with_noun("layer", "layers")
-  if counted.year > counted.band.year { return "{layers} above the ash" }
-  if counted.year < counted.band.year { return "{layers} below the ash" }
-  "The chalk is on the ash"
-}
-
 pub view DatingPanel(find: Find) {
   <section class="panel side" aria-label="Dating a find">
     <header>
@@ -66,9 +60,7 @@ pub view DatingPanel(find: Find) {
         <small>"Frozen {world.glacier.ice.depth_at(find.at) / meter} m down"</small>
         <h2>{find.relic.heading()}</h2>
       </div>
-      <button class="ghost icon end" aria-label="Step back" on.click={mode.enter(:exploring)}>
-        <Icon name={icons.x}/>
-      </button>
+      <StepBack/>
     </header>
     if @tally is some(counted) {
       <p>
@@ -84,7 +76,7 @@ pub view DatingPanel(find: Find) {
           <Icon name={icons.chevron_down}/>
         </button>
         <p role="status">
-          <span class="count">{describe(counted)}</span>
+          <span class="count">{ash.describe_count_from(counted.band, counted.year)}</span>
           // Someone who can't see the wall needs to be told when they've counted far enough.
           if counted.year == find.origin.year {
             <span class="sr-only">", in the same layer as the {find.relic.title}"</span>

@@ -108,12 +108,11 @@ fn on_layers(size: Vector, find: Find) -> Camera {
   tally = dating.tally else return on_explorer(size)
   burial = world.glacier.ice.snow.layer(tally.band.year, present).top
   (at, start) = (Vector.at(find.at), xy(tally.along, world.section.level(tally.along, burial)))
-  layer = world.glacier.ice.snow.layer(tally.year, present)
   close_up(
     size,
     xy(at.x, (at.y + start.y) / 2.0),
     xy(8.4, max(8.0, (at.y - start.y).abs() + 4.0)),
-    xy(tally.along, world.section.level(tally.along, (layer.top + layer.bottom) / 2)),
+    world.section.layer_middle(world.glacier.ice.snow, tally.year, tally.along),
     @close_zoom,
   )
 }

@@ -34,7 +34,7 @@ pub fn paint(stage: Stage) {
       marks.paint_footsteps(stage, progress.journal.walked)
       paint_clues(stage, clues.today)
     }
-    :dating(relic) => paint_chalk(stage, stage.glacier.find(relic))
+    :dating(relic) => paint_dating(stage, stage.glacier.find(relic))
     :reading => {}
     :rewinding(item) => return paint_rewind(stage, item)
   }
@@ -44,7 +44,7 @@ pub fn paint(stage: Stage) {
   marks.paint_beacon(stage, travel.position)
 
   // This chalk can go over a find or a tin, which mustn't hide it.
-  if mode.current == :reading { paint_wall(stage) }
+  if mode.current == :reading { paint_reading(stage) }
 }
 
 fn paint_finds(stage: Stage) {
@@ -86,36 +86,28 @@ fn paint_clues(stage: Stage, shown: [Clue]) {
 fn label_lit_ash(stage: Stage) {
   x = travel.position.x - min(7.0, 0.27 * stage.pixels(stage.camera.size.x))
   for band in stage.glacier.ash {
-    distance = (marks.layer_middle(stage, band.year, x).y - travel.position.y).abs()
+    distance = (stage.layer_middle(band.year, x).y - travel.position.y).abs()
     opacity = stage.closeness() * (1.0 - ramp(distance, 7.0, 9.5))
     if opacity > 0.0 { marks.paint_ash_label(stage, band, x, opacity) }
   }
 }
 
-fn paint_chalk(stage: Stage, find: Find) {
+fn paint_dating(stage: Stage, find: Find) {
   tally = dating.tally else return
   marks.paint_dotted_layer(stage, find)
 
-  // The label goes on the other side of the find, where it hides none of the chalk.
+  // The ash's year goes on the other side of the find, where it hides none of the strokes.
   across = 2.0 * Vector.at(find.at).x - tally.along
-  marks.paint_label(
-    stage,
-    "{tally.band.year}",
-    marks.layer_middle(stage, tally.band.year, across),
-    "#f4c46a",
-  )
-  marks.paint_tally(stage, tally.band.year, tally.year, tally.along)
+  marks.paint_count(stage, tally.band.year, tally.year, tally.along, year_x: across)
 }
 
-fn paint_wall(stage: Stage) {
+fn paint_reading(stage: Stage) {
   wall = reading.wall else return
   (year, x) = (wall.chalk.year, F64(wall.chalk.meters))
-  fell = ash.nearest(stage.glacier.ash, year).year
+  ash_year = ash.nearest(stage.glacier.ash, year).year
   marks.paint_reach(stage, Vector.at(wall.explorer))
-  beside_chalk = marks.layer_middle(stage, fell, x + 0.7 + stage.pixels(36.0))
-  marks.paint_label(stage, "{fell}", beside_chalk, "#f4c46a")
-  marks.paint_tally(stage, fell, year, x)
-  marks.paint_chalk_tip(stage, marks.layer_middle(stage, year, x))
+  marks.paint_count(stage, ash_year, year, x, year_x: x + 0.7 + stage.pixels(36.0))
+  marks.paint_chalk_tip(stage, stage.layer_middle(year, x))
 }
 
 fn paint_rewind(stage: Stage, item: Item) {

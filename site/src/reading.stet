@@ -8,6 +8,7 @@ import ./rewinding
 import ./rules/ash
 import ./rules/vector { Vector }
 import ./rules/wall { Wall }
+import ./step_back { StepBack }
 import ./travel
 import ./world
 
@@ -74,9 +75,7 @@ pub view WallPanel() {
         <h2 class="along">"{chalk.meters} m along"</h2>
         <p class="count">{ash.describe_count(world.glacier.ash, chalk.year)}</p>
       </div>
-      <button class="ghost icon end" aria-label="Step back" on.click={mode.enter(:exploring)}>
-        <Icon name={icons.x}/>
-      </button>
+      <StepBack/>
     </header>
     <div class="counter">
       <button class="icon" aria-label="One layer up" on.click={step(0, 1)}>

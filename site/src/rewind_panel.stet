@@ -1,5 +1,4 @@
 // What's said while a find or a tin is rewound, and its story once it has reached the surface.
-import icons { Icon }
 import ./clues
 import ./diary_page { DiaryPage }
 import ./mode
@@ -14,6 +13,7 @@ import ./rules/point { meter }
 import ./rules/snow { present }
 import ./rules/tins { Tin }
 import ./rules/track
+import ./step_back { StepBack }
 import ./world
 
 pub view RewindPanel(item: Item) {
@@ -29,9 +29,7 @@ pub view RewindPanel(item: Item) {
         }
         <h2>{item.heading()}</h2>
       </div>
-      <button class="ghost icon end" aria-label="Step back" on.click={mode.enter(:exploring)}>
-        <Icon name={icons.x}/>
-      </button>
+      <StepBack/>
     </header>
     if rewinding.has_surfaced {
       match item {

@@ -35,14 +35,8 @@ fn set_font(stage: Stage, size: F64) {
   stage.pen.text_baseline = :middle
 }
 
-// The middle of a year's layer, as it lies today.
-pub fn layer_middle(stage: Stage, year: Year, x: F64) -> Vector {
-  layer = stage.glacier.ice.snow.layer(year, present)
-  xy(x, stage.section.level(x, (layer.top + layer.bottom) / 2))
-}
-
 pub fn paint_ash_label(stage: Stage, band: AshBand, x: F64, opacity: F64) {
-  at = layer_middle(stage, band.year, x)
+  at = stage.layer_middle(band.year, x)
   paint_label(stage, "{band.volcano.title} ash, {band.year}", at, "#f3dfc0", opacity: opacity)
 }
 
@@ -93,19 +87,21 @@ pub fn paint_trail(stage: Stage, trail: [Vector], color: Str = "#ffd57e") {
   if trail.last() is some(end) { fill_circle(stage.pen, end, stage.pixels(4.5), color) }
 }
 
-// Each layer from the ash to the year `last` gets a stroke, and every fifth gets a number.
-pub fn paint_tally(stage: Stage, ash_year: Year, last: Year, x: F64) {
+// The ash gets its year, at `year_x`. Each layer from there to the year `last` gets a stroke, at
+// `x`, and every fifth gets a number.
+pub fn paint_count(stage: Stage, ash_year: Year, last: Year, x: F64, year_x: F64) {
+  paint_label(stage, "{ash_year}", stage.layer_middle(ash_year, year_x), "#f4c46a")
   count = (last - ash_year).abs()
   for number in 0..=count {
     year = if last > ash_year { ash_year + number } else { ash_year - number }
     reach = if number == count { 0.7 } else if number % 5 == 0 { 0.42 } else { 0.22 }
-    mark = List.filled_by(5, i => layer_middle(stage, year, x + reach * (F64(i) / 2.0 - 1.0)))
+    mark = List.filled_by(5, i => stage.layer_middle(year, x + reach * (F64(i) / 2.0 - 1.0)))
     stroke_line(stage.pen, mark, "rgb(7 20 43 / 0.6)", stage.pixels(5.0))
     stroke_line(stage.pen, mark, chalk, stage.pixels(2.5))
     if number == count or (number % 5 == 0 and number > 0 and count - number > 1) {
       // In a close view, the end of a stroke may be off the screen.
       label_x = max(x - reach - stage.pixels(19.0), stage.camera.left() + stage.pixels(19.0))
-      paint_label(stage, "{number}", layer_middle(stage, year, label_x), chalk)
+      paint_label(stage, "{number}", stage.layer_middle(year, label_x), chalk)
     }
   }
 }

@@ -3,6 +3,7 @@ import ../rules/column { Column }
 import ../rules/flow { Spot }
 import ../rules/ice { Ice, front }
 import ../rules/point { to_meters, to_millimeters }
+import ../rules/snow { Snow, Year, present }
 import ../rules/vector { Vector }
 import ./camera { Camera }
 import ./tools { whole }
@@ -32,6 +33,12 @@ pub fn Section.level(self, x: F64, burial: Int) -> F64 {
 pub fn Section.place(self, spot: Spot) -> Vector {
   x = to_meters(spot.along)
   Vector { x, y: @level(x, spot.burial) }
+}
+
+// The middle of a year's layer, as it lies today.
+pub fn Section.layer_middle(self, snow: Snow, year: Year, x: F64) -> Vector {
+  layer = snow.layer(year, present)
+  Vector { x, y: @level(x, (layer.top + layer.bottom) / 2) }
 }
 
 // A line across the screen, through the ice that's under this much snow.

@@ -2,7 +2,7 @@
 import browser
 import ../rules/glacier { Glacier }
 import ../rules/instant { Instant }
-import ../rules/snow { present }
+import ../rules/snow { Year, present }
 import ../rules/vector { Vector }
 import ./camera { Camera }
 import ./section { Section }
@@ -38,6 +38,10 @@ pub fn Stage.use_pixels(self) { @pen.set_transform(@pixel_ratio, 0, 0, @pixel_ra
 
 // This many pixels, in meters.
 pub fn Stage.pixels(self, count: F64) -> F64 { count / @camera.scale }
+
+pub fn Stage.layer_middle(self, year: Year, x: F64) -> Vector {
+  @section.layer_middle(@glacier.ice.snow, year, x)
+}
 
 // This is 1 today and 0 in the past, where there are no tunnels and no explorer.
 pub fn Stage.presence(self) -> F64 { ramp(@year, F64(present) - 2.0, F64(present)) }

@@ -32,12 +32,22 @@ pub fn nearest(bands: [AshBand], year: Year) -> AshBand {
   bands.min_by(band => (band.year - year).abs()) else panic("a glacier has ash bands")
 }
 
-// Where a layer is, as it's counted from the nearest band.
+// A count from one band to a layer, for the panel that dates a find. That names the band already.
+pub fn describe_count_from(band: AshBand, year: Year) -> Text {
+  layers_from(band, year) else "The chalk is on the ash"
+}
+
+// A count from whichever band is nearest, for reading the wall.
 pub fn describe_count(bands: [AshBand], year: Year) -> Text {
-  fell = nearest(bands, year).year
-  if year == fell { return "On the ash of {fell}" }
-  layers = (year - fell).abs().with_noun("layer", "layers")
-  "{layers} {if year > fell { "above" } else { "below" }} the ash of {fell}"
+  band = nearest(bands, year)
+  "{layers_from(band, year) else "On the ash"} of {band.year}"
+}
+
+// It's none for the band's own layer.
+fn layers_from(band: AshBand, year: Year) -> Text? {
+  if year == band.year { return none }
+  layers = (year - band.year).abs().with_noun("layer", "layers")
+  "{layers} {if year > band.year { "above" } else { "below" }} the ash"
 }
 
 // All that the ash says about the age of a wall, before any layers are counted.

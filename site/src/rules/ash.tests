@@ -14,6 +14,9 @@ expect describe_count(bands, 2000) == "10 layers below the ash of 2010"
 expect describe_count(bands, 1999) == "9 layers above the ash of 1990"
 expect describe_count(bands, 1990) == "On the ash of 1990"
 expect describe_count(bands, 1964) == "1 layer below the ash of 1965"
+expect describe_count_from(bands[1], 2009) == "19 layers above the ash"
+expect describe_count_from(bands[1], 1990) == "The chalk is on the ash"
+expect describe_count_from(bands[1], 1989) == "1 layer below the ash"
 
 test "no year since the first expedition is more than 14 layers from a band" (seed: u16) {
   var rng = random.new(seed)
