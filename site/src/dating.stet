@@ -8,9 +8,9 @@ import ./rewinding
 import ./rules/ash { AshBand }
 import ./rules/expeditions { Relic }
 import ./rules/finds { Find }
+import ./rules/guesses
 import ./rules/point { meter }
 import ./rules/snow { first_year, present }
-import ./rules/track
 import ./rules/vector { Vector }
 import ./step_back { StepBack }
 import ./travel
@@ -96,7 +96,7 @@ view GuessForm(relic: Relic) {
   var is_touch_screen = Window.matches_media("(pointer: coarse)")
 
   fn submit() {
-    guess = track.read_year(@typed)
+    guess = guesses.read_year(@typed)
     @is_refused = guess is none and not @typed.is_blank()
     if not @is_refused { rewinding.start(relic, guess) }
   }

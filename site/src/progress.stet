@@ -3,6 +3,7 @@ import storage
 import ./rules/expeditions { Expedition, Relic }
 import ./rules/glacier { GlacierNumber }
 import ./rules/journal { Change, Destination, Game, Journal, Outcome }
+import ./rules/snow { Year }
 import ./rules/tins { Tin }
 import ./rules/wall { Chalk }
 
@@ -27,7 +28,7 @@ pub fn reach(number: GlacierNumber, station: Int, in_sight: List<Relic>) {
   record(number, :reach(station, in_sight, Random.below(mark_count)))
 }
 
-pub fn trace(number: GlacierNumber, relic: Relic, guess: Int?) {
+pub fn trace(number: GlacierNumber, relic: Relic, guess: Year?) {
   record(number, :trace(relic, guess))
 }
 

@@ -7,12 +7,12 @@ import ./progress
 import ./rewinding
 import ./rules/expeditions { Expedition, Item }
 import ./rules/finds { Find }
+import ./rules/guesses
 import ./rules/hints { Precision }
 import ./rules/ledger
 import ./rules/point { meter }
 import ./rules/snow { present }
 import ./rules/tins { Tin }
-import ./rules/track
 import ./step_back { StepBack }
 import ./world
 
@@ -54,7 +54,7 @@ view Story(find: Find) {
   <blockquote>{find.relic.note()}</blockquote>
   <p class="facts" role="status">
     <strong>"Lost in {@line.lost}. "</strong>
-    "{track.verdict(@line.guess, @line.lost)} The ice has carried it {@line.carried} m, "
+    "{guesses.verdict(@line.guess, @line.lost)} The ice has carried it {@line.carried} m, "
     "and buried it {@line.depth} m deep."
   </p>
 }

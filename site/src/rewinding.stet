@@ -6,7 +6,7 @@ import ./progress
 import ./rules/expeditions { Expedition, Relic }
 import ./rules/flow { Parcel, Spot }
 import ./rules/instant { Instant }
-import ./rules/snow { present }
+import ./rules/snow { Year, present }
 import ./rules/track
 import ./rules/vector { Vector }
 import ./travel
@@ -28,7 +28,7 @@ pub live year_lost = @parcels.first()?.year else present
 pub live is_at_surface = @year == F64(@year_lost)
 pub live is_back = @has_surfaced and @year == today
 
-pub fn start(relic: Relic, guess: Int?) {
+pub fn start(relic: Relic, guess: Year?) {
   // Another tab may have saved over this find, and a guess can only be kept in an entry.
   progress.reach(world.number, travel.station, [relic])
   progress.trace(world.number, relic, guess)

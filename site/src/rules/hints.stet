@@ -4,6 +4,7 @@ import ./expeditions { Expedition, Relic }
 import ./finds { Find }
 import ./flow { Origin, Parcel, Spot, came_from, drift, has_drifted }
 import ./glacier { Glacier }
+import ./guesses
 import ./ice { front }
 import ./instant { Instant }
 import ./journal { Entry }
@@ -55,11 +56,11 @@ pub fn precision_for(glacier: Glacier, entries: [Entry], expedition: Expedition)
 
   traced = entries.filter(entry => entry.is_traced and entry.relic.expedition == expedition)
   if traced.is_empty() { return none }
-  if traced.any(entry => entry.guess == glacier.find(entry.relic).origin.year) {
-    :close
-  } else {
-    :rough
-  }
+  has_exact_date = traced.any(entry => {
+    guesses.is_exact(guesses.year_guessed(entry.guess), glacier.find(entry.relic).origin.year)
+  })
+
+  if has_exact_date { :close } else { :rough }
 }
 
 // A hint for each thing that's still missing, from each expedition that's known.

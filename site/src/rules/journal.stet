@@ -2,10 +2,12 @@
 import json { Json }
 import ./expeditions { Expedition, Relic }
 import ./glacier { GlacierNumber, glacier_count }
+import ./snow { Year }
 import ./tins { Tin }
 import ./wall { Chalk }
 
-// `guess` is the year that the explorer gave before the first rewind, if they gave one.
+// `guess` is the year that the explorer gave before the first rewind, if they gave one. An edited
+// save may hold any number there, so it's read through `guesses.year_guessed`.
 pub data Entry { key relic: Relic, is_traced: Bool = false, guess: Int? = none }
 pub Entry is Json
 
@@ -128,7 +130,8 @@ pub fn Journal.reach(edit self, station: Int, in_sight: [Relic], new_mark: Int) 
   }
 }
 
-// A rewind gives the answer away, so only the guess before the first one counts.
+// A rewind gives the answer away, so only the guess before the first one counts. It's an Int
+// here because loading a save comes this way too.
 pub fn Journal.trace(edit self, relic: Relic, guess: Int?) {
   claim @entries.size == old @entries.size
   claim every i, entry in old @entries {
@@ -215,7 +218,7 @@ fn start_new_game(edit journal: Journal, to: Destination, given_up: Game?) -> Bo
 
 pub type Change =
   | reach(station: Int, in_sight: List<Relic>, new_mark: Int)
-  | trace(relic: Relic, guess: Int?)
+  | trace(relic: Relic, guess: Year?)
   | cut(chalk: Chalk, all_tins: List<Tin>)
   | leave(to: Destination, given_up: Game?)
 

@@ -4,23 +4,14 @@ import ./expeditions { Relic }
 import ./finds { Find }
 import ./flow { Origin }
 import ./glacier { Glacier }
+import ./guesses
 import ./journal { Entry }
 import ./point { Point, meter }
 import ./snow { Year }
 
 // `carried` and `depth` are in whole meters.
-pub data Line { find: Text, lost: Int, guess: Year?, carried: Int, depth: Int }
+pub data Line { find: Text, lost: Year, guess: Year?, carried: Int, depth: Int }
 pub Line is fields.Fields
-
-// A save that has been edited may hold any number as a guess, and one that's no year doesn't count.
-fn year_guessed(guess: Int?) -> Year? {
-  claim result == if guess is some(year) and 1350 <= year <= 2026 { guess } else { none }
-  claim never panics
-
-  Year.of(try guess)
-}
-
-expect year_guessed(Int.min_value()) is none
 
 // How far the ice has taken a find or a tin, rounded down.
 pub fn meters_carried(origin: Origin, at: Point) -> Int { (at.x - origin.along) / meter }
@@ -29,7 +20,7 @@ pub fn line_for(glacier: Glacier, find: Find, guess: Int?) -> Line {
   Line {
     find: find.relic.heading(),
     lost: find.origin.year,
-    guess: year_guessed(guess),
+    guess: guesses.year_guessed(guess),
     carried: meters_carried(find.origin, find.at),
     depth: glacier.ice.depth_at(find.at) / meter,
   }
@@ -41,6 +32,6 @@ pub fn lines(glacier: Glacier, entries: [Entry]) -> List<Line> {
 }
 
 pub fn summary(traced: [Line]) -> Text {
-  exact = traced.count(line => line.guess == line.lost)
+  exact = traced.count(line => guesses.is_exact(line.guess, line.lost))
   "{traced.size} of {Relic.all.size} traced, and {exact} dated exactly"
 }

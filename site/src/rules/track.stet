@@ -1,7 +1,7 @@
 // The way that a find has come, which is worked out by rewinding it from where it lies.
 import ./flow { Origin, Parcel, Spot, came_from, has_drifted, rewind }
 import ./instant { Instant }
-import ./snow { Snow, Year, present }
+import ./snow { Snow, present }
 
 // Where it was in each year, from the surface to today.
 pub fn trace_back(snow: Snow, today: Parcel) -> List<Parcel> {
@@ -33,16 +33,4 @@ pub fn spot_on(track: [Parcel], time: Instant) -> Spot {
 pub proof fn a_rewind_retraces_the_flow(snow: Snow, today: Parcel, origin: Origin, time: Instant) {
   require came_from(snow, today, origin) and today.year == present and origin.year <= time.year
   claim has_drifted(snow, spot_on(trace_back(snow, today), time), origin, time)
-}
-
-// Reads a year that someone has typed. Spaces round it don't matter.
-pub fn read_year(typed: Str) -> Year? { Year.of(try typed.trim().to_int()) }
-
-pub fn verdict(guess: Year?, truth: Year) -> Text {
-  claim never panics
-
-  year = guess else return "You didn't date it."
-  if year == truth { return "You dated it exactly." }
-  error = (year - truth).abs().with_noun("year", "years")
-  "You said {year}, which is {error} too {if year < truth { "early" } else { "late" }}."
 }
