@@ -4,8 +4,8 @@ import ./address
 import ./chart { Chart }
 import ./chimes
 import ./commands { Help }
-import ./controls
 import ./dating { DatingPanel }
+import ./keyboard
 import ./mode
 import ./notebook { Notebook }
 import ./overlook { Overlook }
@@ -50,7 +50,7 @@ claim before Copier.write(text) {
 }
 
 view Page() {
-  <main class="dark" on.keydown={commands.press_key(event)} on.keyup={controls.release_key(event)}>
+  <main class="dark" on.keydown={commands.press_key(event)} on.keyup={keyboard.release(event)}>
     <Scene key={world.number}/>
     if mode.current is :exploring | :map { <Toolbar/> }
     match mode.current {

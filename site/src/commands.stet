@@ -2,8 +2,8 @@
 import icons { Icon }
 import widgets/dialog
 import widgets/shortcuts { Command }
-import ./controls
 import ./dating
+import ./keyboard
 import ./mode
 import ./reading
 import ./travel
@@ -33,7 +33,7 @@ var listener = shortcuts.Listener()
 
 pub fn press_key(event: KeyEvent) {
   available = @all_commands.filter(command => applies(command.id, mode.current))
-  order = @listener.press(event, available) else return controls.press_key(event)
+  order = @listener.press(event, available) else return keyboard.press(event)
   if event.repeat { return }
   match order {
     :examine => if travel.sighting is some(relic) { dating.examine(relic) }

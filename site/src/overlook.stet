@@ -8,12 +8,14 @@ import ./rules/expeditions { Relic }
 import ./rules/glacier { glacier_count }
 import ./rules/ledger
 import ./sharing { CopyLink }
+import ./stray_click
 import ./world
 
 pub view Overlook() {
   live arrival = leaving.arrival()
 
-  <div class="overlook">
+  // This covers the canvas, and counts as part of the picture.
+  <div class="overlook" data-touch={stray_click.withheld}>
     <hgroup>
       <p><WhichGlacier/></p>
       <h1>"What the Glacier Kept"</h1>

@@ -1,6 +1,5 @@
 // The canvas, and the loop that moves everything on and paints it at each frame.
 import browser
-import ./controls
 import ./lens
 import ./mode
 import ./overlay
@@ -10,9 +9,11 @@ import ./paint/picture
 import ./paint/stage { Stage }
 import ./paint/tiles { Tiles }
 import ./paint/tools { whole }
+import ./pointers
 import ./rewinding
 import ./rules/snow { present }
 import ./rules/vector { Vector }
+import ./stray_click
 import ./travel
 import ./world
 
@@ -24,17 +25,20 @@ pub view Scene() {
     id="glacier"
     role="img"
     aria-label="A slice through the glacier"
-    on.mount={await animate(element)}
-    on.pointerdown={controls.press_pointer(event)}
-    on.pointermove={controls.move_pointer(event)}
-    on.pointerup={controls.lift_pointer(event)}
-    on.pointercancel={controls.cancel_pointer(event)}
-    on.wheel={controls.turn_wheel(event)}
+    data-touch={stray_click.withheld}
+    on.mount={
+      pointers.forget_all()
+      await animate(element)
+    }
+    on.pointerdown={pointers.press(event)}
+    on.pointermove={pointers.move(event)}
+    on.pointerup={pointers.lift(event)}
+    on.pointercancel={pointers.cancel(event)}
+    on.wheel={pointers.turn_wheel(event)}
   ></canvas>
 }
 
 fn animate(canvas: HTMLCanvasElement) {
-  controls.forget_pointers()
   pen = canvas.get_context("2d") else return
   light_pen = document.create_element("canvas").get_context("2d") else return
   var cache = Tiles(), pace = Pace {}

@@ -2,6 +2,7 @@
 import browser
 import ./address
 import ./rules/links
+import ./stray_click
 import ./world
 
 // A test's browser never refuses to copy, so the clipboard is behind a port that a test can answer.
@@ -39,7 +40,8 @@ pub view CopyLink() {
           :copied => "Link copied."
           :refused(link) => {
             <span>"Copy this link by hand:"</span>
-            <span class="shown-link">{link}</span>
+            // A click selects all of it.
+            <span class="shown-link" data-touch={stray_click.sent}>{link}</span>
           }
         }
       </p>

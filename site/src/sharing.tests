@@ -140,6 +140,18 @@ test "on a phone, a link that wasn't copied is shown whole, with no sideways scr
   }
 }
 
+// A click moves the focus, so that shows whether a tap sent one.
+test "a tap on a link that's shown sends the click that selects it, and one on the title doesn't"
+    with Copier = Refuser {} {
+  set_time_limit(120s)
+  tab = visit_by_touch(json.encode(ended), 390, 800)
+  tab.tap("Copy link")
+  tab.tap(css("h1"))
+  expect tab.is_focused("Copy link")
+  tab.tap(css(".shown-link"))
+  expect not tab.is_focused("Copy link")
+}
+
 test "a bad link's sentence fits a small phone, with a damaged save's or with the ending" {
   set_time_limit(120s)
   tab = visit_by_touch(each("damaged", json.encode(ended)), 320, 480, address: "/?glacier=0")
