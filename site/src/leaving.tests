@@ -11,8 +11,7 @@ with test_tabs
 test "leaving for another glacier asks first, and then empties the notebook" {
   set_time_limit(120s)
   tab = open_page(journal: beside(:chapel_key))
-  tab.click("Notebook")
-  tab.click("Try another glacier")
+  try_another(tab)
   tab.click("Stay")
   expect tab.is_visible("Still to rewind") and tab.is_visible("Glacier 1 of 100")
   tab.click("Try another glacier")
@@ -25,8 +24,7 @@ test "leaving for another glacier asks first, and then empties the notebook" {
 
 test "the first glacier comes after the last" {
   tab = open_page(journal: Save { glacier: 100 })
-  tab.click("Notebook")
-  tab.click("Try another glacier")
+  try_another(tab)
   tab.click("Light the lamp")
   tab.click("Notebook")
   expect tab.is_visible("Glacier 1 of 100")
@@ -74,8 +72,7 @@ test "a tab whose notebook looks empty still asks before it erases another tab's
 test "agreeing to leave one glacier doesn't erase the next, which another tab has begun" {
   set_time_limit(120s)
   tab = open_page(journal: beside(:mug))
-  tab.click("Notebook")
-  tab.click("Try another glacier")
+  try_another(tab)
   begun = json.encode(Save { glacier: 2, entries: [Entry { relic: :axe }] })
   store_text(tab, begun, is_heard: each(true, false))
   wait(1s)
